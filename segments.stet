@@ -1,0 +1,93 @@
+// Flattens windows that overlap into segments that don't.
+
+// The addresses from start up to end, which is left out.
+pub data Span { start: Int, end: Int }
+
+pub fn Span.has(self, address: Int) -> Bool { @start <= address < @end }
+
+pub fn Span.overlaps(self, other: Span) -> Bool { @start < other.end and other.start < @end }
+
+pub type ArrayId { internal index: Size }
+
+// A serial number is never used twice in one space, and later windows have higher ones.
+pub type WindowId { internal serial: Int }
+
+pub ArrayId is Equal
+pub WindowId is Equal
+
+// An enabled window, at its place in the whole space. It shows the `period` cells from `offset`
+// over and over, so its repeats cost nothing.
+pub data Layer {
+  window: WindowId,
+  span: Span,
+  priority: Int,
+  array: ArrayId,
+  offset: Int,
+  period: Int,
+  is_read_only: Bool,
+}
+
+// Addresses that are all won by one layer, or are all unmapped.
+pub data Segment { span: Span, layer: Layer? }
+
+// Whether a layer hides another where they overlap. The later window wins a tie.
+fn Layer.outranks(self, other: Layer) -> Bool {
+  @priority > other.priority
+    or (@priority == other.priority and @window.serial > other.window.serial)
+}
+
+// Divides a span into segments, each with the layer that wins there. Like a merge sort, it takes
+// n log n steps for n layers.
+pub fn flatten(layers: [Layer], span: Span) -> List<Segment> {
+  require span.start < span.end
+
+  if layers.is_empty() { return [Segment { span, layer: none }] }
+  if layers.size == 1 { return flatten_one(layers[0], span) }
+  half = layers.size / 2
+  overlay(flatten(layers[..half], span), flatten(layers[half..], span), span)
+}
+
+fn flatten_one(layer: Layer, span: Span) -> List<Segment> {
+  start = max(span.start, layer.span.start)
+  end = min(span.end, layer.span.end)
+  if start >= end { return [Segment { span, layer: none }] }
+
+  var segments = List<Segment>()
+  if span.start < start {
+    add(edit segments, Span { start: span.start, end: start }, none)
+  }
+
+  add(edit segments, Span { start, end }, layer)
+  if end < span.end { add(edit segments, Span { start: end, end: span.end }, none) }
+  segments
+}
+
+// Merges two divisions of the same span, keeping the higher layer at each address.
+fn overlay(left: [Segment], right: [Segment], span: Span) -> List<Segment> {
+  var segments = List<Segment>(), start = span.start, i = 0, j = 0
+  while start < span.end {
+    end = min(left[i].span.end, right[j].span.end)
+    add(edit segments, Span { start, end }, higher(left[i].layer, right[j].layer))
+    if left[i].span.end == end { i += 1 }
+    if right[j].span.end == end { j += 1 }
+    start = end
+  }
+
+  segments
+}
+
+fn higher(left: Layer?, right: Layer?) -> Layer? {
+  a = left else return right
+  b = right else return left
+  if b.outranks(a) { right } else { left }
+}
+
+// Adds the span that comes next. It joins the last segment if that has the same layer, so that
+// windows which are hidden or gone leave no borders behind.
+fn add(edit segments: List<Segment>, span: Span, layer: Layer?) {
+  if edit segments.last() is some(last) and last.layer == layer {
+    last.span.end = span.end
+  } else {
+    segments.push(Segment { span, layer })
+  }
+}
