@@ -27,6 +27,17 @@ pub data Layer {
   is_read_only: Bool,
 }
 
+// One item of a backing array.
+pub data Cell { array: ArrayId, index: Int }
+
+// What an address resolves to.
+pub data Target { window: WindowId, cell: Cell, is_read_only: Bool }
+
+pub fn Layer.target(self, address: Int) -> Target {
+  cell = Cell { array: @array, index: @offset + (address - @span.start) % @period }
+  Target { window: @window, cell, is_read_only: @is_read_only }
+}
+
 // Addresses that are all won by one layer, or are all unmapped.
 pub data Segment { span: Span, layer: Layer? }
 
@@ -84,7 +95,7 @@ fn higher(left: Layer?, right: Layer?) -> Layer? {
 
 // Adds the span that comes next. It joins the last segment if that has the same layer, so that
 // windows which are hidden or gone leave no borders behind.
-fn add(edit segments: List<Segment>, span: Span, layer: Layer?) {
+pub fn add(edit segments: List<Segment>, span: Span, layer: Layer?) {
   if edit segments.last() is some(last) and last.layer == layer {
     last.span.end = span.end
   } else {
