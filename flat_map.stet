@@ -1,6 +1,20 @@
 // The whole space as a sorted list of segments, which is all that an access has to search.
 
-import ./segments { Layer, Segment, Span, add, flatten }
+import ./segments { ArrayId, Layer, Segment, Span, add, flatten }
+
+// Why an access was refused, and the first address that was at fault.
+pub type AccessError = unmapped(Int) | read_only(Int)
+
+pub AccessError is Shown {
+  fn text(self) -> Text {
+    match self {
+      :unmapped(address) => "address {address} is unmapped"
+      :read_only(address) => "address {address} is read-only"
+    }
+  }
+}
+
+pub type Access = reading | writing
 
 // The segments run from 0 to size with no gaps, since unmapped addresses have segments too.
 pub type FlatMap { pub readonly size: Int, pub readonly segments: List<Segment> }
@@ -21,6 +35,49 @@ pub fn FlatMap.find(self, address: Int) -> Int {
 
 pub fn FlatMap.layer_at(self, address: Int) -> read Layer? {
   if 0 <= address < @size { try @segments[@find(address)].layer } else { none }
+}
+
+// Divides a bulk access into pieces. It checks every address first, so a caller that has the pieces
+// can't be stopped halfway.
+pub fn FlatMap.divide(self, address: Int, count: Int, access: Access) -> Pieces fails AccessError {
+  require count >= 0
+
+  if count == 0 {
+    return Pieces { segments: @segments[..0], address, end: address }
+  }
+
+  if not 0 <= address < @size { fail :unmapped(address) }
+  segments = @segments[@find(address)..]
+  for segment in segments {
+    start = max(address, segment.span.start)
+    layer = segment.layer else fail :unmapped(start)
+    if access == :writing and layer.is_read_only { fail :read_only(start) }
+    if count <= segment.span.end - address {
+      return Pieces { segments, address, end: address + count }
+    }
+  }
+
+  fail :unmapped(@size)
+}
+
+// Cells that are next to each other both in their array and in the space.
+pub data Piece { array: ArrayId, index: Int, size: Int }
+
+// The pieces from address up to end. The first segment has that address.
+pub type Pieces { segments: [Segment], address: Int, end: Int }
+
+pub Pieces is Iterator {
+  // A piece stops at a border between segments, and where its window starts to repeat.
+  fn next(edit self) -> Piece? {
+    if @address == @end { return none }
+    segment = @segments[0]
+    layer = segment.layer else panic("divide found every address to be mapped")
+    cell = layer.target(@address).cell
+    size = min(min(@end, segment.span.end) - @address, layer.offset + layer.period - cell.index)
+    @address += size
+    if @address == segment.span.end { @segments = @segments[1..] }
+    Piece { array: cell.array, index: cell.index, size }
+  }
 }
 
 // Flattens one span again, given every layer that overlaps it.

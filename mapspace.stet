@@ -9,6 +9,7 @@ import ./flat_map { FlatMap }
 import ./layout { Layout }
 import ./segments
 
+pub type AccessError = flat_map.AccessError
 pub type ArrayId = segments.ArrayId
 pub type Cell = segments.Cell
 pub type MapError = layout.MapError
@@ -16,18 +17,6 @@ pub type Span = segments.Span
 pub type Target = segments.Target
 pub type Window = layout.Window
 pub type WindowId = segments.WindowId
-
-// Why an access was refused, and the first address that was at fault.
-pub type AccessError = unmapped(Int) | read_only(Int)
-
-pub AccessError is Shown {
-  fn text(self) -> Text {
-    match self {
-      :unmapped(address) => "address {address} is unmapped"
-      :read_only(address) => "address {address} is read-only"
-    }
-  }
-}
 
 // An address space whose cells are Ts. It owns its arrays. Use an id only with the space that it
 // came from, or with a later copy of that space.
@@ -68,6 +57,51 @@ pub fn Space.set(edit self, address: Int, take value: T) fails AccessError {
   target = @resolve(address) else fail :unmapped(address)
   if target.is_read_only { fail :read_only(address) }
   @arrays[target.cell.array.index][target.cell.index] = value
+}
+
+// Returns the values at `count` addresses in a row.
+pub fn Space.read(self, address: Int, count: Int) -> List<T> fails AccessError {
+  require count >= 0
+
+  pieces = @flat.divide(address, count, :reading)
+  var values = List<T>()
+  values.reserve(count)
+  for piece in pieces {
+    values.extend(@arrays[piece.array.index][piece.index..piece.index + piece.size])
+  }
+
+  values
+}
+
+// Fills a buffer with the values from an address on. If that fails, the buffer is left alone.
+pub fn Space.read_into(self, address: Int, edit buffer: [T]) fails AccessError {
+  var done = 0
+  for piece in @flat.divide(address, buffer.size, :reading) {
+    copy_cells(
+      @arrays[piece.array.index][piece.index..piece.index + piece.size],
+      edit buffer[done..done + piece.size],
+    )
+    done += piece.size
+  }
+}
+
+// Writes values from an address on, or fails and changes nothing. If two of the addresses are
+// mirrors of one cell, it keeps the later value.
+pub fn Space.write(edit self, address: Int, values: [T]) fails AccessError {
+  var done = 0
+  for piece in @flat.divide(address, values.size, :writing) {
+    copy_cells(
+      values[done..done + piece.size],
+      edit @arrays[piece.array.index][piece.index..piece.index + piece.size],
+    )
+    done += piece.size
+  }
+}
+
+fn copy_cells<T: Copy + Owned>(source: [T], edit destination: [T]) {
+  require source.size == destination.size
+
+  for i, value in source { destination[i] = value }
 }
 
 pub fn Space.map(edit self, window: Window) -> ignorable WindowId fails MapError {
