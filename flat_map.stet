@@ -1,5 +1,6 @@
 // The whole space as a sorted list of segments, which is all that an access has to search.
 
+import ./changes { differences }
 import ./segments { ArrayId, Layer, Segment, Span, add, flatten }
 
 // Why an access was refused, and the first address that was at fault.
@@ -80,8 +81,8 @@ pub Pieces is Iterator {
   }
 }
 
-// Flattens one span again, given every layer that overlaps it.
-pub fn FlatMap.update(edit self, span: Span, layers: [Layer]) {
+// Flattens one span again, given every layer that overlaps it. Returns what changed.
+pub fn FlatMap.update(edit self, span: Span, layers: [Layer]) -> List<Span> {
   require 0 <= span.start < span.end <= @size
 
   // The neighbors on both sides are replaced too, since they may join the new segments.
@@ -94,5 +95,9 @@ pub fn FlatMap.update(edit self, span: Span, layers: [Layer]) {
   if before.start < before.end { add(edit replacement, before, @segments[first].layer) }
   for segment in flatten(layers, span) { add(edit replacement, segment.span, segment.layer) }
   if after.start < after.end { add(edit replacement, after, @segments[last].layer) }
+
+  replaced = Span { start: before.start, end: after.end }
+  changed = differences(@segments[first..last + 1], replacement, replaced)
   @segments.replace_range(first, last + 1, replacement)
+  changed
 }

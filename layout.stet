@@ -19,7 +19,7 @@ pub data Window {
 }
 
 // Why a remapping was refused.
-pub type MapError = negative_size | outside_array | does_not_fit | unknown_array
+pub type MapError = negative_size | outside_array | does_not_fit | unknown_array | removed
 
 pub MapError is Shown {
   fn text(self) -> Text {
@@ -28,6 +28,7 @@ pub MapError is Shown {
       :outside_array => "the window shows cells that its array doesn't have"
       :does_not_fit => "it doesn't fit inside the space"
       :unknown_array => "the array isn't in this space"
+      :removed => "the window has been removed"
     }
   }
 }
@@ -62,6 +63,23 @@ pub fn Layout.add_window(edit self, window: PlacedWindow) -> WindowId {
   @next_serial += 1
   @windows[id] = window
   id
+}
+
+pub fn Layout.window(self, id: WindowId) -> edit PlacedWindow? { @windows.get(id) }
+
+// Returns the span that the window covered.
+pub fn Layout.remove(edit self, id: WindowId) -> Span fails MapError {
+  window = @windows.swap_remove(id) else fail :removed
+  window.placement.span
+}
+
+// Returns the spans that the window covered before, and covers now.
+pub fn Layout.move(edit self, id: WindowId, at: Int) -> (Span, Span) fails MapError {
+  edit window = @windows.get(id) else fail :removed
+  before = window.placement.span
+  after = fit(at, before.end - before.start, @size)
+  window.placement.span = after
+  (before, after)
 }
 
 // Returns a layer for each enabled window that overlaps a span.

@@ -6,7 +6,7 @@
 pub module
 
 import ./flat_map { FlatMap }
-import ./layout { Layout }
+import ./layout { Layout, Placement }
 import ./segments
 
 pub type AccessError = flat_map.AccessError
@@ -104,20 +104,77 @@ fn copy_cells<T: Copy + Owned>(source: [T], edit destination: [T]) {
   for i, value in source { destination[i] = value }
 }
 
-pub fn Space.map(edit self, window: Window) -> ignorable WindowId fails MapError {
+// Each remapping returns the spans in which `resolve` now gives a different answer. They're in
+// order, and no two of them touch. A remapping that fails changes nothing.
+
+pub data Mapped { window: WindowId, changed: List<Span> }
+
+pub fn Space.map(edit self, window: Window) -> ignorable Mapped fails MapError {
   placed = @layout.place(window)
-  @check_cells(window.array, window.offset, window.size)
+  check_cells(@arrays, window.array, window.offset, window.size)
   id = @layout.add_window(placed)
-  @refresh(placed.placement.span)
-  id
+  Mapped { window: id, changed: @refresh(placed.placement.span) }
 }
 
-fn Space.check_cells(self, array: ArrayId, offset: Int, count: Int) fails MapError {
-  cells = @arrays.get(array.index) else fail :unknown_array
+// Removes a window for good. Its array keeps its values.
+pub fn Space.unmap(edit self, id: WindowId) -> ignorable List<Span> fails MapError {
+  @refresh(@layout.remove(id))
+}
+
+// Makes a window show the same number of cells from somewhere else, in this array or another.
+pub fn Space.switch_bank(
+  edit self,
+  id: WindowId,
+  array: ArrayId,
+  offset: Int,
+) -> ignorable List<Span> fails MapError {
+  edit window = @layout.window(id) else fail :removed
+  check_cells(@arrays, array, offset, window.period)
+  window.array = array
+  window.offset = offset
+  @refresh(window.placement.span)
+}
+
+pub fn Space.move(edit self, id: WindowId, at: Int) -> ignorable List<Span> fails MapError {
+  (before, after) = @layout.move(id, at)
+  (low, high) = if before.start <= after.start { (before, after) } else { (after, before) }
+
+  // What lies between two distant places doesn't have to be flattened again.
+  if low.end < high.start { @refresh(low) + @refresh(high) } else { @refresh(low.hull(high)) }
+}
+
+pub fn Space.enable(edit self, id: WindowId) -> ignorable List<Span> fails MapError {
+  @adjust(id, (edit placement) => { placement.is_enabled = true })
+}
+
+pub fn Space.disable(edit self, id: WindowId) -> ignorable List<Span> fails MapError {
+  @adjust(id, (edit placement) => { placement.is_enabled = false })
+}
+
+pub fn Space.set_priority(edit self, id: WindowId, priority: i32) -> ignorable List<Span>
+    fails MapError {
+  @adjust(id, (edit placement) => { placement.priority = priority })
+}
+
+pub fn Space.set_read_only(edit self, id: WindowId, is_read_only: Bool) -> ignorable List<Span>
+    fails MapError {
+  @adjust(id, (edit placement) => { placement.is_read_only = is_read_only })
+}
+
+// Makes a change that leaves a window where it is.
+fn Space.adjust(edit self, id: WindowId, change: fn(edit Placement)) -> List<Span> fails MapError {
+  edit window = @layout.window(id) else fail :removed
+  change(edit window.placement)
+  @refresh(window.placement.span)
+}
+
+// Brings a span of the flat map up to date with the layout, and returns what changed.
+fn Space.refresh(edit self, span: Span) -> List<Span> {
+  if span.start < span.end { @flat.update(span, @layout.layers_in(span)) } else { [] }
+}
+
+fn check_cells<T: Copy + Owned>(arrays: [List<T>], array: ArrayId, offset: Int, count: Int)
+    fails MapError {
+  cells = arrays.get(array.index) else fail :unknown_array
   if offset < 0 or offset > cells.size - count { fail :outside_array }
-}
-
-// Brings a span of the flat map up to date with the layout.
-fn Space.refresh(edit self, span: Span) {
-  if span.start < span.end { @flat.update(span, @layout.layers_in(span)) }
 }

@@ -7,6 +7,11 @@ pub fn Span.has(self, address: Int) -> Bool { @start <= address < @end }
 
 pub fn Span.overlaps(self, other: Span) -> Bool { @start < other.end and other.start < @end }
 
+// The smallest span that has both.
+pub fn Span.hull(self, other: Span) -> Span {
+  Span { start: min(@start, other.start), end: max(@end, other.end) }
+}
+
 pub type ArrayId { internal index: Size }
 
 // A serial number is never used twice in one space, and later windows have higher ones.

@@ -7,3 +7,5 @@ pub fn add_text(edit space: Space<u8>, text: Str) -> ArrayId { space.add_array(c
 pub fn picture(space: Space<u8>) -> Text {
   List.filled_by(space.size(), address => space.get(address) else '.').into_text_lossy()
 }
+
+pub fn bounds(spans: [Span]) -> List<(Int, Int)> { spans.map(span => (span.start, span.end)) }

@@ -35,7 +35,7 @@ test "a write to a read-only window doesn't fall through to the one below" {
   ram = add_text(edit space, "ab")
   rom = add_text(edit space, "R")
   space.map(Window { array: ram, at: 0, size: 2 })
-  window = space.map(Window { array: rom, at: 1, size: 1, is_read_only: true })
+  window = space.map(Window { array: rom, at: 1, size: 1, is_read_only: true }).window
   expect space.resolve(1)
     == Target { window, cell: Cell { array: rom, index: 0 }, is_read_only: true }
   expect space.set(1, 'X') fails :read_only(1)

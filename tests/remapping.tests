@@ -1,0 +1,65 @@
+import mapspace { Space, Window }
+import ./helpers { add_text, bounds, picture }
+
+test "a bank switch affects only the addresses where its window shows" {
+  var space = Space<u8>.new(6)
+  rom = add_text(edit space, "abcdefgh")
+  patch = add_text(edit space, "WXYZ")
+  space.map(Window { array: patch, at: 2, size: 1, priority: 1 })
+  mapped = space.map(Window { array: rom, at: 1, size: 4 })
+  expect bounds(mapped.changed) == [(1, 2), (3, 5)]
+
+  bank = mapped.window
+  expect bounds(space.switch_bank(bank, rom, 4)) == [(1, 2), (3, 5)]
+  expect picture(space) == ".eWgh."
+  expect space.switch_bank(bank, rom, 4).is_empty()
+  expect space.switch_bank(bank, rom, each(-1, 5, Int.max_value())) fails :outside_array
+  expect picture(space) == ".eWgh."
+  space.switch_bank(bank, patch, 0)
+  expect picture(space) == ".WWYZ."
+}
+
+test "disabling, lowering or removing a window uncovers the one below" {
+  var space = Space<u8>.new(4)
+  space.map(Window { array: add_text(edit space, "abc"), at: 0, size: 3 })
+  top = space.map(Window { array: add_text(edit space, "XY"), at: 2, size: 2 }).window
+  expect bounds(space.disable(top)) == [(2, 4)] and picture(space) == "abc."
+  expect space.disable(top).is_empty()
+  expect bounds(space.enable(top)) == [(2, 4)] and picture(space) == "abXY"
+  expect bounds(space.set_priority(top, -1)) == [(2, 3)] and picture(space) == "abcY"
+  expect bounds(space.unmap(top)) == [(3, 4)] and picture(space) == "abc."
+}
+
+test "a window can be protected from writes, and opened again" {
+  var space = Space<u8>.new(2)
+  ram = space.map(Window { array: add_text(edit space, "ab"), at: 0, size: 2 }).window
+  expect bounds(space.set_read_only(ram, true)) == [(0, 2)]
+  expect space.set(0, 'X') fails :read_only(0)
+  space.set_read_only(ram, false)
+  space.set(0, 'X')
+  expect picture(space) == "Xb"
+}
+
+test "a move lists both places, apart from addresses that still reach the same cell" {
+  var space = Space<u8>.new(12)
+  id = space.map(Window { array: add_text(edit space, "ab"), at: 0, size: 2, repeats: 2 }).window
+  expect bounds(space.move(id, 2)) == [(0, 2), (4, 6)]
+  expect bounds(space.move(id, 3)) == [(2, 7)]
+  expect bounds(space.move(id, 7)) == [(3, 11)]
+  expect bounds(space.move(id, 0)) == [(0, 4), (7, 11)]
+  expect space.move(id, each(-1, 9, Int.max_value())) fails :does_not_fit
+  expect picture(space) == "abab........"
+}
+
+test "a removed window's id never refers to a later window" {
+  var space = Space<u8>.new(2)
+  window = Window { array: add_text(edit space, "ab"), at: 0, size: 2 }
+  gone = space.map(window).window
+  space.unmap(gone)
+  space.map(window)
+  expect space.unmap(gone) fails :removed
+  expect space.disable(gone) fails :removed
+  expect space.move(gone, 0) fails :removed
+  expect space.switch_bank(gone, window.array, 0) fails :removed
+  expect picture(space) == "ab"
+}
