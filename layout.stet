@@ -1,6 +1,6 @@
-// The windows as the user placed them, before they're flattened.
+// The windows and groups as the user placed them, before they're flattened.
 
-import ./segments { ArrayId, Layer, Span, WindowId }
+import ./segments { ArrayId, GroupId, Layer, Span, WindowId }
 
 // Shows `size` cells of an array, starting with the one at `offset`, at the addresses from `at` on.
 pub data Window {
@@ -18,6 +18,30 @@ pub data Window {
   is_enabled: Bool = true,
 }
 
+// A range that holds windows and other groups, so that they can be changed together. Their
+// addresses count from the group's, and its priority is added to theirs. If it's read-only or
+// disabled, so is all that it holds. It hides nothing where it has no window.
+pub data Group {
+  at: Int,
+  size: Int,
+  priority: i32 = 0,
+  is_read_only: Bool = false,
+  is_enabled: Bool = true,
+}
+
+pub type Member = window(WindowId) | group(GroupId)
+
+// The id of a window or of a group.
+pub trait Mapping { member(self) -> Member }
+
+pub WindowId is Mapping {
+  fn member(self) -> Member { :window(self) }
+}
+
+pub GroupId is Mapping {
+  fn member(self) -> Member { :group(self) }
+}
+
 // Why a remapping was refused.
 pub type MapError = negative_size | outside_array | does_not_fit | unknown_array | removed
 
@@ -26,77 +50,177 @@ pub MapError is Shown {
     match self {
       :negative_size => "a size or a number of repeats is negative"
       :outside_array => "the window shows cells that its array doesn't have"
-      :does_not_fit => "it doesn't fit inside the space"
+      :does_not_fit => "it doesn't fit inside its group or the space"
       :unknown_array => "the array isn't in this space"
-      :removed => "the window has been removed"
+      :removed => "the window or the group has been removed"
     }
   }
 }
 
-// The span includes all of a window's repeats.
+// The span counts from the start of the enclosing group, and includes all of a window's repeats.
 pub data Placement { span: Span, priority: i32, is_read_only: Bool, is_enabled: Bool }
 
 pub data PlacedWindow { placement: Placement, array: ArrayId, offset: Int, period: Int }
 
-pub type Layout { size: Int, windows: Map<WindowId, PlacedWindow>, next_serial: Int }
-
-pub fn Layout.new(size: Int) -> Layout { Layout { size, windows: Map(), next_serial: 0 } }
-
-// Checks that a window fits, without adding it.
-pub fn Layout.place(self, window: Window) -> PlacedWindow fails MapError {
-  Window { array, at, size, offset, repeats, priority, is_read_only, is_enabled } = window
-  if size < 0 or repeats < 0 { fail :negative_size }
-  extent = size.checked_mul(repeats) else fail :does_not_fit
-  span = fit(at, extent, @size)
-  placement = Placement { span, priority, is_read_only, is_enabled }
-  PlacedWindow { placement, array, offset, period: size }
+type PlacedGroup {
+  placement: Placement,
+  parent: GroupId?,
+  windows: Map<WindowId, PlacedWindow> = Map(),
+  groups: Set<GroupId> = Set(),
 }
 
-fn fit(at: Int, size: Int, room: Int) -> Span fails MapError {
+// The group that is the whole space. It's the only one with no parent.
+pub const top = GroupId { serial: 0 }
+
+// Every member fits inside its group, so adding up nested addresses can't overflow.
+pub type Layout { groups: Map<GroupId, PlacedGroup>, next_serial: Int }
+
+pub fn Layout.new(size: Int) -> Layout {
+  span = Span { start: 0, end: size }
+  placement = Placement { span, priority: 0, is_read_only: false, is_enabled: true }
+  Layout { groups: Map.of_pairs([(top, PlacedGroup { placement, parent: none })]), next_serial: 1 }
+}
+
+// For an id that the layout itself holds, or that has been checked.
+fn Layout.group(self, id: GroupId) -> edit PlacedGroup {
+  @groups.get(id) else panic("a group is removed together with every link to it")
+}
+
+pub fn Layout.window(self, id: WindowId) -> edit PlacedWindow? {
+  edit group = try @groups.get(id.group)
+  group.windows.get(id)
+}
+
+pub fn Layout.placement(self, member: Member) -> edit Placement? {
+  match member {
+    :window(id) => (try @window(id)).placement
+    :group(id) => (try @groups.get(id)).placement
+  }
+}
+
+fn Layout.parent(self, member: Member) -> GroupId {
+  match member {
+    :window(id) => id.group
+    :group(id) => @group(id).parent else panic("the top group's id is never handed out")
+  }
+}
+
+// Returns the addresses that a member takes up in the whole space.
+pub fn Layout.span_of(self, member: Member) -> Span fails MapError {
+  placement = @placement(member) else fail :removed
+  var span = placement.span, enclosing: GroupId? = @parent(member)
+  while enclosing is some(id) {
+    group = @group(id)
+    span = span.shifted(group.placement.span.start)
+    enclosing = group.parent
+  }
+
+  span
+}
+
+// Returns the span that something would take up in a group, if it fits.
+fn Layout.fit(self, at: Int, size: Int, into: GroupId) -> Span fails MapError {
+  group = @groups.get(into) else fail :removed
   if size < 0 { fail :negative_size }
-  if at < 0 or at > room - size { fail :does_not_fit }
+  if at < 0 or at > group.placement.span.size() - size { fail :does_not_fit }
   Span { start: at, end: at + size }
 }
 
-pub fn Layout.add_window(edit self, window: PlacedWindow) -> WindowId {
-  id = WindowId { serial: @next_serial }
+// Checks that a window fits, without adding it.
+pub fn Layout.place(self, window: Window, into: GroupId) -> PlacedWindow fails MapError {
+  Window { array, at, size, offset, repeats, priority, is_read_only, is_enabled } = window
+  if size < 0 or repeats < 0 { fail :negative_size }
+  extent = size.checked_mul(repeats) else fail :does_not_fit
+  placement = Placement { span: @fit(at, extent, into), priority, is_read_only, is_enabled }
+  PlacedWindow { placement, array, offset, period: size }
+}
+
+// Adds a window that `place` returned for the same group.
+pub fn Layout.add_window(edit self, window: PlacedWindow, into: GroupId) -> WindowId {
+  id = WindowId { serial: @next_serial, group: into }
   @next_serial += 1
-  @windows[id] = window
+  @group(into).windows[id] = window
   id
 }
 
-pub fn Layout.window(self, id: WindowId) -> edit PlacedWindow? { @windows.get(id) }
-
-// Returns the span that the window covered.
-pub fn Layout.remove(edit self, id: WindowId) -> Span fails MapError {
-  window = @windows.swap_remove(id) else fail :removed
-  window.placement.span
+pub fn Layout.add_group(edit self, group: Group, into: GroupId) -> GroupId fails MapError {
+  Group { at, size, priority, is_read_only, is_enabled } = group
+  placement = Placement { span: @fit(at, size, into), priority, is_read_only, is_enabled }
+  id = GroupId { serial: @next_serial }
+  @next_serial += 1
+  @groups[id] = PlacedGroup { placement, parent: into }
+  @group(into).groups.add(id)
+  id
 }
 
-// Returns the spans that the window covered before, and covers now.
-pub fn Layout.move(edit self, id: WindowId, at: Int) -> (Span, Span) fails MapError {
-  edit window = @windows.get(id) else fail :removed
-  before = window.placement.span
-  after = fit(at, before.end - before.start, @size)
-  window.placement.span = after
-  (before, after)
+// Returns the addresses that the member took up.
+pub fn Layout.remove(edit self, member: Member) -> Span fails MapError {
+  span = @span_of(member)
+  parent = @parent(member)
+  match member {
+    :window(id) => _ = @group(parent).windows.swap_remove(id)
+    :group(id) => {
+      _ = @group(parent).groups.swap_remove(id)
+      var pending: List<GroupId> = [id]
+      while pending.pop() is some(next) {
+        for inner in @group(next).groups { pending.push(inner) }
+        _ = @groups.swap_remove(next)
+      }
+    }
+  }
+
+  span
 }
 
-// Returns a layer for each enabled window that overlaps a span.
+// Returns the addresses that the member took up before, and those that it takes up now.
+pub fn Layout.move(edit self, member: Member, at: Int) -> (Span, Span) fails MapError {
+  before = @span_of(member)
+  span = @fit(at, before.size(), @parent(member))
+  edit placement = @placement(member) else fail :removed
+  distance = at - placement.span.start
+  placement.span = span
+  (before, before.shifted(distance))
+}
+
+// What a member inherits from the groups around it.
+data Frame { start: Int, priority: Int, is_read_only: Bool }
+
+fn Frame.shows(self, placement: Placement, span: Span) -> Bool {
+  placement.span.shifted(@start).overlaps(span) and placement.is_enabled
+}
+
+fn Frame.enter(self, placement: Placement) -> Frame {
+  Frame {
+    start: @start + placement.span.start,
+    priority: @priority + placement.priority,
+    is_read_only: @is_read_only or placement.is_read_only,
+  }
+}
+
+fn Frame.layer(self, id: WindowId, window: PlacedWindow) -> Layer {
+  PlacedWindow { placement, array, offset, period } = window
+  Frame { priority, is_read_only, .. } = @enter(placement)
+  span = placement.span.shifted(@start)
+  Layer { window: id, span, priority, array, offset, period, is_read_only }
+}
+
+// Returns a layer for each enabled window that overlaps a span. It doesn't recurse, so groups can
+// be nested to any depth.
 pub fn Layout.layers_in(self, span: Span) -> List<Layer> {
   var layers = List<Layer>()
-  for id, window in @windows {
-    placement = window.placement
-    if not placement.span.overlaps(span) or not placement.is_enabled { continue }
-    layers.push(Layer {
-      window: id,
-      span: placement.span,
-      priority: placement.priority,
-      array: window.array,
-      offset: window.offset,
-      period: window.period,
-      is_read_only: placement.is_read_only,
-    })
+  var pending: List<(GroupId, Frame)> = [
+    (top, Frame { start: 0, priority: 0, is_read_only: false }),
+  ]
+  while pending.pop() is some((group_id, frame)) {
+    group = @group(group_id)
+    for id, window in group.windows {
+      if frame.shows(window.placement, span) { layers.push(frame.layer(id, window)) }
+    }
+
+    for id in group.groups {
+      placement = @group(id).placement
+      if frame.shows(placement, span) { pending.push((id, frame.enter(placement))) }
+    }
   }
 
   layers

@@ -6,13 +6,16 @@
 pub module
 
 import ./flat_map { FlatMap }
-import ./layout { Layout, Placement }
+import ./layout { Layout, Member, Placement, top }
 import ./segments
 
 pub type AccessError = flat_map.AccessError
 pub type ArrayId = segments.ArrayId
 pub type Cell = segments.Cell
+pub type Group = layout.Group
+pub type GroupId = segments.GroupId
 pub type MapError = layout.MapError
+pub trait Mapping = layout.Mapping
 pub type Span = segments.Span
 pub type Target = segments.Target
 pub type Window = layout.Window
@@ -109,16 +112,23 @@ fn copy_cells<T: Copy + Owned>(source: [T], edit destination: [T]) {
 
 pub data Mapped { window: WindowId, changed: List<Span> }
 
-pub fn Space.map(edit self, window: Window) -> ignorable Mapped fails MapError {
-  placed = @layout.place(window)
+// Adds a window to a group, or else to the space itself.
+pub fn Space.map(edit self, window: Window, into: GroupId? = none) -> ignorable Mapped
+    fails MapError {
+  placed = @layout.place(window, into else top)
   check_cells(@arrays, window.array, window.offset, window.size)
-  id = @layout.add_window(placed)
-  Mapped { window: id, changed: @refresh(placed.placement.span) }
+  id = @layout.add_window(placed, into else top)
+  Mapped { window: id, changed: @refresh(@layout.span_of(:window(id))) }
 }
 
-// Removes a window for good. Its array keeps its values.
-pub fn Space.unmap(edit self, id: WindowId) -> ignorable List<Span> fails MapError {
-  @refresh(@layout.remove(id))
+// Adds an empty group, which affects no address.
+pub fn Space.add_group(edit self, group: Group, into: GroupId? = none) -> GroupId fails MapError {
+  @layout.add_group(group, into else top)
+}
+
+// Removes a window for good, or a group and all that it holds. The arrays keep their values.
+pub fn Space.unmap(edit self, id: any Mapping) -> ignorable List<Span> fails MapError {
+  @refresh(@layout.remove(id.member()))
 }
 
 // Makes a window show the same number of cells from somewhere else, in this array or another.
@@ -132,40 +142,42 @@ pub fn Space.switch_bank(
   check_cells(@arrays, array, offset, window.period)
   window.array = array
   window.offset = offset
-  @refresh(window.placement.span)
+  @refresh(@layout.span_of(:window(id)))
 }
 
-pub fn Space.move(edit self, id: WindowId, at: Int) -> ignorable List<Span> fails MapError {
-  (before, after) = @layout.move(id, at)
+// Moves a window or a group to another address in the group that holds it.
+pub fn Space.move(edit self, id: any Mapping, at: Int) -> ignorable List<Span> fails MapError {
+  (before, after) = @layout.move(id.member(), at)
   (low, high) = if before.start <= after.start { (before, after) } else { (after, before) }
 
   // What lies between two distant places doesn't have to be flattened again.
   if low.end < high.start { @refresh(low) + @refresh(high) } else { @refresh(low.hull(high)) }
 }
 
-pub fn Space.enable(edit self, id: WindowId) -> ignorable List<Span> fails MapError {
-  @adjust(id, (edit placement) => { placement.is_enabled = true })
+pub fn Space.enable(edit self, id: any Mapping) -> ignorable List<Span> fails MapError {
+  @adjust(id.member(), (edit placement) => { placement.is_enabled = true })
 }
 
-pub fn Space.disable(edit self, id: WindowId) -> ignorable List<Span> fails MapError {
-  @adjust(id, (edit placement) => { placement.is_enabled = false })
+pub fn Space.disable(edit self, id: any Mapping) -> ignorable List<Span> fails MapError {
+  @adjust(id.member(), (edit placement) => { placement.is_enabled = false })
 }
 
-pub fn Space.set_priority(edit self, id: WindowId, priority: i32) -> ignorable List<Span>
+pub fn Space.set_priority(edit self, id: any Mapping, priority: i32) -> ignorable List<Span>
     fails MapError {
-  @adjust(id, (edit placement) => { placement.priority = priority })
+  @adjust(id.member(), (edit placement) => { placement.priority = priority })
 }
 
-pub fn Space.set_read_only(edit self, id: WindowId, is_read_only: Bool) -> ignorable List<Span>
+pub fn Space.set_read_only(edit self, id: any Mapping, is_read_only: Bool) -> ignorable List<Span>
     fails MapError {
-  @adjust(id, (edit placement) => { placement.is_read_only = is_read_only })
+  @adjust(id.member(), (edit placement) => { placement.is_read_only = is_read_only })
 }
 
-// Makes a change that leaves a window where it is.
-fn Space.adjust(edit self, id: WindowId, change: fn(edit Placement)) -> List<Span> fails MapError {
-  edit window = @layout.window(id) else fail :removed
-  change(edit window.placement)
-  @refresh(window.placement.span)
+// Makes a change that leaves a member where it is.
+fn Space.adjust(edit self, member: Member, change: fn(edit Placement)) -> List<Span>
+    fails MapError {
+  edit placement = @layout.placement(member) else fail :removed
+  change(edit placement)
+  @refresh(@layout.span_of(member))
 }
 
 // Brings a span of the flat map up to date with the layout, and returns what changed.

@@ -3,9 +3,15 @@
 // The addresses from start up to end, which is left out.
 pub data Span { start: Int, end: Int }
 
+pub fn Span.size(self) -> Int { @end - @start }
+
 pub fn Span.has(self, address: Int) -> Bool { @start <= address < @end }
 
 pub fn Span.overlaps(self, other: Span) -> Bool { @start < other.end and other.start < @end }
+
+pub fn Span.shifted(self, distance: Int) -> Span {
+  Span { start: @start + distance, end: @end + distance }
+}
 
 // The smallest span that has both.
 pub fn Span.hull(self, other: Span) -> Span {
@@ -15,10 +21,12 @@ pub fn Span.hull(self, other: Span) -> Span {
 pub type ArrayId { internal index: Size }
 
 // A serial number is never used twice in one space, and later windows have higher ones.
-pub type WindowId { internal serial: Int }
+pub type WindowId { internal serial: Int, internal group: GroupId }
+pub type GroupId { internal serial: Int }
 
 pub ArrayId is Equal
 pub WindowId is Equal
+pub GroupId is Equal
 
 // An enabled window, at its place in the whole space. It shows the `period` cells from `offset`
 // over and over, so its repeats cost nothing.

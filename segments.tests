@@ -1,6 +1,6 @@
 fn layer(serial: Int, start: Int, end: Int, priority: Int) -> Layer {
   Layer {
-    window: WindowId { serial },
+    window: WindowId { serial, group: GroupId { serial: 0 } },
     span: Span { start, end },
     priority,
     array: ArrayId { index: 0 },
