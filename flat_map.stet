@@ -1,7 +1,7 @@
 // The whole space as a sorted list of segments, which is all that an access has to search.
 
 import ./changes { differences }
-import ./segments { ArrayId, Layer, Segment, Span, add, flatten }
+import ./segments { ArrayId, Cell, Layer, Segment, Span, add, flatten }
 
 // Why an access was refused, and the first address that was at fault.
 pub type AccessError = unmapped(Int) | read_only(Int)
@@ -78,6 +78,35 @@ pub Pieces is Iterator {
     @address += size
     if @address == segment.span.end { @segments = @segments[1..] }
     Piece { array: cell.array, index: cell.index, size }
+  }
+}
+
+// Returns the first address from `start` on that reaches a cell.
+fn FlatMap.next_address(self, cell: Cell, start: Int) -> Int? {
+  require start >= 0
+
+  if start >= @size { return none }
+  for segment in @segments[@find(start)..] {
+    layer = segment.layer else continue
+    span = Span { start: max(start, segment.span.start), end: segment.span.end }
+    if layer.first_address(cell, span) is some(address) { return address }
+  }
+
+  none
+}
+
+// The addresses that reach a cell, from `start` on.
+pub type Addresses { flat: read FlatMap, cell: Cell, start: Int }
+
+pub fn FlatMap.addresses_of(self, cell: Cell) -> Addresses {
+  Addresses { flat: self, cell, start: 0 }
+}
+
+pub Addresses is Iterator {
+  fn next(edit self) -> Int? {
+    address = try @flat.next_address(@cell, @start)
+    @start = address + 1
+    address
   }
 }
 

@@ -10,6 +10,7 @@ import ./layout { Layout, Member, Placement, top }
 import ./segments
 
 pub type AccessError = flat_map.AccessError
+pub type Addresses = flat_map.Addresses
 pub type ArrayId = segments.ArrayId
 pub type Cell = segments.Cell
 pub type Group = layout.Group
@@ -48,6 +49,21 @@ pub fn Space.array(self, id: ArrayId) -> edit [T] { @arrays[id.index][..] }
 pub fn Space.resolve(self, address: Int) -> Target? {
   layer = try @flat.layer_at(address)
   layer.target(address)
+}
+
+// Yields every address that reaches a cell, in ascending order. It's an iterator because a cell
+// that repeats can have more addresses than would fit in memory.
+pub fn Space.addresses_of(self, cell: Cell) -> Addresses { @flat.addresses_of(cell) }
+
+// A longest run of addresses that one window wins.
+pub data Region { span: Span, window: WindowId, is_read_only: Bool }
+
+// Returns the flattened map, in ascending order. Addresses in no region are unmapped.
+pub fn Space.regions(self) -> List<Region> {
+  @flat.segments.filter_map(segment => {
+    layer = try segment.layer
+    Region { span: segment.span, window: layer.window, is_read_only: layer.is_read_only }
+  })
 }
 
 // Returns the value at an address, or none if it's unmapped.

@@ -51,6 +51,14 @@ pub fn Layer.target(self, address: Int) -> Target {
   Target { window: @window, cell, is_read_only: @is_read_only }
 }
 
+// Returns the first address in a part of the layer's span that reaches a cell.
+pub fn Layer.first_address(self, cell: Cell, span: Span) -> Int? {
+  if cell.array != @array or not @offset <= cell.index < @offset + @period { return none }
+  ahead = cell.index - @target(span.start).cell.index
+  distance = if ahead < 0 { ahead + @period } else { ahead }
+  if distance < span.size() { span.start + distance } else { none }
+}
+
 // Addresses that are all won by one layer, or are all unmapped.
 pub data Segment { span: Span, layer: Layer? }
 
