@@ -6,7 +6,7 @@
 pub module
 
 import ./flat_map { FlatMap }
-import ./layout { Layout, Member, Placement, top }
+import ./layout { Layout, Member, PlacedWindow, Placement, top }
 import ./segments
 
 pub type AccessError = flat_map.AccessError
@@ -131,10 +131,35 @@ pub data Mapped { window: WindowId, changed: List<Span> }
 // Adds a window to a group, or else to the space itself.
 pub fn Space.map(edit self, window: Window, into: GroupId? = none) -> ignorable Mapped
     fails MapError {
-  placed = @layout.place(window, into else top)
-  check_cells(@arrays, window.array, window.offset, window.size)
-  id = @layout.add_window(placed, into else top)
+  group = into else top
+  id = @layout.add_window(@place(window, group), group)
   Mapped { window: id, changed: @refresh(@layout.span_of(:window(id))) }
+}
+
+pub data MappedAll { windows: List<WindowId>, changed: List<Span> }
+
+// Adds windows in order, as one remapping, or fails and adds none. It flattens only once, so for
+// thousands of windows it's far faster than calling `map` for each.
+pub fn Space.map_all(edit self, windows: [Window], into: GroupId? = none) -> ignorable MappedAll
+    fails MapError {
+  group = into else top
+  placed = windows.map(window => @place(window, group))
+  var ids = List<WindowId>(), covered: Span? = none
+  for window in placed {
+    id = @layout.add_window(window, group)
+    ids.push(id)
+    span = @layout.span_of(:window(id))
+    covered = span.hull(covered else span)
+  }
+
+  MappedAll { windows: ids, changed: if covered is some(span) { @refresh(span) } else { [] } }
+}
+
+// Checks that a window fits both its group and its array, without adding it.
+fn Space.place(self, window: Window, into: GroupId) -> PlacedWindow fails MapError {
+  placed = @layout.place(window, into)
+  check_cells(@arrays, window.array, window.offset, window.size)
+  placed
 }
 
 // Adds an empty group, which affects no address.

@@ -1,4 +1,4 @@
-import mapspace { Space, Window }
+import mapspace { Group, Space, Window }
 import ./helpers { add_text, bounds, picture }
 
 test "a bank switch affects only the addresses where its window shows" {
@@ -62,4 +62,25 @@ test "a removed window's id never refers to a later window" {
   expect space.move(gone, 0) fails :removed
   expect space.switch_bank(gone, window.array, 0) fails :removed
   expect picture(space) == "ab"
+}
+
+test "a batch of windows is one remapping, in which later ones win ties" {
+  var space = Space<u8>.new(10)
+  array = add_text(edit space, "abcd")
+  group = space.add_group(Group { at: 1, size: 9 })
+  windows = [7, 0, 1].map(at => Window { array, at, size: 2 })
+  mapped = space.map_all(windows, into: group)
+  expect bounds(mapped.changed) == [(1, 4), (8, 10)] and picture(space) == ".aab....ab"
+  expect [8, 1, 2].map(at => space.resolve(at)?.window else panic("mapped")) == mapped.windows
+  expect space.map_all([]).changed.is_empty()
+}
+
+test "a batch with a bad window adds none" {
+  var space = Space<u8>.new(4)
+  good = Window { array: add_text(edit space, "ab"), at: 0, size: 2 }
+  expect space.map_all([good, Window { ..good, offset: 1 }]) fails :outside_array
+
+  // This flattens the whole space again, so it would show a window that had been left behind.
+  space.unmap(space.map(Window { ..good, repeats: 2 }).window)
+  expect picture(space) == "...."
 }
