@@ -72,6 +72,7 @@ fn Layer.outranks(self, other: Layer) -> Bool {
 // n log n steps for n layers.
 pub fn flatten(layers: [Layer], span: Span) -> List<Segment> {
   require span.start < span.end
+  claim terminates
 
   if layers.is_empty() { return [Segment { span, layer: none }] }
   if layers.size == 1 { return flatten_one(layers[0], span) }
