@@ -1,7 +1,10 @@
 // The whole space as a sorted list of segments, which is all that an access has to search.
 
 import ./changes { differences }
-import ./segments { ArrayId, Cell, Layer, Segment, Span, add, flatten }
+import ./segments {
+  ArrayId, Cell, Layer, Segment, Span, add, flatten, has_at, layer_at, layer_throughout, splice,
+  tiles, wins,
+}
 
 // Why an access was refused, and the first address that was at fault.
 pub type AccessError = unmapped(Int) | read_only(Int)
@@ -19,9 +22,11 @@ pub type Access = reading | writing
 
 // The segments run from 0 to size with no gaps, since unmapped addresses have segments too.
 pub type FlatMap { pub readonly size: Int, pub readonly segments: List<Segment> }
+  claim tiles(@segments, Span { start: 0, end: @size })
 
 pub fn FlatMap.new(size: Int) -> FlatMap {
   require size >= 0
+  claim result.size == size and every address: Int { result.layer_at(address) is none }
 
   span = Span { start: 0, end: size }
   FlatMap { size, segments: if size == 0 { [] } else { [Segment { span, layer: none }] } }
@@ -30,11 +35,14 @@ pub fn FlatMap.new(size: Int) -> FlatMap {
 // Returns the index of the segment that has an address.
 pub fn FlatMap.find(self, address: Int) -> Int {
   require 0 <= address < @size
+  claim has_at(@segments, result, address)
 
   @segments.partition_point(segment => segment.span.end <= address)
 }
 
 pub fn FlatMap.layer_at(self, address: Int) -> read Layer? {
+  claim result == layer_at(@segments, address)
+
   if 0 <= address < @size { try @segments[@find(address)].layer } else { none }
 }
 
@@ -113,6 +121,14 @@ pub Addresses is Iterator {
 // Flattens one span again, given every layer that overlaps it. Returns what changed.
 pub fn FlatMap.update(edit self, span: Span, layers: [Layer]) -> List<Span> {
   require 0 <= span.start < span.end <= @size
+  claim @size == old @size
+  claim every address: Int {
+    if span.has(address) {
+      wins(layer_at(@segments, address), layers, address)
+    } else {
+      layer_at(@segments, address) == layer_at(old @segments, address)
+    }
+  }
 
   // The neighbors on both sides are replaced too, since they may join the new segments.
   first = @find(max(span.start - 1, 0))
@@ -122,11 +138,27 @@ pub fn FlatMap.update(edit self, span: Span, layers: [Layer]) -> List<Span> {
 
   var replacement = List<Segment>()
   if before.start < before.end { add(edit replacement, before, @segments[first].layer) }
-  for segment in flatten(layers, span) { add(edit replacement, segment.span, segment.layer) }
+  fresh = flatten(layers, span)
+  proof layer_throughout(@segments, Span { start: 0, end: @size }, first)
+  proof layer_throughout(@segments, Span { start: 0, end: @size }, last)
+  for i, segment in fresh {
+    spec end = if i == 0 { span.start } else { fresh[i - 1].span.end }
+
+    invariant tiles(replacement, Span { start: before.start, end })
+    invariant every address in before.start..end {
+      layer_at(replacement, address)
+        == layer_at(if address < span.start { @segments } else { fresh }, address)
+    }
+
+    proof layer_throughout(fresh, span, i)
+    add(edit replacement, segment.span, segment.layer)
+  }
+
   if after.start < after.end { add(edit replacement, after, @segments[last].layer) }
 
   replaced = Span { start: before.start, end: after.end }
   changed = differences(@segments[first..last + 1], replacement, replaced)
+  proof splice(@segments, @size, first, last + 1, replacement)
   @segments.replace_range(first, last + 1, replacement)
   changed
 }

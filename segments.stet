@@ -1,5 +1,7 @@
 // Flattens windows that overlap into segments that don't.
 
+part proofs/segments
+
 // The addresses from start up to end, which is left out.
 pub data Span { start: Int, end: Int }
 
@@ -70,9 +72,12 @@ fn Layer.outranks(self, other: Layer) -> Bool {
 
 // Divides a span into segments, each with the layer that wins there. Like a merge sort, it takes
 // n log n steps for n layers.
+// allow(deep-input): each level halves the layers.
 pub fn flatten(layers: [Layer], span: Span) -> List<Segment> {
   require span.start < span.end
   claim terminates
+  claim tiles(result, span)
+  claim every address in span.start..span.end { wins(layer_at(result, address), layers, address) }
 
   if layers.is_empty() { return [Segment { span, layer: none }] }
   if layers.size == 1 { return flatten_one(layers[0], span) }
@@ -81,6 +86,12 @@ pub fn flatten(layers: [Layer], span: Span) -> List<Segment> {
 }
 
 fn flatten_one(layer: Layer, span: Span) -> List<Segment> {
+  proved require span.start < span.end
+  claim tiles(result, span)
+  claim every address in span.start..span.end {
+    layer_at(result, address) == if layer.span.has(address) { some(layer) } else { none }
+  }
+
   start = max(span.start, layer.span.start)
   end = min(span.end, layer.span.end)
   if start >= end { return [Segment { span, layer: none }] }
@@ -97,8 +108,23 @@ fn flatten_one(layer: Layer, span: Span) -> List<Segment> {
 
 // Merges two divisions of the same span, keeping the higher layer at each address.
 fn overlay(left: [Segment], right: [Segment], span: Span) -> List<Segment> {
+  proved require tiles(left, span) and tiles(right, span)
+  claim tiles(result, span)
+  claim every address in span.start..span.end {
+    layer_at(result, address) == higher(layer_at(left, address), layer_at(right, address))
+  }
+
   var segments = List<Segment>(), start = span.start, i = 0, j = 0
   while start < span.end {
+    decreases span.end - start
+    invariant tiles(segments, Span { start: span.start, end: start }) and start <= span.end
+    invariant start == span.end or (has_at(left, i, start) and has_at(right, j, start))
+    invariant every address in span.start..start {
+      layer_at(segments, address) == higher(layer_at(left, address), layer_at(right, address))
+    }
+
+    proof layer_throughout(left, span, i)
+    proof layer_throughout(right, span, j)
     end = min(left[i].span.end, right[j].span.end)
     add(edit segments, Span { start, end }, higher(left[i].layer, right[j].layer))
     if left[i].span.end == end { i += 1 }
@@ -118,9 +144,52 @@ fn higher(left: Layer?, right: Layer?) -> Layer? {
 // Adds the span that comes next. It joins the last segment if that has the same layer, so that
 // windows which are hidden or gone leave no borders behind.
 pub fn add(edit segments: List<Segment>, span: Span, layer: Layer?) {
+  spec first = (old segments).first()?.span.start else span.start
+
+  proved require span.start < span.end and tiles(segments, Span { start: first, end: span.start })
+  claim tiles(segments, Span { start: first, end: span.end })
+  claim every address: Int {
+    layer_at(segments, address)
+      == if span.has(address) { layer } else { layer_at(old segments, address) }
+  }
+
   if edit segments.last() is some(last) and last.layer == layer {
     last.span.end = span.end
   } else {
     segments.push(Segment { span, layer })
   }
+}
+
+// The claims are written in terms of these definitions, which are never compiled.
+
+// Whether a layer is the highest of those that cover an address, or is none since none does.
+pub spec fn wins(winner: Layer?, layers: [Layer], address: Int) -> Bool {
+  best = winner else return every layer in layers { not layer.span.has(address) }
+  layers.has(best) and best.span.has(address) and every layer in layers {
+    if layer.span.has(address) {
+      layer.priority <= best.priority
+        and (layer.priority < best.priority or layer.window.serial <= best.window.serial)
+    }
+  }
+}
+
+// Whether segments fill a span, in order, with no gaps or overlaps.
+pub spec fn tiles(segments: [Segment], span: Span) -> Bool {
+  if segments.size == 0 { return span.start == span.end }
+  segments[0].span.start == span.start
+    and segments[segments.size - 1].span.end == span.end
+    and (every segment in segments {
+      span.start <= segment.span.start < segment.span.end <= span.end
+    })
+    and every i in 1..segments.size { segments[i - 1].span.end == segments[i].span.start }
+}
+
+pub spec fn has_at(segments: [Segment], index: Int, address: Int) -> Bool {
+  0 <= index < segments.size and segments[index].span.has(address)
+}
+
+// The layer at an address, found by looking at every segment.
+pub spec fn layer_at(segments: [Segment], address: Int) -> Layer? {
+  last = segments.last() else return none
+  if last.span.has(address) { last.layer } else { layer_at(segments[..segments.size - 1], address) }
 }
