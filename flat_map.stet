@@ -1,9 +1,9 @@
 // The whole space as a sorted list of segments, which is all that an access has to search.
 
-import ./changes { differences }
+import ./changes { differences, lists_changes }
 import ./segments {
-  ArrayId, Cell, Layer, Segment, Span, add, flatten, has_at, layer_at, layer_throughout, splice,
-  tiles, wins,
+  ArrayId, Cell, Layer, Segment, Span, add, advance, excerpt, flatten, has_at, layer_at,
+  layer_throughout, splice, target_at, tiles, wins,
 }
 
 // Why an access was refused, and the first address that was at fault.
@@ -23,6 +23,11 @@ pub type Access = reading | writing
 // The segments run from 0 to size with no gaps, since unmapped addresses have segments too.
 pub type FlatMap { pub readonly size: Int, pub readonly segments: List<Segment> }
   claim tiles(@segments, Span { start: 0, end: @size })
+  claim every address: Int {
+    if layer_at(@segments, address) is some(layer) {
+      layer.span.has(address) and 0 <= address < @size
+    }
+  }
 
 pub fn FlatMap.new(size: Int) -> FlatMap {
   require size >= 0
@@ -50,19 +55,32 @@ pub fn FlatMap.layer_at(self, address: Int) -> read Layer? {
 // can't be stopped halfway.
 pub fn FlatMap.divide(self, address: Int, count: Int, access: Access) -> Pieces fails AccessError {
   require count >= 0
-
-  if count == 0 {
-    return Pieces { segments: @segments[..0], address, end: address }
+  claim succeeds == every at in address..address + count { @allows(access, at) }
+  claim if succeeds {
+    identical(result.flat, self) and result.address == address and result.end == address + count
   }
 
+  if count == 0 {
+    return Pieces { flat: self, index: 0, address, end: address }
+  }
+
+  prove not @allows(access, @size) and (@allows(access, address) or not @allows(access, address))
   if not 0 <= address < @size { fail :unmapped(address) }
-  segments = @segments[@find(address)..]
-  for segment in segments {
+  first = @find(address)
+  for i in first..@segments.size {
+    spec checked = if i == first { address } else { @segments[i - 1].span.end }
+
+    invariant address <= checked < address + count
+    invariant every at in address..checked { @allows(access, at) }
+
+    proof layer_throughout(@segments, Span { start: 0, end: @size }, i)
+    segment = @segments[i]
     start = max(address, segment.span.start)
+    prove layer_at(@segments, start) == segment.layer
     layer = segment.layer else fail :unmapped(start)
     if access == :writing and layer.is_read_only { fail :read_only(start) }
     if count <= segment.span.end - address {
-      return Pieces { segments, address, end: address + count }
+      return Pieces { flat: self, index: first, address, end: address + count }
     }
   }
 
@@ -72,19 +90,44 @@ pub fn FlatMap.divide(self, address: Int, count: Int, access: Access) -> Pieces 
 // Cells that are next to each other both in their array and in the space.
 pub data Piece { array: ArrayId, index: Int, size: Int }
 
-// The pieces from address up to end. The first segment has that address.
-pub type Pieces { segments: [Segment], address: Int, end: Int }
+// The pieces from address up to end. The index is of the segment that has that address.
+pub type Pieces {
+  pub readonly flat: read FlatMap,
+  index: Int,
+  pub readonly address: Int,
+  pub readonly end: Int,
+}
+  claim @address == @end or (@address < @end and has_at(@flat.segments, @index, @address))
+  claim every at in @address..@end { layer_at(@flat.segments, at) is not none }
 
 pub Pieces is Iterator {
   // A piece stops at a border between segments, and where its window starts to repeat.
   fn next(edit self) -> Piece? {
+    claim identical(@flat, old @flat) and @end == old @end
+    claim (result is none) == (old @address == @end)
+    claim if result is some(piece) {
+      piece.size > 0
+        and @address == old @address + piece.size
+        and every at in old @address..@address {
+          @flat.cell_at(at) is some(cell)
+            and cell.array == piece.array
+            and cell.index == piece.index + at - old @address
+        }
+    } else {
+      @address == @end
+    }
+
     if @address == @end { return none }
-    segment = @segments[0]
+    proof layer_throughout(@flat.segments, Span { start: 0, end: @flat.size }, @index)
+    segment = @flat.segments[@index]
+    prove layer_at(@flat.segments, @address) == segment.layer
     layer = segment.layer else panic("divide found every address to be mapped")
+    proof advance(layer, @address)
     cell = layer.target(@address).cell
     size = min(min(@end, segment.span.end) - @address, layer.offset + layer.period - cell.index)
     @address += size
-    if @address == segment.span.end { @segments = @segments[1..] }
+    prove @address == @end or layer_at(@flat.segments, @address) is not none
+    if @address == segment.span.end { @index += 1 }
     Piece { array: cell.array, index: cell.index, size }
   }
 }
@@ -92,11 +135,22 @@ pub Pieces is Iterator {
 // Returns the first address from `start` on that reaches a cell.
 fn FlatMap.next_address(self, cell: Cell, start: Int) -> Int? {
   require start >= 0
+  claim if result is some(found) { start <= found < @size and @cell_at(found) == cell }
+  claim every address in start..(result else @size) { @cell_at(address) != cell }
 
   if start >= @size { return none }
-  for segment in @segments[@find(start)..] {
+  first = @find(start)
+  for i in first..@segments.size {
+    invariant every address in start..(if i == first { start } else { @segments[i - 1].span.end }) {
+      @cell_at(address) != cell
+    }
+
+    proof layer_throughout(@segments, Span { start: 0, end: @size }, i)
+    segment = @segments[i]
     layer = segment.layer else continue
     span = Span { start: max(start, segment.span.start), end: segment.span.end }
+    prove span.start < span.end
+    prove layer_at(@segments, span.start) == layer and layer_at(@segments, span.end - 1) == layer
     if layer.first_address(cell, span) is some(address) { return address }
   }
 
@@ -122,6 +176,7 @@ pub Addresses is Iterator {
 pub fn FlatMap.update(edit self, span: Span, layers: [Layer]) -> List<Span> {
   require 0 <= span.start < span.end <= @size
   claim @size == old @size
+  claim lists_changes(result, old @segments, @segments)
   claim every address: Int {
     if span.has(address) {
       wins(layer_at(@segments, address), layers, address)
@@ -157,8 +212,23 @@ pub fn FlatMap.update(edit self, span: Span, layers: [Layer]) -> List<Span> {
   if after.start < after.end { add(edit replacement, after, @segments[last].layer) }
 
   replaced = Span { start: before.start, end: after.end }
+  proof excerpt(@segments, @size, first, last + 1)
   changed = differences(@segments[first..last + 1], replacement, replaced)
   proof splice(@segments, @size, first, last + 1, replacement)
+  spec inserted = replacement
   @segments.replace_range(first, last + 1, replacement)
+  prove every address: Int {
+    target_at(@segments, address)
+      == target_at(if replaced.has(address) { inserted } else { old @segments }, address)
+  }
+
   changed
+}
+
+// The claims are written in terms of these definitions, which are never compiled.
+
+pub spec fn FlatMap.cell_at(self, address: Int) -> Cell? { target_at(@segments, address)?.cell }
+
+pub spec fn FlatMap.allows(self, access: Access, address: Int) -> Bool {
+  layer_at(@segments, address) is some(layer) and (access == :reading or not layer.is_read_only)
 }

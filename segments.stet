@@ -9,7 +9,7 @@ pub fn Span.size(self) -> Int { @end - @start }
 
 pub fn Span.has(self, address: Int) -> Bool { @start <= address < @end }
 
-pub fn Span.overlaps(self, other: Span) -> Bool { @start < other.end and other.start < @end }
+pub fn Span.overlaps(self, other: Span) -> Bool { max(@start, other.start) < min(@end, other.end) }
 
 pub fn Span.shifted(self, distance: Int) -> Span {
   Span { start: @start + distance, end: @end + distance }
@@ -37,10 +37,10 @@ pub data Layer {
   span: Span,
   priority: Int,
   array: ArrayId,
-  offset: Int,
-  period: Int,
+  offset: Size,
+  period: Size,
   is_read_only: Bool,
-}
+} where period > 0 and span.start >= 0
 
 // One item of a backing array.
 pub data Cell { array: ArrayId, index: Int }
@@ -49,14 +49,22 @@ pub data Cell { array: ArrayId, index: Int }
 pub data Target { window: WindowId, cell: Cell, is_read_only: Bool }
 
 pub fn Layer.target(self, address: Int) -> Target {
+  proved require @span.has(address)
+  claim result == @target_at(address)
+
   cell = Cell { array: @array, index: @offset + (address - @span.start) % @period }
   Target { window: @window, cell, is_read_only: @is_read_only }
 }
 
 // Returns the first address in a part of the layer's span that reaches a cell.
 pub fn Layer.first_address(self, cell: Cell, span: Span) -> Int? {
+  proved require @span.start <= span.start < span.end <= @span.end
+  claim if result is some(found) { span.has(found) and @target_at(found).cell == cell }
+  claim every address in span.start..(result else span.end) { @target_at(address).cell != cell }
+
   if cell.array != @array or not @offset <= cell.index < @offset + @period { return none }
   ahead = cell.index - @target(span.start).cell.index
+  proof advance(self, span.start)
   distance = if ahead < 0 { ahead + @period } else { ahead }
   if distance < span.size() { span.start + distance } else { none }
 }
@@ -162,6 +170,17 @@ pub fn add(edit segments: List<Segment>, span: Span, layer: Layer?) {
 
 // The claims are written in terms of these definitions, which are never compiled.
 
+// A layer shows its cells in order from its first address, and then starts again.
+pub spec fn Layer.target_at(self, address: Int) -> Target {
+  index = @offset + (address - @span.start).floor_mod(@period)
+  Target { window: @window, cell: Cell { array: @array, index }, is_read_only: @is_read_only }
+}
+
+pub spec fn target_at(segments: [Segment], address: Int) -> Target? {
+  layer = try layer_at(segments, address)
+  layer.target_at(address)
+}
+
 // Whether a layer is the highest of those that cover an address, or is none since none does.
 pub spec fn wins(winner: Layer?, layers: [Layer], address: Int) -> Bool {
   best = winner else return every layer in layers { not layer.span.has(address) }
@@ -191,5 +210,9 @@ pub spec fn has_at(segments: [Segment], index: Int, address: Int) -> Bool {
 // The layer at an address, found by looking at every segment.
 pub spec fn layer_at(segments: [Segment], address: Int) -> Layer? {
   last = segments.last() else return none
-  if last.span.has(address) { last.layer } else { layer_at(segments[..segments.size - 1], address) }
+  if last.span.start <= address < last.span.end {
+    last.layer
+  } else {
+    layer_at(segments[..segments.size - 1], address)
+  }
 }

@@ -38,6 +38,19 @@ pub proof fn splice(segments: [Segment], size: Int, from: Int, to: Int, replacem
   join(segments[..from] + replacement, segments[to..], 0, span.end, size)
 }
 
+pub proof fn excerpt(segments: [Segment], size: Int, from: Int, to: Int) {
+  require tiles(segments, Span { start: 0, end: size }), 0 <= from < to <= segments.size
+
+  spec span = Span { start: segments[from].span.start, end: segments[to - 1].span.end }
+  claim tiles(segments[from..to], span)
+  claim every address in span.start..span.end {
+    layer_at(segments[from..to], address) == layer_at(segments, address)
+  }
+
+  split(segments, Span { start: 0, end: size }, to)
+  split(segments[..to], Span { start: 0, end: span.end }, from)
+}
+
 proof fn split(segments: [Segment], span: Span, at: Int) {
   require tiles(segments, span), 0 <= at <= segments.size
 
@@ -66,4 +79,25 @@ proof fn in_order(segments: [Segment], span: Span) {
   claim every j in 0..segments.size {
     every i in 0..j { segments[i].span.end <= segments[j].span.start }
   }
+}
+
+// Within one repeat's length of an address, the cells follow each other, and wrap around once.
+pub proof fn advance(layer: Layer, start: Int) {
+  claim every address in start..start + layer.period {
+    layer.target_at(address).cell.index
+      == wrapped(layer, layer.target_at(start).cell.index + address - start)
+  } by {
+    remainder_step(start - layer.span.start, address - start, layer.period)
+  }
+}
+
+pub spec fn wrapped(layer: Layer, index: Int) -> Int {
+  if index < layer.offset + layer.period { index } else { index - layer.period }
+}
+
+proof fn remainder_step(n: Int, step: Int, period: Int) {
+  require 0 <= step < period
+
+  spec sum = n.floor_mod(period) + step
+  claim (n + step).floor_mod(period) == if sum < period { sum } else { sum - period }
 }
