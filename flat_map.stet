@@ -158,14 +158,32 @@ fn FlatMap.next_address(self, cell: Cell, start: Int) -> Int? {
 }
 
 // The addresses that reach a cell, from `start` on.
-pub type Addresses { flat: read FlatMap, cell: Cell, start: Int }
+pub type Addresses {
+  internal readonly flat: read FlatMap,
+  internal readonly cell: Cell,
+  internal readonly start: Int,
+}
+  claim @start >= 0
 
 pub fn FlatMap.addresses_of(self, cell: Cell) -> Addresses {
+  claim identical(result.flat, self) and result.cell == cell and result.start == 0
+
   Addresses { flat: self, cell, start: 0 }
 }
 
 pub Addresses is Iterator {
   fn next(edit self) -> Int? {
+    claim identical(@flat, old @flat) and @cell == old @cell
+    claim if result is some(found) {
+      found >= old @start and @flat.cell_at(found) == @cell and @start == found + 1
+    }
+
+    claim every skipped: Int {
+      if old @start <= skipped and (result is none or skipped < @start - 1) {
+        @flat.cell_at(skipped) != @cell
+      }
+    }
+
     address = try @flat.next_address(@cell, @start)
     @start = address + 1
     address

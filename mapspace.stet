@@ -5,9 +5,9 @@
 
 pub module
 
-import ./flat_map { FlatMap }
+import ./flat_map { FlatMap, Piece }
 import ./layout { Layout, Member, PlacedWindow, Placement, top }
-import ./segments
+import ./segments { target_at }
 
 pub type AccessError = flat_map.AccessError
 pub type Addresses = flat_map.Addresses
@@ -47,6 +47,8 @@ pub fn Space.array(self, id: ArrayId) -> edit [T] { @arrays[id.index][..] }
 
 // Returns the window and the cell that an address reaches, or none if it's unmapped.
 pub fn Space.resolve(self, address: Int) -> Target? {
+  claim result == target_at(@flat.segments, address)
+
   layer = try @flat.layer_at(address)
   layer.target(address)
 }
@@ -68,11 +70,26 @@ pub fn Space.regions(self) -> List<Region> {
 
 // Returns the value at an address, or none if it's unmapped.
 pub fn Space.get(self, address: Int) -> T? {
+  claim (result is none) == (@resolve(address) is none)
+  claim identical(result, @value_at(address))
+
   cell = (try @resolve(address)).cell
   @arrays[cell.array.index][cell.index]
 }
 
 pub fn Space.set(edit self, address: Int, take value: T) fails AccessError {
+  claim succeeds == (old self).is_writable(address)
+  claim if fails { identical(self, old self) }
+  claim identical(self, Space { ..old self, arrays: @arrays })
+  claim if succeeds {
+    every cell: Cell {
+      identical(
+        @stored(cell),
+        if @flat.cell_at(address) == cell { some(old value) } else { (old self).stored(cell) },
+      )
+    }
+  }
+
   target = @resolve(address) else fail :unmapped(address)
   if target.is_read_only { fail :read_only(address) }
   @arrays[target.cell.array.index][target.cell.index] = value
@@ -81,11 +98,16 @@ pub fn Space.set(edit self, address: Int, take value: T) fails AccessError {
 // Returns the values at `count` addresses in a row.
 pub fn Space.read(self, address: Int, count: Int) -> List<T> fails AccessError {
   require count >= 0
+  claim succeeds == every at in address..address + count { @is_mapped(at) }
+  claim if succeeds { result.size == count and @holds(address, result) }
 
   pieces = @flat.divide(address, count, :reading)
   var values = List<T>()
   values.reserve(count)
   for piece in pieces {
+    invariant identical(_rest.flat, @flat) and _rest.end == address + count
+    invariant _rest.address == address + values.size and @holds(address, values)
+
     values.extend(@arrays[piece.array.index][piece.index..piece.index + piece.size])
   }
 
@@ -94,8 +116,16 @@ pub fn Space.read(self, address: Int, count: Int) -> List<T> fails AccessError {
 
 // Fills a buffer with the values from an address on. If that fails, the buffer is left alone.
 pub fn Space.read_into(self, address: Int, edit buffer: [T]) fails AccessError {
+  claim succeeds == every at in address..address + buffer.size { @is_mapped(at) }
+  claim if succeeds { @holds(address, buffer) } else { identical(buffer, old buffer) }
+
   var done = 0
   for piece in @flat.divide(address, buffer.size, :reading) {
+    invariant identical(_rest.flat, @flat) and _rest.end == address + buffer.size
+    invariant _rest.address == address + done
+      and 0 <= done <= buffer.size
+      and @holds(address, buffer[..done])
+
     copy_cells(
       @arrays[piece.array.index][piece.index..piece.index + piece.size],
       edit buffer[done..done + piece.size],
@@ -107,8 +137,36 @@ pub fn Space.read_into(self, address: Int, edit buffer: [T]) fails AccessError {
 // Writes values from an address on, or fails and changes nothing. If two of the addresses are
 // mirrors of one cell, it keeps the later value.
 pub fn Space.write(edit self, address: Int, values: [T]) fails AccessError {
+  claim succeeds == every at in address..address + values.size { (old self).is_writable(at) }
+  claim if fails { identical(self, old self) }
+  claim identical(self, Space { ..old self, arrays: @arrays })
+  claim if succeeds {
+    every cell: Cell {
+      identical(@stored(cell), (old self).stored_after(address, values, cell))
+    }
+  }
+
   var done = 0
   for piece in @flat.divide(address, values.size, :writing) {
+    invariant identical(_rest.flat, @flat) and _rest.end == address + values.size
+    invariant _rest.address == address + done and 0 <= done <= values.size
+    invariant every cell: Cell {
+      identical(@stored(cell), (old self).stored_after(address, values[..done], cell))
+    }
+
+    prove every cell: Cell {
+      identical(
+        (old self).stored_after(address, values[..done + piece.size], cell),
+        if cell.array == piece.array and piece.index <= cell.index < piece.index + piece.size {
+          some(values[done + cell.index - piece.index])
+        } else {
+          (old self).stored_after(address, values[..done], cell)
+        },
+      )
+    } by {
+      write_piece(old self, address, values, done, piece, piece.size, cell)
+    }
+
     copy_cells(
       values[done..done + piece.size],
       edit @arrays[piece.array.index][piece.index..piece.index + piece.size],
@@ -119,6 +177,7 @@ pub fn Space.write(edit self, address: Int, values: [T]) fails AccessError {
 
 fn copy_cells<T: Copy + Owned>(source: [T], edit destination: [T]) {
   require source.size == destination.size
+  claim identical(destination, source)
 
   for i, value in source { destination[i] = value }
 }
@@ -230,4 +289,67 @@ fn check_cells<T: Copy + Owned>(arrays: [List<T>], array: ArrayId, offset: Int, 
     fails MapError {
   cells = arrays.get(array.index) else fail :unknown_array
   if offset < 0 or offset > cells.size - count { fail :outside_array }
+}
+
+// The claims above are written in terms of these definitions, which are never compiled.
+
+pub spec fn Space.is_mapped(self, address: Int) -> Bool { @flat.allows(:reading, address) }
+
+pub spec fn Space.is_writable(self, address: Int) -> Bool { @flat.allows(:writing, address) }
+
+internal spec fn Space.is_listing(self, addresses: Addresses, cell: Cell) -> Bool {
+  identical(addresses.flat, @flat) and addresses.cell == cell
+}
+
+pub spec fn Space.stored(self, cell: Cell) -> T? {
+  cells = try @arrays.get(cell.array.index)
+  try cells.get(cell.index)
+}
+
+pub spec fn Space.value_at(self, address: Int) -> T? { @stored(try @flat.cell_at(address)) }
+
+pub spec fn Space.holds(self, address: Int, values: [T]) -> Bool {
+  every i in 0..values.size { identical(@value_at(address + i), some(values[i])) }
+}
+
+// What a cell would hold after values were written one at a time, from an address on.
+pub spec fn Space.stored_after(self, address: Int, values: [T], cell: Cell) -> T? {
+  if values.size == 0 { return @stored(cell) }
+  last = values.size - 1
+  if @flat.cell_at(address + last) == cell {
+    values[last]
+  } else {
+    @stored_after(address, values[..last], cell)
+  }
+}
+
+// Writing the first `count` values of a piece one at a time is the same as copying them.
+proof fn write_piece<T: Copy + Owned>(
+  space: Space<T>,
+  address: Int,
+  values: [T],
+  done: Int,
+  piece: Piece,
+  count: Int,
+  cell: Cell,
+) {
+  require 0 <= done, 0 <= count, done + count <= values.size
+  require every at in address + done..address + done + count {
+    space.flat.cell_at(at) is some(found)
+      and found.array == piece.array
+      and found.index == piece.index + at - address - done
+  }
+
+  claim identical(
+    space.stored_after(address, values[..done + count], cell),
+    if cell.array == piece.array and piece.index <= cell.index < piece.index + count {
+      some(values[done + cell.index - piece.index])
+    } else {
+      space.stored_after(address, values[..done], cell)
+    },
+  )
+
+  if count > 0 {
+    write_piece(space, address, values, done, piece, count - 1, cell)
+  }
 }

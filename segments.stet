@@ -11,12 +11,12 @@ pub fn Span.has(self, address: Int) -> Bool { @start <= address < @end }
 
 pub fn Span.overlaps(self, other: Span) -> Bool { max(@start, other.start) < min(@end, other.end) }
 
-pub fn Span.shifted(self, distance: Int) -> Span {
+internal fn Span.shifted(self, distance: Int) -> Span {
   Span { start: @start + distance, end: @end + distance }
 }
 
 // The smallest span that has both.
-pub fn Span.hull(self, other: Span) -> Span {
+internal fn Span.hull(self, other: Span) -> Span {
   Span { start: min(@start, other.start), end: max(@end, other.end) }
 }
 
