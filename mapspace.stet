@@ -5,6 +5,7 @@
 
 pub module
 
+import ./changes { lists_changes }
 import ./flat_map { FlatMap, Piece }
 import ./layout { Layout, Member, PlacedWindow, Placement, top }
 import ./segments { target_at }
@@ -190,6 +191,12 @@ pub data Mapped { window: WindowId, changed: List<Span> }
 // Adds a window to a group, or else to the space itself.
 pub fn Space.map(edit self, window: Window, into: GroupId? = none) -> ignorable Mapped
     fails MapError {
+  claim if succeeds {
+    @is_remapping_of(old self, result.changed)
+  } else {
+    identical(self, old self)
+  }
+
   group = into else top
   id = @layout.add_window(@place(window, group), group)
   Mapped { window: id, changed: @refresh(@layout.span_of(:window(id))) }
@@ -201,6 +208,12 @@ pub data MappedAll { windows: List<WindowId>, changed: List<Span> }
 // thousands of windows it's far faster than calling `map` for each.
 pub fn Space.map_all(edit self, windows: [Window], into: GroupId? = none) -> ignorable MappedAll
     fails MapError {
+  claim if succeeds {
+    @is_remapping_of(old self, result.changed)
+  } else {
+    identical(self, old self)
+  }
+
   group = into else top
   placed = windows.map(window => @place(window, group))
   var ids = List<WindowId>(), covered: Span? = none
@@ -223,11 +236,15 @@ fn Space.place(self, window: Window, into: GroupId) -> PlacedWindow fails MapErr
 
 // Adds an empty group, which affects no address.
 pub fn Space.add_group(edit self, group: Group, into: GroupId? = none) -> GroupId fails MapError {
+  claim if succeeds { @is_remapping_of(old self, []) } else { identical(self, old self) }
+
   @layout.add_group(group, into else top)
 }
 
 // Removes a window for good, or a group and all that it holds. The arrays keep their values.
 pub fn Space.unmap(edit self, id: any Mapping) -> ignorable List<Span> fails MapError {
+  claim if succeeds { @is_remapping_of(old self, result) } else { identical(self, old self) }
+
   @refresh(@layout.remove(id.member()))
 }
 
@@ -238,6 +255,8 @@ pub fn Space.switch_bank(
   array: ArrayId,
   offset: Int,
 ) -> ignorable List<Span> fails MapError {
+  claim if succeeds { @is_remapping_of(old self, result) } else { identical(self, old self) }
+
   edit window = @layout.window(id) else fail :removed
   check_cells(@arrays, array, offset, window.period)
   window.array = array
@@ -247,6 +266,8 @@ pub fn Space.switch_bank(
 
 // Moves a window or a group to another address in the group that holds it.
 pub fn Space.move(edit self, id: any Mapping, at: Int) -> ignorable List<Span> fails MapError {
+  claim if succeeds { @is_remapping_of(old self, result) } else { identical(self, old self) }
+
   (before, after) = @layout.move(id.member(), at)
   (low, high) = if before.start <= after.start { (before, after) } else { (after, before) }
 
@@ -255,20 +276,28 @@ pub fn Space.move(edit self, id: any Mapping, at: Int) -> ignorable List<Span> f
 }
 
 pub fn Space.enable(edit self, id: any Mapping) -> ignorable List<Span> fails MapError {
+  claim if succeeds { @is_remapping_of(old self, result) } else { identical(self, old self) }
+
   @adjust(id.member(), (edit placement) => { placement.is_enabled = true })
 }
 
 pub fn Space.disable(edit self, id: any Mapping) -> ignorable List<Span> fails MapError {
+  claim if succeeds { @is_remapping_of(old self, result) } else { identical(self, old self) }
+
   @adjust(id.member(), (edit placement) => { placement.is_enabled = false })
 }
 
 pub fn Space.set_priority(edit self, id: any Mapping, priority: i32) -> ignorable List<Span>
     fails MapError {
+  claim if succeeds { @is_remapping_of(old self, result) } else { identical(self, old self) }
+
   @adjust(id.member(), (edit placement) => { placement.priority = priority })
 }
 
 pub fn Space.set_read_only(edit self, id: any Mapping, is_read_only: Bool) -> ignorable List<Span>
     fails MapError {
+  claim if succeeds { @is_remapping_of(old self, result) } else { identical(self, old self) }
+
   @adjust(id.member(), (edit placement) => { placement.is_read_only = is_read_only })
 }
 
@@ -282,6 +311,8 @@ fn Space.adjust(edit self, member: Member, change: fn(edit Placement)) -> List<S
 
 // Brings a span of the flat map up to date with the layout, and returns what changed.
 fn Space.refresh(edit self, span: Span) -> List<Span> {
+  claim @is_remapping_of(old self, result)
+
   if span.start < span.end { @flat.update(span, @layout.layers_in(span)) } else { [] }
 }
 
@@ -299,6 +330,11 @@ pub spec fn Space.is_writable(self, address: Int) -> Bool { @flat.allows(:writin
 
 internal spec fn Space.is_listing(self, addresses: Addresses, cell: Cell) -> Bool {
   identical(addresses.flat, @flat) and addresses.cell == cell
+}
+
+// Whether every array is as it was, and every address that now resolves differently is listed.
+pub spec fn Space.is_remapping_of(self, before: Space<T>, changed: [Span]) -> Bool {
+  identical(@arrays, before.arrays) and lists_changes(changed, before.flat.segments, @flat.segments)
 }
 
 pub spec fn Space.stored(self, cell: Cell) -> T? {

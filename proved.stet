@@ -1,7 +1,7 @@
 // Rules about several calls, in a user's terms. This file is only here for its proofs, and the
 // package's users can't import it.
 
-import ./mapspace { Cell, Space }
+import ./mapspace { Cell, Group, Space, Window }
 
 // A write through one mirror is visible through every other, and nowhere else.
 pub fn write_then_look(edit space: Space<Int>, address: Int, value: Int, other: Int) -> Bool {
@@ -54,4 +54,23 @@ pub fn times_listed(space: Space<Int>, cell: Cell, address: Int) -> Int {
   }
 
   times
+}
+
+// The claims of a generic function are checked only if something calls it.
+pub fn remap_every_way(edit space: Space<Int>, window: Window, group: Group) {
+  group_id = space.add_group(group)
+  window_id = space.map(window, into: group_id).window
+  space.map_all([window])
+  space.switch_bank(window_id, window.array, 0)
+  change_every_way(edit space, window_id)
+  change_every_way(edit space, group_id)
+}
+
+fn change_every_way(edit space: Space<Int>, id: any mapspace.Mapping) {
+  space.move(id, 0)
+  space.enable(id)
+  space.disable(id)
+  space.set_priority(id, 1)
+  space.set_read_only(id, true)
+  space.unmap(id)
 }
