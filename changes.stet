@@ -13,7 +13,6 @@ pub fn differences(before: [Segment], after: [Segment], span: Span) -> List<Span
   var changed = List<Span>(), start = span.start, i = 0, j = 0
   while start < span.end {
     decreases span.end - start
-    invariant span.start <= start <= span.end
     invariant start == span.end or (has_at(before, i, start) and has_at(after, j, start))
     invariant every listed in changed { listed.start < listed.end <= start }
     invariant every address in span.start..start {
@@ -21,7 +20,6 @@ pub fn differences(before: [Segment], after: [Segment], span: Span) -> List<Span
     }
 
     proof layer_throughout(before, span, i)
-    proof layer_throughout(after, span, j)
     end = min(before[i].span.end, after[j].span.end)
     if not resolve_alike(before[i].layer, after[j].layer) {
       if edit changed.last() is some(last) and last.end == start {

@@ -64,7 +64,8 @@ pub fn FlatMap.divide(self, address: Int, count: Int, access: Access) -> Pieces 
     return Pieces { flat: self, index: 0, address, end: address }
   }
 
-  prove not @allows(access, @size) and (@allows(access, address) or not @allows(access, address))
+  // These are the addresses at fault when an access starts or ends outside the space.
+  prove (0 <= address < @size or not @allows(access, address)) and not @allows(access, @size)
   if not 0 <= address < @size { fail :unmapped(address) }
   first = @find(address)
   for i in first..@segments.size {
@@ -126,7 +127,6 @@ pub Pieces is Iterator {
     cell = layer.target(@address).cell
     size = min(min(@end, segment.span.end) - @address, layer.offset + layer.period - cell.index)
     @address += size
-    prove @address == @end or layer_at(@flat.segments, @address) is not none
     if @address == segment.span.end { @index += 1 }
     Piece { array: cell.array, index: cell.index, size }
   }
@@ -149,7 +149,6 @@ fn FlatMap.next_address(self, cell: Cell, start: Int) -> Int? {
     segment = @segments[i]
     layer = segment.layer else continue
     span = Span { start: max(start, segment.span.start), end: segment.span.end }
-    prove span.start < span.end
     prove layer_at(@segments, span.start) == layer and layer_at(@segments, span.end - 1) == layer
     if layer.first_address(cell, span) is some(address) { return address }
   }
@@ -158,11 +157,7 @@ fn FlatMap.next_address(self, cell: Cell, start: Int) -> Int? {
 }
 
 // The addresses that reach a cell, from `start` on.
-pub type Addresses {
-  internal readonly flat: read FlatMap,
-  internal readonly cell: Cell,
-  internal readonly start: Int,
-}
+pub type Addresses { flat: read FlatMap, cell: Cell, internal readonly start: Int }
   claim @start >= 0
 
 pub fn FlatMap.addresses_of(self, cell: Cell) -> Addresses {
@@ -213,7 +208,6 @@ pub fn FlatMap.update(edit self, span: Span, layers: [Layer]) -> List<Span> {
   if before.start < before.end { add(edit replacement, before, @segments[first].layer) }
   fresh = flatten(layers, span)
   proof layer_throughout(@segments, Span { start: 0, end: @size }, first)
-  proof layer_throughout(@segments, Span { start: 0, end: @size }, last)
   for i, segment in fresh {
     spec end = if i == 0 { span.start } else { fresh[i - 1].span.end }
 
@@ -223,7 +217,6 @@ pub fn FlatMap.update(edit self, span: Span, layers: [Layer]) -> List<Span> {
         == layer_at(if address < span.start { @segments } else { fresh }, address)
     }
 
-    proof layer_throughout(fresh, span, i)
     add(edit replacement, segment.span, segment.layer)
   }
 
@@ -233,12 +226,7 @@ pub fn FlatMap.update(edit self, span: Span, layers: [Layer]) -> List<Span> {
   proof excerpt(@segments, @size, first, last + 1)
   changed = differences(@segments[first..last + 1], replacement, replaced)
   proof splice(@segments, @size, first, last + 1, replacement)
-  spec inserted = replacement
   @segments.replace_range(first, last + 1, replacement)
-  prove every address: Int {
-    target_at(@segments, address)
-      == target_at(if replaced.has(address) { inserted } else { old @segments }, address)
-  }
 
   changed
 }

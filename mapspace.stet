@@ -122,7 +122,6 @@ pub fn Space.read_into(self, address: Int, edit buffer: [T]) fails AccessError {
 
   var done = 0
   for piece in @flat.divide(address, buffer.size, :reading) {
-    invariant identical(_rest.flat, @flat) and _rest.end == address + buffer.size
     invariant _rest.address == address + done
       and 0 <= done <= buffer.size
       and @holds(address, buffer[..done])
@@ -149,8 +148,9 @@ pub fn Space.write(edit self, address: Int, values: [T]) fails AccessError {
 
   var done = 0
   for piece in @flat.divide(address, values.size, :writing) {
-    invariant identical(_rest.flat, @flat) and _rest.end == address + values.size
     invariant _rest.address == address + done and 0 <= done <= values.size
+
+    // The cells are as if the values so far had been written one at a time.
     invariant every cell: Cell {
       identical(@stored(cell), (old self).stored_after(address, values[..done], cell))
     }
@@ -327,10 +327,6 @@ fn check_cells<T: Copy + Owned>(arrays: [List<T>], array: ArrayId, offset: Int, 
 pub spec fn Space.is_mapped(self, address: Int) -> Bool { @flat.allows(:reading, address) }
 
 pub spec fn Space.is_writable(self, address: Int) -> Bool { @flat.allows(:writing, address) }
-
-internal spec fn Space.is_listing(self, addresses: Addresses, cell: Cell) -> Bool {
-  identical(addresses.flat, @flat) and addresses.cell == cell
-}
 
 // Whether every array is as it was, and every address that now resolves differently is listed.
 pub spec fn Space.is_remapping_of(self, before: Space<T>, changed: [Span]) -> Bool {

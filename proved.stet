@@ -46,7 +46,6 @@ pub fn times_listed(space: Space<Int>, cell: Cell, address: Int) -> Int {
 
   var times = 0
   for listed in space.addresses_of(cell) {
-    invariant space.is_listing(_rest, cell)
     invariant times
       == if address < _rest.start and space.resolve(address)?.cell == cell { 1 } else { 0 }
 

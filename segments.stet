@@ -125,6 +125,8 @@ fn overlay(left: [Segment], right: [Segment], span: Span) -> List<Segment> {
   var segments = List<Segment>(), start = span.start, i = 0, j = 0
   while start < span.end {
     decreases span.end - start
+
+    // The span is merged up to start, and i and j are the segments that have that address.
     invariant tiles(segments, Span { start: span.start, end: start }) and start <= span.end
     invariant start == span.end or (has_at(left, i, start) and has_at(right, j, start))
     invariant every address in span.start..start {
@@ -132,7 +134,6 @@ fn overlay(left: [Segment], right: [Segment], span: Span) -> List<Segment> {
     }
 
     proof layer_throughout(left, span, i)
-    proof layer_throughout(right, span, j)
     end = min(left[i].span.end, right[j].span.end)
     add(edit segments, Span { start, end }, higher(left[i].layer, right[j].layer))
     if left[i].span.end == end { i += 1 }

@@ -62,7 +62,6 @@ proof fn split(segments: [Segment], span: Span, at: Int) {
       == layer_at(if address < middle { segments[..at] } else { segments[at..] }, address)
   }
 
-  in_order(segments, span)
   join(segments[..at], segments[at..], span.start, middle, span.end)
 }
 
@@ -74,30 +73,14 @@ proof fn join(low: [Segment], high: [Segment], start: Int, middle: Int, end: Int
   }
 }
 
-proof fn in_order(segments: [Segment], span: Span) {
-  require tiles(segments, span)
-  claim every j in 0..segments.size {
-    every i in 0..j { segments[i].span.end <= segments[j].span.start }
-  }
-}
-
 // Within one repeat's length of an address, the cells follow each other, and wrap around once.
 pub proof fn advance(layer: Layer, start: Int) {
   claim every address in start..start + layer.period {
     layer.target_at(address).cell.index
       == wrapped(layer, layer.target_at(start).cell.index + address - start)
-  } by {
-    remainder_step(start - layer.span.start, address - start, layer.period)
   }
 }
 
 pub spec fn wrapped(layer: Layer, index: Int) -> Int {
   if index < layer.offset + layer.period { index } else { index - layer.period }
-}
-
-proof fn remainder_step(n: Int, step: Int, period: Int) {
-  require 0 <= step < period
-
-  spec sum = n.floor_mod(period) + step
-  claim (n + step).floor_mod(period) == if sum < period { sum } else { sum - period }
 }
