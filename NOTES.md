@@ -17,3 +17,17 @@
 5. A remapping lists every address that now resolves differently, and no others.
 6. The addresses listed for a cell are exactly those that reach it.
 7. A remapping that's refused changes nothing, and no remapping changes what's stored.
+
+## Other rules
+- A read-only window refuses a write. It doesn't pass it to a writable window below.
+- Only the window is read-only, so its cells still change through a writable mirror.
+- A bulk access of no cells succeeds at any address. One that runs past the end of the space doesn't
+  wrap around: the addresses there are unmapped, as are negative ones.
+- A window or a group that sticks out of its array, its group or the space is refused, not clipped.
+  One of size 0, or with 0 repeats, is accepted and covers nothing.
+- Only windows repeat. To mirror a group, or to leave gaps between mirrors, map the cells again.
+- Moving, enabling or switching a window doesn't change its place in a tie.
+- An address counts as affected if another window now wins it, even one that shows the same cell.
+- The id of a removed window or group, or of anything that the group held, is never used again, and
+  a remapping of it fails with `:removed`.
+- An array keeps its size, and stays for as long as the space does.
