@@ -38,6 +38,20 @@ test "priorities add up, and are compared across groups" {
   expect picture(space) == "abcdefZhij"
 }
 
+test "sums of priorities that are beyond an i32 still differ" {
+  var space = Space<u8>.new(2)
+  array = add_text(edit space, "abc")
+  extreme = each(i32.min_value(), i32.max_value())
+  outer = space.add_group(Group { at: 0, size: 2, priority: extreme })
+  inner = space.add_group(Group { at: 0, size: 2, priority: extreme }, into: outer)
+
+  // If the sums were clamped, b would win a tie with a. If they wrapped, c would be misjudged.
+  space.map(Window { array, at: 0, size: 1, repeats: 2, priority: 1 }, into: inner)
+  space.map(Window { array, at: 0, size: 1, offset: 1 }, into: inner)
+  space.map(Window { array, at: 1, size: 1, offset: 2 })
+  expect picture(space) == if extreme > 0 { "aa" } else { "ac" }
+}
+
 test "a read-only group protects its windows, and not its holes" {
   var space = Space<u8>.new(10)
   (outer, _) = nested(edit space)

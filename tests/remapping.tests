@@ -19,6 +19,23 @@ test "a bank switch affects only the addresses where its window shows" {
   expect picture(space) == ".WWYZ."
 }
 
+test "a bank has to be inside the array that it's switched to" {
+  var space = Space<u8>.new(3)
+  large = add_text(edit space, "abcdefgh")
+  small = add_text(edit space, "WXYZ")
+  bank = space.map(Window { array: large, at: 0, size: 3 }).window
+  expect space.switch_bank(bank, small, 2) fails :outside_array
+  tiny = add_text(edit space, "12")
+  expect space.switch_bank(bank, tiny, 0) fails :outside_array
+  expect picture(space) == "abc"
+  space.switch_bank(bank, small, 1)
+  expect picture(space) == "XYZ"
+
+  // The array that it leaves has no such cells, which doesn't matter.
+  space.switch_bank(bank, large, 5)
+  expect picture(space) == "fgh"
+}
+
 test "disabling, lowering or removing a window uncovers the one below" {
   var space = Space<u8>.new(4)
   space.map(Window { array: add_text(edit space, "abc"), at: 0, size: 3 })
