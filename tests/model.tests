@@ -2,12 +2,9 @@
 // address.
 
 import mapspace {
-  AccessError, ArrayId, Cell, Group, GroupId, Space, Span, Target, Window, WindowId,
+  AccessError, ArrayId, Cell, Group, GroupId, MapError, Space, Span, Target, Window, WindowId,
 }
 import random
-
-const space_size = 24
-const array_size = 8
 
 // A window or a group. Its parent is an index into the model's items.
 data Item {
@@ -21,10 +18,10 @@ data Item {
   is_removed: Bool = false,
 }
 
-// A window has the cell that it shows at each of its addresses.
-type ItemId = window(WindowId, List<Cell>) | group(GroupId)
+// A window has its size, and the cell that it shows at each of its addresses.
+type ItemId = window(WindowId, Int, List<Cell>) | group(GroupId)
 
-data Model { items: List<Item> = [], values: Map<Cell, Int> = Map() }
+data Model { size: Int, items: List<Item> = [], values: Map<Cell, Int> = Map() }
 
 // An item and the groups around it.
 fn Model.chain(self, index: Int) -> List<Item> {
@@ -34,16 +31,48 @@ fn Model.chain(self, index: Int) -> List<Item> {
 
 fn Model.exists(self, index: Int) -> Bool { @chain(index).all(item => not item.is_removed) }
 
-fn Model.fits(self, at: Int, extent: Int, parent: Int?) -> Bool {
-  index = parent else return at >= 0 and at + extent <= space_size
-  @exists(index) and at >= 0 and at + extent <= @items[index].extent
+// Every reason to refuse a place. If there are several, the space may give any of them.
+fn Model.place_faults(self, at: Int, extent: Int, parent: Int?) -> List<MapError> {
+  var faults = List<MapError>()
+  room = parent.map(index => @items[index].extent) else @size
+  if parent is some(index) and not @exists(index) { faults.push(:removed) }
+  if extent < 0 { faults.push(:negative_size) }
+  if at < 0 or at + extent > room { faults.push(:does_not_fit) }
+  faults
+}
+
+fn Model.cell_faults(self, array: ArrayId, offset: Int, size: Int) -> List<MapError> {
+  array_size = @values.count((cell, _) => cell.array == array)
+  if offset < 0 or offset + size > array_size { [:outside_array] } else { [] }
+}
+
+fn Model.window_faults(self, window: Window, parent: Int?) -> List<MapError> {
+  Window { array, at, size, offset, repeats, .. } = window
+  var faults = @place_faults(at, size * repeats, parent) + @cell_faults(array, offset, size)
+  if size < 0 or repeats < 0 { faults.push(:negative_size) }
+  faults
+}
+
+fn Model.add_window(edit self, id: WindowId, window: Window, parent: Int?) {
+  Window { array, at, size, offset, repeats, priority, is_read_only, is_enabled } = window
+  cells = List.filled_by(size, i => Cell { array, index: offset + i }).repeat(repeats)
+  extent = cells.size
+  @items.push(Item {
+    id: :window(id, size, cells),
+    parent,
+    at,
+    extent,
+    priority,
+    is_read_only,
+    is_enabled,
+  })
 }
 
 // What each address resolves to.
 fn Model.targets(self) -> List<Target?> {
-  var targets = List<Target?>.filled(space_size, none), best = [Int.min_value(); space_size]
+  var targets = List<Target?>.filled(@size, none), best = List.filled(@size, Int.min_value())
   for index, item in @items {
-    :window(window, cells) = item.id else continue
+    :window(window, _, cells) = item.id else continue
     chain = @chain(index)
     if chain.any(link => link.is_removed or not link.is_enabled) { continue }
     priority = chain.sum(link => link.priority)
@@ -58,90 +87,142 @@ fn Model.targets(self) -> List<Target?> {
   targets
 }
 
-fn shown_cells(array: ArrayId, offset: Int, size: Int, repeats: Int) -> List<Cell> {
-  List.filled_by(size, i => Cell { array, index: offset + i }).repeat(repeats)
-}
+// The model's address 0 is the space's `base`, so that a small model can follow the last few
+// addresses of a huge space.
+data Trial { space: Space<Int>, base: Int, model: Model, arrays: List<ArrayId>, rng: random.Rng }
 
-fn differing(before: [Target?], after: [Target?]) -> List<Span> {
-  addresses = List.filled_by(space_size, address => address)
-  addresses
-    .split_where(address => before[address] == after[address])
-    .filter(run => not run.is_empty())
-    .map(run => Span { start: run[0], end: run[0] + run.size })
-}
-
-data Trial { space: Space<Int>, model: Model, arrays: List<ArrayId>, rng: random.Rng }
-
-fn Trial.new(seed: u64) -> Trial {
-  var space = Space<Int>.new(space_size), model = Model {}, arrays = List<ArrayId>()
-  for first in [-100, -200] {
+fn Trial.new(seed: u64, base: Int, size: Int, array_sizes: [Int]) -> Trial {
+  var space = Space<Int>.new(base + size), model = Model { size }, arrays = List<ArrayId>()
+  for i, array_size in array_sizes {
+    first = -100 * (i + 1)
     array = space.add_array(List.filled_by(array_size, index => first + index))
     for index in 0..array_size { model.values[Cell { array, index }] = first + index }
     arrays.push(array)
   }
 
-  Trial { space, model, arrays, rng: random.new(seed) }
+  Trial { space, base, model, arrays, rng: random.new(seed) }
 }
 
-// Draws a new item's parent, and an address that's usually inside it.
-fn Trial.draw_place(edit self) -> (Int?, GroupId?, Int) {
+// The space's span for a run of the model's addresses.
+fn Trial.span(self, run: [Int]) -> Span {
+  Span { start: @base + run[0], end: @base + run[0] + run.size }
+}
+
+fn Trial.differing(self, before: [Target?], after: [Target?]) -> List<Span> {
+  addresses = List.filled_by(@model.size, address => address)
+  addresses
+    .split_where(address => before[address] == after[address])
+    .filter(run => not run.is_empty())
+    .map(run => @span(run))
+}
+
+// What the space is told for a place in the model.
+fn Trial.real(self, at: Int, parent: Int?) -> Int {
+  if parent is none { @base + at } else { at }
+}
+
+// In a huge space, the model can't follow a place below the base, and one past the end may not be
+// an Int.
+fn Trial.within_reach(self, at: Int, parent: Int?) -> Int {
+  if @base > 0 and parent is none { at.clamp(0, @model.size) } else { at }
+}
+
+fn Trial.draw_parent(edit self) -> (Int?, GroupId?) {
   index = @rng.below(@model.items.size + 1)
-  if @model.items.get(index) is some(item) and item.id is :group(id) {
-    return (index, id, @rng.below(item.extent / 2 + 2) - 1)
-  }
-
-  (none, none, @rng.below(space_size) - 1)
+  if @model.items.get(index) is some(item) and item.id is :group(id) { return (index, id) }
+  (none, none)
 }
 
-// This and the next two return what the remapping changed, or none if it was refused.
-fn Trial.add_window(edit self) -> List<Span>? {
-  (parent, into, at) = @draw_place()
-  (array, offset) = (@arrays[@rng.below(2)], @rng.below(6))
-  (size, repeats, priority) = (@rng.below(5), 1 + @rng.below(4), @rng.below(3) - 1)
-  (is_read_only, is_enabled) = (@rng.below(8) == 0, @rng.below(8) > 0)
-  window = Window {
-    array,
-    at,
-    size,
-    offset,
-    repeats,
-    priority: i32(priority),
-    is_read_only,
-    is_enabled,
-  }
+// Draws an address that's usually inside the parent.
+fn Trial.draw_at(edit self, parent: Int?) -> Int {
+  choices = parent.map(index => @model.items[index].extent / 2 + 2) else (@model.size + 2)
+  at = @rng.below(choices) - 1
+  @within_reach(at, parent)
+}
 
-  is_valid = @model.fits(at, size * repeats, parent) and offset + size <= array_size
-  mapped = @space.map(window, into) catch _ {
-    expect not is_valid
+// Draws a number below a limit, or now and then -1.
+fn Trial.draw_count(edit self, limit: Int) -> Int {
+  if @rng.below(30) == 0 { -1 } else { @rng.below(limit) }
+}
+
+// Small priorities often tie, and extreme ones add up to more than an i32 holds.
+fn Trial.draw_priority(edit self) -> i32 {
+  match @rng.below(4) {
+    0 => i32.max_value() - i32(@rng.below(2))
+    1 => i32.min_value() + i32(@rng.below(2))
+    else => i32(@rng.below(5) - 2)
+  }
+}
+
+fn Trial.draw_bank(edit self) -> (ArrayId, Int) {
+  array = @arrays[@rng.below(@arrays.size)]
+  (array, @draw_count(@space.array(array).size + 1))
+}
+
+fn Trial.draw_window(edit self, parent: Int?) -> Window {
+  (array, offset) = @draw_bank()
+  Window {
+    array,
+    at: @draw_at(parent),
+    size: @draw_count(5),
+    offset,
+    repeats: if @rng.below(10) == 0 { -@rng.below(2) } else { 1 + @rng.below(4) },
+    priority: @draw_priority(),
+    is_read_only: @rng.below(8) == 0,
+    is_enabled: @rng.below(8) > 0,
+  }
+}
+
+// This and the other remappings return what changed, or none if they were refused.
+fn Trial.add_window(edit self) -> List<Span>? {
+  (parent, into) = @draw_parent()
+  window = @draw_window(parent)
+  faults = @model.window_faults(window, parent)
+  real = Window { ..window, at: @real(window.at, parent) }
+  mapped = @space.map(real, into) catch error {
+    expect faults.has(error)
     return none
   }
 
-  expect is_valid
-  id = ItemId.window(mapped.window, shown_cells(array, offset, size, repeats))
-  @model.items.push(Item {
-    id,
-    parent,
-    at,
-    extent: size * repeats,
-    priority,
-    is_read_only,
-    is_enabled,
-  })
+  expect faults.is_empty()
+  @model.add_window(mapped.window, window, parent)
+  mapped.changed
+}
 
+fn Trial.add_windows(edit self) -> List<Span>? {
+  (parent, into) = @draw_parent()
+  var windows = List<Window>()
+  for _ in 0..@rng.below(8) { windows.push(@draw_window(parent)) }
+
+  // Few batches would be accepted if they all kept their bad windows.
+  if @rng.below(4) > 0 {
+    windows.retain(window => @model.window_faults(window, parent).is_empty())
+  }
+
+  faults = windows.flat_map(window => @model.window_faults(window, parent))
+  real = windows.map(window => Window { ..window, at: @real(window.at, parent) })
+  mapped = @space.map_all(real, into) catch error {
+    expect faults.has(error)
+    return none
+  }
+
+  expect faults.is_empty() and mapped.windows.size == windows.size
+  for i, window in windows { @model.add_window(mapped.windows[i], window, parent) }
   mapped.changed
 }
 
 fn Trial.add_group(edit self) -> List<Span>? {
-  (parent, into, at) = @draw_place()
-  (size, priority) = (@rng.below(space_size), @rng.below(3) - 1)
+  (parent, into) = @draw_parent()
+  (at, size, priority) = (@draw_at(parent), @draw_count(@model.size + 1), @draw_priority())
   (is_read_only, is_enabled) = (@rng.below(8) == 0, @rng.below(8) > 0)
-  group = Group { at, size, priority: i32(priority), is_read_only, is_enabled }
-  id = @space.add_group(group, into) catch _ {
-    expect not @model.fits(at, size, parent)
+  group = Group { at: @real(at, parent), size, priority, is_read_only, is_enabled }
+  faults = @model.place_faults(at, size, parent)
+  id = @space.add_group(group, into) catch error {
+    expect faults.has(error)
     return none
   }
 
-  expect @model.fits(at, size, parent)
+  expect faults.is_empty()
   @model.items.push(Item {
     id: :group(id),
     parent,
@@ -173,23 +254,30 @@ fn Trial.change(edit self, index: Int) -> List<Span>? {
   change: Change = match @rng.below(10) {
     0 | 1 => :enable
     2 => :disable
-    3 | 4 => :prioritize(i32(@rng.below(5) - 2))
+    3 | 4 => :prioritize(@draw_priority())
     5 => :protect(@rng.below(3) == 0)
     6 => :unmap
-    else => :move(item.at + @rng.below(17) - 8)
+    else => {
+      at = item.at + @rng.below(17) - 8
+      :move(@within_reach(at, item.parent))
+    }
   }
 
-  is_valid = @model.exists(index)
-    and (if change is :move(at) { @model.fits(at, item.extent, item.parent) } else { true })
+  var faults: List<MapError> = if @model.exists(index) { [] } else { [:removed] }, real = change
+  if change is :move(at) {
+    faults += @model.place_faults(at, item.extent, item.parent)
+    real = :move(@real(at, item.parent))
+  }
+
   changed = match item.id {
-    :window(id, _) => apply(edit @space, id, change)
-    :group(id) => apply(edit @space, id, change)
-  } catch _ {
-    expect not is_valid
+    :window(id, _, _) => apply(edit @space, id, real)
+    :group(id) => apply(edit @space, id, real)
+  } catch error {
+    expect faults.has(error)
     return none
   }
 
-  expect is_valid
+  expect faults.is_empty()
   edit changing = @model.items[index]
   match change {
     :enable => changing.is_enabled = true
@@ -204,44 +292,62 @@ fn Trial.change(edit self, index: Int) -> List<Span>? {
 }
 
 fn Trial.switch_bank(edit self, index: Int) -> List<Span>? {
-  :window(id, cells) = @model.items[index].id else return none
-  (array, offset) = (@arrays[@rng.below(2)], @rng.below(array_size))
-  size = Set.of(cells).size
-  is_valid = @model.exists(index) and offset + size <= array_size
-  changed = @space.switch_bank(id, array, offset) catch _ {
-    expect not is_valid
+  (array, offset) = @draw_bank()
+  :window(id, size, cells) = @model.items[index].id else return none
+  var faults = @model.cell_faults(array, offset, size)
+  if not @model.exists(index) { faults.push(:removed) }
+  changed = @space.switch_bank(id, array, offset) catch error {
+    expect faults.has(error)
     return none
   }
 
-  expect is_valid
-  @model.items[index].id =
-    :window(id, cells.map(cell => { Cell { array, index: offset + cell.index - cells[0].index } }))
+  expect faults.is_empty()
+  switched = cells.map(cell => Cell { array, index: offset + cell.index - cells[0].index })
+  @model.items[index].id = :window(id, size, switched)
   changed
 }
 
 fn Trial.remap(edit self) -> List<Span>? {
-  kind = @rng.below(10)
+  kind = @rng.below(11)
   if kind < 2 { return @add_group() }
-  if kind < 5 or @model.items.is_empty() { return @add_window() }
+  if kind < 3 { return @add_windows() }
+  if kind < 6 or @model.items.is_empty() { return @add_window() }
   index = @rng.below(@model.items.size)
-  if kind < 6 { @switch_bank(index) } else { @change(index) }
+  if kind < 7 { @switch_bank(index) } else { @change(index) }
 }
 
-fn first_fault(targets: [Target?], address: Int, count: Int, is_write: Bool) -> AccessError? {
-  for at in address..address + count {
-    some(some(target)) = targets.get(at) else return :unmapped(at)
-    if is_write and target.is_read_only { return :read_only(at) }
+fn Trial.first_fault(
+  self,
+  targets: [Target?],
+  start: Int,
+  count: Int,
+  is_write: Bool,
+) -> AccessError? {
+  for at in start..start + count {
+    some(some(target)) = targets.get(at) else return :unmapped(@base + at)
+    if is_write and target.is_read_only { return :read_only(@base + at) }
   }
 
   none
 }
 
+fn Trial.set(edit self, targets: [Target?]) {
+  (at, value) = (@rng.below(@model.size + 2) - 1, @rng.below(1_000_000))
+  if @first_fault(targets, at, 1, true) is some(fault) {
+    expect @space.set(@base + at, value) fails error and error == fault
+  } else {
+    @space.set(@base + at, value)
+    @model.values[targets[at]?.cell else panic("it has no fault")] = value
+  }
+}
+
 // Makes a bulk write, and then reads the same addresses.
 fn Trial.access(edit self, targets: [Target?]) {
-  (address, count) = (@rng.below(space_size + 2) - 1, @rng.below(10))
+  (start, count) = (@rng.below(@model.size + 2) - 1, @rng.below(10))
+  address = @base + start
   values = List.filled_by(count, _ => @rng.below(1_000_000))
-  cells = List.filled_by(count, i => address + i).filter_map(at => (try targets.get(at))?.cell)
-  if first_fault(targets, address, count, true) is some(fault) {
+  cells = List.filled_by(count, i => start + i).filter_map(at => (try targets.get(at))?.cell)
+  if @first_fault(targets, start, count, true) is some(fault) {
     expect @space.write(address, values) fails error and error == fault
   } else {
     @space.write(address, values)
@@ -249,7 +355,7 @@ fn Trial.access(edit self, targets: [Target?]) {
   }
 
   var buffer = List.filled(count, 0)
-  if first_fault(targets, address, count, false) is some(fault) {
+  if @first_fault(targets, start, count, false) is some(fault) {
     expect @space.read(address, count) fails error and error == fault
     expect @space.read_into(address, edit buffer) fails error and error == fault
     expect buffer.all(value => value == 0)
@@ -261,34 +367,52 @@ fn Trial.access(edit self, targets: [Target?]) {
 }
 
 fn Trial.compare(self, targets: [Target?]) {
-  addresses = List.filled_by(space_size, address => address)
-  for address, target in targets {
-    expect @space.resolve(address) == target
-    expect @space.get(address) == target.map(found => @model.values[found.cell])
+  addresses = List.filled_by(@model.size, address => address)
+  for at, target in targets {
+    expect @space.resolve(@base + at) == target
+    expect @space.get(@base + at) == target.map(found => @model.values[found.cell])
   }
 
   for cell, value in @model.values {
     expect @space.array(cell.array)[cell.index] == value
-    expect @space.addresses_of(cell).list() == addresses.filter(at => targets[at]?.cell == cell)
+    expect @space.addresses_of(cell).map(address => address - @base)
+      == addresses.filter(at => targets[at]?.cell == cell)
   }
 
   regions = addresses.chunks_by(address => targets[address]?.window).filter_map(run => {
     Target { window, is_read_only, .. } = try targets[run[0]]
-    mapspace.Region { span: Span { start: run[0], end: run[0] + run.size }, window, is_read_only }
+    mapspace.Region { span: @span(run), window, is_read_only }
   })
 
   expect @space.regions() == regions
 }
 
 // The steps are drawn from a seed, since most have to fit the groups that earlier steps made.
-test "a space agrees with the model through remappings and writes" (seed: u64) {
-  var trial = Trial.new(seed), before = trial.model.targets()
-  for _ in 0..60 {
+fn run_trial(seed: u64, base: Int, size: Int, array_sizes: [Int]) {
+  var trial = Trial.new(seed, base, size, array_sizes), before = trial.model.targets()
+  for _ in 0..80 {
     changed = trial.remap() else []
     after = trial.model.targets()
-    expect changed == differing(before, after)
+    expect changed == trial.differing(before, after)
+    trial.set(after)
     trial.access(after)
     trial.compare(after)
     before = after
   }
+}
+
+test "a space agrees with the model through remappings and writes" (seed: u64) {
+  run_trial(seed, 0, 24, [8, 8])
+}
+
+test "spaces and arrays of other sizes agree with the model" (seed: u64, size: u8) {
+  run_trial(seed, 0, size % 48, [0, 3, 8, 21])
+}
+
+test "addresses around 2^32 agree with the model" (seed: u64) {
+  run_trial(seed, (1 << 32) - 6, 12, [13, 5])
+}
+
+test "the top of the largest space agrees with the model" (seed: u64) {
+  run_trial(seed, Int.max_value() - 16, 16, [13, 5])
 }
