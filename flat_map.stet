@@ -1,5 +1,6 @@
 // The whole space as a sorted list of segments, which is all that an access has to search.
 
+import cost
 import ./changes { differences, lists_changes }
 import ./segments {
   ArrayId, Cell, Layer, Segment, Span, add, advance, excerpt, flatten, has_at, layer_at,
@@ -42,6 +43,9 @@ pub fn FlatMap.find(self, address: Int) -> Int {
   require 0 <= address < @size
   claim has_at(@segments, result, address)
 
+  // Only a search that halves the segments can keep to this, however many there are.
+  claim cost.steps() <= 64
+
   @segments.partition_point(segment => segment.span.end <= address)
 }
 
@@ -60,6 +64,9 @@ pub fn FlatMap.divide(self, address: Int, count: Int, access: Access) -> Pieces 
     identical(result.flat, self) and result.address == address and result.end == address + count
   }
 
+  // After its search, it looks only at the segments that the access meets.
+  claim cost.steps() <= 100 + count
+
   if count == 0 {
     return Pieces { flat: self, index: 0, address, end: address }
   }
@@ -71,7 +78,7 @@ pub fn FlatMap.divide(self, address: Int, count: Int, access: Access) -> Pieces 
   for i in first..@segments.size {
     spec checked = if i == first { address } else { @segments[i - 1].span.end }
 
-    invariant address <= checked < address + count
+    invariant address + (i - first) <= checked < address + count
     invariant every at in address..checked { @allows(access, at) }
 
     proof layer_throughout(@segments, Span { start: 0, end: @size }, i)
@@ -105,6 +112,7 @@ pub Pieces is Iterator {
   // A piece stops at a border between segments, and where its window starts to repeat.
   fn next(edit self) -> Piece? {
     claim identical(@flat, old @flat) and @end == old @end
+    claim cost.steps() <= 10
     claim (result is none) == (old @address == @end)
     claim if result is some(piece) {
       piece.size > 0

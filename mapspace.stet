@@ -49,6 +49,7 @@ pub fn Space.array(self, id: ArrayId) -> edit [T] { @arrays[id.index][..] }
 // Returns the window and the cell that an address reaches, or none if it's unmapped.
 pub fn Space.resolve(self, address: Int) -> Target? {
   claim result == target_at(@flat.segments, address)
+  claim FlatMap.find.calls.size <= 1
 
   layer = try @flat.layer_at(address)
   layer.target(address)
@@ -73,6 +74,7 @@ pub fn Space.regions(self) -> List<Region> {
 pub fn Space.get(self, address: Int) -> T? {
   claim (result is none) == (@resolve(address) is none)
   claim identical(result, @value_at(address))
+  claim FlatMap.find.calls.size <= 1
 
   cell = (try @resolve(address)).cell
   @arrays[cell.array.index][cell.index]
@@ -80,6 +82,7 @@ pub fn Space.get(self, address: Int) -> T? {
 
 pub fn Space.set(edit self, address: Int, take value: T) fails AccessError {
   claim succeeds == (old self).is_writable(address)
+  claim FlatMap.find.calls.size <= 1
   claim if fails { identical(self, old self) }
   claim identical(self, Space { ..old self, arrays: @arrays })
   claim if succeeds {
@@ -101,6 +104,7 @@ pub fn Space.read(self, address: Int, count: Int) -> List<T> fails AccessError {
   require count >= 0
   claim succeeds == every at in address..address + count { @is_mapped(at) }
   claim if succeeds { result.size == count and @holds(address, result) }
+  claim FlatMap.find.calls.size <= 1
 
   pieces = @flat.divide(address, count, :reading)
   var values = List<T>()
@@ -119,6 +123,7 @@ pub fn Space.read(self, address: Int, count: Int) -> List<T> fails AccessError {
 pub fn Space.read_into(self, address: Int, edit buffer: [T]) fails AccessError {
   claim succeeds == every at in address..address + buffer.size { @is_mapped(at) }
   claim if succeeds { @holds(address, buffer) } else { identical(buffer, old buffer) }
+  claim FlatMap.find.calls.size <= 1
 
   var done = 0
   for piece in @flat.divide(address, buffer.size, :reading) {
@@ -138,6 +143,7 @@ pub fn Space.read_into(self, address: Int, edit buffer: [T]) fails AccessError {
 // mirrors of one cell, it keeps the later value.
 pub fn Space.write(edit self, address: Int, values: [T]) fails AccessError {
   claim succeeds == every at in address..address + values.size { (old self).is_writable(at) }
+  claim FlatMap.find.calls.size <= 1
   claim if fails { identical(self, old self) }
   claim identical(self, Space { ..old self, arrays: @arrays })
   claim if succeeds {

@@ -1,7 +1,8 @@
 // Rules about several calls, in a user's terms. This file is only here for its proofs, and the
 // package's users can't import it.
 
-import ./mapspace { Cell, Group, Space, Window }
+import cost
+import ./mapspace { Cell, Group, Space, Target, Window }
 
 // A write through one mirror is visible through every other, and nowhere else.
 pub fn write_then_look(edit space: Space<Int>, address: Int, value: Int, other: Int) -> Bool {
@@ -53,6 +54,26 @@ pub fn times_listed(space: Space<Int>, cell: Cell, address: Int) -> Int {
   }
 
   times
+}
+
+// An access to one address takes one binary search, however many windows there are. These limits
+// aren't on the methods themselves, since a cell of another type may take longer to copy.
+pub fn resolve_quickly(space: Space<Int>, address: Int) -> Target? {
+  claim cost.steps() <= 70
+
+  space.resolve(address)
+}
+
+pub fn get_quickly(space: Space<Int>, address: Int) -> Int? {
+  claim cost.steps() <= 70
+
+  space.get(address)
+}
+
+pub fn set_quickly(edit space: Space<Int>, address: Int, value: Int) {
+  claim cost.steps() <= 70
+
+  space.set(address, value)
 }
 
 // The claims of a generic function are checked only if something calls it.
