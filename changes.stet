@@ -10,6 +10,13 @@ pub fn differences(before: [Segment], after: [Segment], span: Span) -> List<Span
     target_at(before, address) == target_at(after, address) or is_listed(result, address)
   }
 
+  claim are_apart(result)
+  claim every address: Int {
+    if is_listed(result, address) {
+      span.has(address) and may_list(layer_at(before, address), layer_at(after, address), address)
+    }
+  }
+
   var changed = List<Span>(), start = span.start, i = 0, j = 0
   while start < span.end {
     decreases span.end - start
@@ -19,14 +26,18 @@ pub fn differences(before: [Segment], after: [Segment], span: Span) -> List<Span
       target_at(before, address) == target_at(after, address) or is_listed(changed, address)
     }
 
+    invariant are_apart(changed) and span.start <= start
+    invariant every address: Int {
+      if is_listed(changed, address) {
+        span.has(address) and may_list(layer_at(before, address), layer_at(after, address), address)
+      }
+    }
+
     proof layer_throughout(before, span, i)
+    proof layer_throughout(after, span, j)
     end = min(before[i].span.end, after[j].span.end)
     if not resolve_alike(before[i].layer, after[j].layer) {
-      if edit changed.last() is some(last) and last.end == start {
-        last.end = end
-      } else {
-        changed.push(Span { start, end })
-      }
+      list(edit changed, Span { start, end })
     }
 
     if before[i].span.end == end { i += 1 }
@@ -37,6 +48,22 @@ pub fn differences(before: [Segment], after: [Segment], span: Span) -> List<Span
   changed
 }
 
+// Adds a span that comes after all the others, and joins it to the last one if they touch.
+fn list(edit spans: List<Span>, span: Span) {
+  proved require span.start < span.end and are_apart(spans)
+  proved require every listed in spans { listed.end <= span.start }
+  claim are_apart(spans) and every listed in spans { listed.end <= span.end }
+  claim every address: Int {
+    is_listed(spans, address) == (is_listed(old spans, address) or span.has(address))
+  }
+
+  if edit spans.last() is some(last) and last.end == span.start {
+    last.end = span.end
+  } else {
+    spans.push(span)
+  }
+}
+
 // Whether two layers give the same target wherever both cover an address, as they do if a window
 // has only changed its priority, or moved by a whole number of repeats.
 //
@@ -45,6 +72,10 @@ pub fn differences(before: [Segment], after: [Segment], span: Span) -> List<Span
 fn resolve_alike(before: Layer?, after: Layer?) -> Bool {
   claim if result {
     every address: Int { before?.target_at(address) == after?.target_at(address) }
+  }
+
+  claim if not result {
+    every address: Int { may_list(before, after, address) }
   }
 
   a = before else return after is none
@@ -64,4 +95,25 @@ pub spec fn lists_changes(spans: [Span], before: [Segment], after: [Segment]) ->
   every address: Int {
     target_at(before, address) == target_at(after, address) or is_listed(spans, address)
   }
+}
+
+// Whether the spans are in order, none is empty, and no two of them touch.
+pub spec fn are_apart(spans: [Span]) -> Bool {
+  (every span in spans { span.start < span.end })
+    and every i in 1..spans.size { spans[i - 1].end < spans[i].start }
+}
+
+// Whether one remapping could put one layer in the place of another. It can't resize a window, or
+// both move it and change its offset.
+pub spec fn can_follow(before: Layer?, after: Layer?) -> Bool {
+  a = before else return true
+  b = after else return true
+  a.window != b.window
+    or (a.period == b.period and (a.offset == b.offset or a.span.start == b.span.start))
+}
+
+// An address may be listed only if it resolves differently, given layers that can follow each
+// other.
+pub spec fn may_list(before: Layer?, after: Layer?, address: Int) -> Bool {
+  not can_follow(before, after) or before?.target_at(address) != after?.target_at(address)
 }

@@ -1,7 +1,7 @@
 // The whole space as a sorted list of segments, which is all that an access has to search.
 
 import cost
-import ./changes { differences, lists_changes }
+import ./changes { are_apart, differences, is_listed, lists_changes, may_list }
 import ./segments {
   ArrayId, Cell, Layer, Segment, Span, add, advance, excerpt, flatten, has_at, layer_at,
   layer_throughout, splice, target_at, tiles, wins,
@@ -197,7 +197,13 @@ pub Addresses is Iterator {
 pub fn FlatMap.update(edit self, span: Span, layers: [Layer]) -> List<Span> {
   require 0 <= span.start < span.end <= @size
   claim @size == old @size
-  claim lists_changes(result, old @segments, @segments)
+  claim lists_changes(result, old @segments, @segments) and are_apart(result)
+  claim every address: Int {
+    if is_listed(result, address) {
+      may_list(layer_at(old @segments, address), layer_at(@segments, address), address)
+    }
+  }
+
   claim every address: Int {
     if span.has(address) {
       wins(layer_at(@segments, address), layers, address)
