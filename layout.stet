@@ -1,5 +1,7 @@
 // The windows and groups as the user placed them, before they're flattened.
 
+part layout_terms
+
 import ./segments { ArrayId, GroupId, Layer, Span, WindowId }
 
 // Shows `size` cells of an array, starting with the one at `offset`, at the addresses from `at` on.
@@ -72,10 +74,41 @@ type PlacedGroup {
 // The group that is the whole space. It's the only one with no parent.
 pub const top = GroupId { serial: 0 }
 
-// Every member fits inside its group, so adding up nested addresses can't overflow.
 pub type Layout { groups: Map<GroupId, PlacedGroup>, next_serial: Int }
+  claim @groups.get(top) is some(whole) and whole.parent is none
+
+  // The groups form a tree. Every member fits inside its group, so adding up nested addresses can't
+  // overflow.
+  claim every id: GroupId {
+    if @groups.get(id) is some(group) {
+      0 <= id.serial < @next_serial and 0 <= group.placement.span.start <= group.placement.span.end
+    }
+  }
+  claim every id: GroupId {
+    if id != top and @groups.get(id) is some(group) {
+      group.parent is some(parent)
+        and parent.serial < id.serial
+        and @groups.get(parent) is some(outer)
+        and outer.groups.has(id)
+        and is_inside(group.placement, outer.placement)
+    }
+  }
+  claim links_back(@groups)
+  claim every id: GroupId {
+    every inner: WindowId {
+      if @groups.get(id) is some(group) and group.windows.get(inner) is some(window) {
+        inner.group == id
+          and inner.serial < @next_serial
+          and is_inside(window.placement, group.placement)
+      }
+    }
+  }
 
 pub fn Layout.new(size: Int) -> Layout {
+  proved require size >= 0
+  claim result.room(top) == size
+  claim every id: WindowId { result.window_of(id) is none }
+
   span = Span { start: 0, end: size }
   placement = Placement { span, priority: 0, is_read_only: false, is_enabled: true }
   Layout { groups: Map.of_pairs([(top, PlacedGroup { placement, parent: none })]), next_serial: 1 }
@@ -86,15 +119,18 @@ fn Layout.group(self, id: GroupId) -> edit PlacedGroup {
   @groups.get(id) else panic("a group is removed together with every link to it")
 }
 
-pub fn Layout.window(self, id: WindowId) -> edit PlacedWindow? {
-  edit group = try @groups.get(id.group)
-  group.windows.get(id)
+pub fn Layout.window(self, id: WindowId) -> PlacedWindow? {
+  claim result == @window_of(id)
+
+  try (try @groups.get(id.group)).windows.get(id)
 }
 
-pub fn Layout.placement(self, member: Member) -> edit Placement? {
+pub fn Layout.placement(self, member: Member) -> Placement fails MapError {
+  claim if succeeds { @placement_of(member) == result } else { not @has(member) }
+
   match member {
-    :window(id) => (try @window(id)).placement
-    :group(id) => (try @groups.get(id)).placement
+    :window(id) => (@window(id) else fail :removed).placement
+    :group(id) => (@groups.get(id) else fail :removed).placement
   }
 }
 
@@ -107,7 +143,7 @@ fn Layout.parent(self, member: Member) -> GroupId {
 
 // Returns the addresses that a member takes up in the whole space.
 pub fn Layout.span_of(self, member: Member) -> Span fails MapError {
-  placement = @placement(member) else fail :removed
+  placement = @placement(member)
   var span = placement.span, enclosing: GroupId? = @parent(member)
   while enclosing is some(id) {
     group = @group(id)
@@ -120,6 +156,9 @@ pub fn Layout.span_of(self, member: Member) -> Span fails MapError {
 
 // Returns the span that something would take up in a group, if it fits.
 fn Layout.fit(self, at: Int, size: Int, into: GroupId) -> Span fails MapError {
+  claim succeeds == @has_room(into, at, size)
+  claim if succeeds { result.start == at and result.end == at + size }
+
   group = @groups.get(into) else fail :removed
   if size < 0 { fail :negative_size }
   if at < 0 or at > group.placement.span.size() - size { fail :does_not_fit }
@@ -128,6 +167,11 @@ fn Layout.fit(self, at: Int, size: Int, into: GroupId) -> Span fails MapError {
 
 // Checks that a window fits, without adding it.
 pub fn Layout.place(self, window: Window, into: GroupId) -> PlacedWindow fails MapError {
+  claim succeeds == @can_hold(window, into)
+  claim if succeeds {
+    result.is_made_from(window) and @fits(result.placement, into)
+  }
+
   Window { array, at, size, offset, repeats, priority, is_read_only, is_enabled } = window
   if size < 0 or repeats < 0 { fail :negative_size }
   extent = size.checked_mul(repeats) else fail :does_not_fit
@@ -137,6 +181,10 @@ pub fn Layout.place(self, window: Window, into: GroupId) -> PlacedWindow fails M
 
 // Adds a window that `place` returned for the same group.
 pub fn Layout.add_window(edit self, window: PlacedWindow, into: GroupId) -> WindowId {
+  proved require @fits(window.placement, into)
+  claim result.group == into and @window_of(result) == window
+  claim @adds_only(old self, :window(result))
+
   id = WindowId { serial: @next_serial, group: into }
   @next_serial += 1
   @group(into).windows[id] = window
@@ -144,42 +192,79 @@ pub fn Layout.add_window(edit self, window: PlacedWindow, into: GroupId) -> Wind
 }
 
 pub fn Layout.add_group(edit self, group: Group, into: GroupId) -> GroupId fails MapError {
+  claim succeeds == (old self).has_room(into, group.at, group.size)
+  claim if succeeds {
+    @adds_group(old self, result, group, into)
+  } else {
+    identical(self, old self)
+  }
+
   Group { at, size, priority, is_read_only, is_enabled } = group
   placement = Placement { span: @fit(at, size, into), priority, is_read_only, is_enabled }
   id = GroupId { serial: @next_serial }
-  @next_serial += 1
-  @groups[id] = PlacedGroup { placement, parent: into }
   @group(into).groups.add(id)
+  @groups[id] = PlacedGroup { placement, parent: into }
+  @next_serial += 1
   id
 }
 
-// Returns the addresses that the member took up.
-pub fn Layout.remove(edit self, member: Member) -> Span fails MapError {
-  span = @span_of(member)
+pub fn Layout.remove(edit self, member: Member) {
+  proved require @has(member)
+  claim @removes(old self, member)
+
   parent = @parent(member)
   match member {
     :window(id) => _ = @group(parent).windows.swap_remove(id)
     :group(id) => {
       _ = @group(parent).groups.swap_remove(id)
-      var pending: List<GroupId> = [id]
-      while pending.pop() is some(next) {
-        for inner in @group(next).groups { pending.push(inner) }
-        _ = @groups.swap_remove(next)
-      }
+      remove_tree(edit @groups, id)
     }
   }
-
-  span
 }
 
-// Returns the addresses that the member took up before, and those that it takes up now.
-pub fn Layout.move(edit self, member: Member, at: Int) -> (Span, Span) fails MapError {
-  before = @span_of(member)
-  span = @fit(at, before.size(), @parent(member))
-  edit placement = @placement(member) else fail :removed
-  distance = at - placement.span.start
-  placement.span = span
-  (before, before.shifted(distance))
+// Removes a group, and the groups inside it at any depth.
+fn remove_tree(edit groups: Map<GroupId, PlacedGroup>, root: GroupId) {
+  proved require links_back(groups)
+  claim not groups.has(root) and is_pruned(groups, old groups, root, [])
+
+  var pending: List<GroupId> = [root]
+  while pending.pop() is some(next) {
+    invariant not groups.has(root) or pending.has(root)
+    invariant is_pruned(groups, old groups, root, pending)
+
+    group = groups.swap_remove(next) else panic("only one link leads to each group")
+    pending.append(group.groups.keys())
+  }
+}
+
+// Returns the placement that a member would have at another address, if it fits there.
+pub fn Layout.moved(self, member: Member, at: Int) -> Placement fails MapError {
+  claim succeeds == @can_move(member, at)
+  claim if succeeds {
+    @can_replace(member, result) and @placement_of(member) is some(was) and result.is_moved(was, at)
+  }
+
+  placement = @placement(member)
+  Placement { ..placement, span: @fit(at, placement.span.size(), @parent(member)) }
+}
+
+pub fn Layout.replace(edit self, member: Member, placement: Placement) {
+  proved require @can_replace(member, placement)
+  claim @replaces(old self, member) and @placement_of(member) == placement
+
+  match member {
+    :window(id) => @group(id.group).windows[id].placement = placement
+    :group(id) => @group(id).placement = placement
+  }
+}
+
+pub fn Layout.switch_bank(edit self, id: WindowId, array: ArrayId, offset: Int) {
+  proved require @has(:window(id))
+  claim @switches(old self, id, array, offset)
+
+  edit window = @group(id.group).windows[id]
+  window.array = array
+  window.offset = offset
 }
 
 // What a member inherits from the groups around it.

@@ -251,7 +251,9 @@ pub fn Space.add_group(edit self, group: Group, into: GroupId? = none) -> GroupI
 pub fn Space.unmap(edit self, id: any Mapping) -> ignorable List<Span> fails MapError {
   claim if succeeds { @is_remapping_of(old self, result) } else { identical(self, old self) }
 
-  @refresh(@layout.remove(id.member()))
+  span = @layout.span_of(id.member())
+  @layout.remove(id.member())
+  @refresh(span)
 }
 
 // Makes a window show the same number of cells from somewhere else, in this array or another.
@@ -263,10 +265,9 @@ pub fn Space.switch_bank(
 ) -> ignorable List<Span> fails MapError {
   claim if succeeds { @is_remapping_of(old self, result) } else { identical(self, old self) }
 
-  edit window = @layout.window(id) else fail :removed
+  window = @layout.window(id) else fail :removed
   check_cells(@arrays, array, offset, window.period)
-  window.array = array
-  window.offset = offset
+  @layout.switch_bank(id, array, offset)
   @refresh(@layout.span_of(:window(id)))
 }
 
@@ -274,45 +275,46 @@ pub fn Space.switch_bank(
 pub fn Space.move(edit self, id: any Mapping, at: Int) -> ignorable List<Span> fails MapError {
   claim if succeeds { @is_remapping_of(old self, result) } else { identical(self, old self) }
 
-  (before, after) = @layout.move(id.member(), at)
-  (low, high) = if before.start <= after.start { (before, after) } else { (after, before) }
-
-  // What lies between two distant places doesn't have to be flattened again.
-  if low.end < high.start { @refresh(low) + @refresh(high) } else { @refresh(low.hull(high)) }
+  @replace(id.member(), @layout.moved(id.member(), at))
 }
 
 pub fn Space.enable(edit self, id: any Mapping) -> ignorable List<Span> fails MapError {
   claim if succeeds { @is_remapping_of(old self, result) } else { identical(self, old self) }
 
-  @adjust(id.member(), (edit placement) => { placement.is_enabled = true })
+  @replace(id.member(), Placement { ..@layout.placement(id.member()), is_enabled: true })
 }
 
 pub fn Space.disable(edit self, id: any Mapping) -> ignorable List<Span> fails MapError {
   claim if succeeds { @is_remapping_of(old self, result) } else { identical(self, old self) }
 
-  @adjust(id.member(), (edit placement) => { placement.is_enabled = false })
+  @replace(id.member(), Placement { ..@layout.placement(id.member()), is_enabled: false })
 }
 
 pub fn Space.set_priority(edit self, id: any Mapping, priority: i32) -> ignorable List<Span>
     fails MapError {
   claim if succeeds { @is_remapping_of(old self, result) } else { identical(self, old self) }
 
-  @adjust(id.member(), (edit placement) => { placement.priority = priority })
+  @replace(id.member(), Placement { ..@layout.placement(id.member()), priority })
 }
 
 pub fn Space.set_read_only(edit self, id: any Mapping, is_read_only: Bool) -> ignorable List<Span>
     fails MapError {
   claim if succeeds { @is_remapping_of(old self, result) } else { identical(self, old self) }
 
-  @adjust(id.member(), (edit placement) => { placement.is_read_only = is_read_only })
+  @replace(id.member(), Placement { ..@layout.placement(id.member()), is_read_only })
 }
 
-// Makes a change that leaves a member where it is.
-fn Space.adjust(edit self, member: Member, change: fn(edit Placement)) -> List<Span>
-    fails MapError {
-  edit placement = @layout.placement(member) else fail :removed
-  change(edit placement)
-  @refresh(@layout.span_of(member))
+// Gives a member another placement of the same size.
+fn Space.replace(edit self, member: Member, placement: Placement) -> List<Span> fails MapError {
+  proved require @layout.can_replace(member, placement)
+
+  before = @layout.span_of(member)
+  @layout.replace(member, placement)
+  after = @layout.span_of(member)
+  (low, high) = if before.start <= after.start { (before, after) } else { (after, before) }
+
+  // What lies between two distant places doesn't have to be flattened again.
+  if low.end < high.start { @refresh(low) + @refresh(high) } else { @refresh(low.hull(high)) }
 }
 
 // Brings a span of the flat map up to date with the layout, and returns what changed.

@@ -1,0 +1,204 @@
+// The terms in which claims describe a layout and its changes. They're never compiled.
+
+part of layout
+
+pub spec fn Layout.window_of(self, id: WindowId) -> PlacedWindow? {
+  group = try @groups.get(id.group)
+  try group.windows.get(id)
+}
+
+pub spec fn Layout.placement_of(self, member: Member) -> Placement? {
+  match member {
+    :window(id) => (try @window_of(id)).placement
+    :group(id) => (try @groups.get(id)).placement
+  }
+}
+
+pub spec fn Layout.parent_of(self, member: Member) -> GroupId? {
+  match member {
+    :window(id) => id.group
+    :group(id) => (try @groups.get(id)).parent
+  }
+}
+
+pub spec fn Layout.has(self, member: Member) -> Bool { @placement_of(member) is not none }
+
+// Which changes a layout accepts.
+
+// A group's size. One that has been removed has no room even for an empty member.
+pub spec fn Layout.room(self, id: GroupId) -> Int {
+  group = @groups.get(id) else return -1
+  group.placement.extent()
+}
+
+spec fn Placement.extent(self) -> Int { @span.end - @span.start }
+
+pub spec fn Layout.has_room(self, id: GroupId, at: Int, size: Int) -> Bool {
+  0 <= at and 0 <= size and at + size <= @room(id)
+}
+
+pub spec fn Layout.fits(self, placement: Placement, into: GroupId) -> Bool {
+  @has_room(into, placement.span.start, placement.extent())
+}
+
+pub spec fn Layout.can_hold(self, window: Window, into: GroupId) -> Bool {
+  window.size >= 0
+    and window.repeats >= 0
+    and @has_room(into, window.at, window.size * window.repeats)
+}
+
+pub spec fn Layout.can_move(self, member: Member, at: Int) -> Bool {
+  @placement_of(member) is some(placement)
+    and @parent_of(member) is some(parent)
+    and @has_room(parent, at, placement.extent())
+}
+
+pub spec fn Layout.can_replace(self, member: Member, placement: Placement) -> Bool {
+  @placement_of(member) is some(was)
+    and placement.extent() == was.extent()
+    and (placement.span == was.span or @can_move(member, placement.span.start))
+}
+
+// What each change does. In these, self is the layout after the change.
+
+pub spec fn PlacedWindow.is_made_from(self, window: Window) -> Bool {
+  @placement.span.start == window.at
+    and @placement.extent() == window.size * window.repeats
+    and @placement.priority == window.priority
+    and @placement.is_read_only == window.is_read_only
+    and @placement.is_enabled == window.is_enabled
+    and @array == window.array
+    and @offset == window.offset
+    and @period == window.size
+}
+
+pub spec fn Placement.is_moved(self, before: Placement, at: Int) -> Bool {
+  @span.start == at and @extent() == before.extent() and self == Placement { ..before, span: @span }
+}
+
+pub spec fn Layout.adds_group(
+  self,
+  before: Layout,
+  id: GroupId,
+  group: Group,
+  into: GroupId,
+) -> Bool {
+  @adds_only(before, :group(id))
+    and @parent_of(:group(id)) == into
+    and @placement_of(:group(id)) is some(placement)
+    and placement.span.start == group.at
+    and placement.extent() == group.size
+    and placement.priority == group.priority
+    and placement.is_read_only == group.is_read_only
+    and placement.is_enabled == group.is_enabled
+}
+
+// A new member's serial number is higher than any that was given before.
+pub spec fn Layout.adds_only(self, before: Layout, member: Member) -> Bool {
+  serial = match member {
+    :window(id) => id.serial
+    :group(id) => id.serial
+  }
+
+  before.next_serial <= serial < @next_serial
+    and not before.has(member)
+    and @differs_only_in(before, member)
+}
+
+// Whether nothing has changed but one member's placement.
+pub spec fn Layout.replaces(self, before: Layout, member: Member) -> Bool {
+  @differs_only_in(before, member) and match member {
+    :window(id) => before.window_of(id) is some(was)
+      and @window_of(id) is some(now)
+      and now == PlacedWindow { ..was, placement: now.placement }
+    :group(_) => @parent_of(member) == before.parent_of(member)
+  }
+}
+
+pub spec fn Layout.switches(
+  self,
+  before: Layout,
+  id: WindowId,
+  array: ArrayId,
+  offset: Int,
+) -> Bool {
+  @differs_only_in(before, :window(id))
+    and before.window_of(id) is some(was)
+    and @window_of(id) == PlacedWindow { ..was, array, offset }
+}
+
+// Every member's group exists, so all that the member held has gone with it.
+pub spec fn Layout.removes(self, before: Layout, member: Member) -> Bool {
+  not @has(member) and @differs_only_within(before, member)
+}
+
+pub spec fn Layout.differs_only_in(self, before: Layout, member: Member) -> Bool {
+  @next_serial >= before.next_serial
+    and (every id: GroupId { member == :group(id) or @keeps_group(before, id) })
+    and every id: WindowId {
+      member == :window(id) or @window_of(id) == before.window_of(id)
+    }
+}
+
+// Whether every other member is as it was, or has been removed together with its group.
+pub spec fn Layout.differs_only_within(self, before: Layout, member: Member) -> Bool {
+  @next_serial >= before.next_serial
+    and (every id: GroupId {
+      member == :group(id) or @keeps_group(before, id) or @drops_with_parent(before, :group(id))
+    })
+    and every id: WindowId {
+      member == :window(id)
+        or @window_of(id) == before.window_of(id)
+        or @drops_with_parent(before, :window(id))
+    }
+}
+
+spec fn Layout.keeps_group(self, before: Layout, id: GroupId) -> Bool {
+  @placement_of(:group(id)) == before.placement_of(:group(id))
+    and @parent_of(:group(id)) == before.parent_of(:group(id))
+}
+
+spec fn Layout.drops_with_parent(self, before: Layout, member: Member) -> Bool {
+  not @has(member) and before.parent_of(member) is some(parent) and not @has(:group(parent))
+}
+
+// How the groups are linked.
+
+spec fn is_inside(inner: Placement, outer: Placement) -> Bool {
+  0 <= inner.span.start <= inner.span.end <= outer.extent()
+}
+
+spec fn links_back(groups: Map<GroupId, PlacedGroup>) -> Bool {
+  every id: GroupId {
+    every inner: GroupId {
+      if groups.get(id) is some(group) and group.groups.has(inner) {
+        groups.get(inner) is some(held) and held.parent == id
+      }
+    }
+  }
+}
+
+// Whether the groups that have gone or are pending are just the root, and those whose parent has
+// gone.
+spec fn is_pruned(
+  groups: Map<GroupId, PlacedGroup>,
+  before: Map<GroupId, PlacedGroup>,
+  root: GroupId,
+  pending: [GroupId],
+) -> Bool {
+  (every id: GroupId {
+    not groups.has(id) or identical(groups.get(id), before.get(id))
+  })
+    and (every id: GroupId {
+      if id != root and before.get(id) is some(group) and (pending.has(id) or not groups.has(id)) {
+        group.parent is some(parent) and not groups.has(parent)
+      }
+    })
+    and every id: GroupId {
+      every inner: GroupId {
+        if before.get(id) is some(group) and group.groups.has(inner) and not groups.has(id) {
+          pending.has(inner) or not groups.has(inner)
+        }
+      }
+    }
+}
