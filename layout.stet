@@ -1,8 +1,8 @@
 // The windows and groups as the user placed them, before they're flattened.
 
-part layout_terms
+part layout_terms, priority_rule, proofs/layout
 
-import ./segments { ArrayId, GroupId, Layer, Span, WindowId }
+import ./segments { ArrayId, GroupId, Layer, Span, Target, WindowId, wins }
 
 // Shows `size` cells of an array, starting with the one at `offset`, at the addresses from `at` on.
 pub data Window {
@@ -75,7 +75,7 @@ type PlacedGroup {
 pub const top = GroupId { serial: 0 }
 
 pub type Layout { groups: Map<GroupId, PlacedGroup>, next_serial: Int }
-  claim @groups.get(top) is some(whole) and whole.parent is none
+  claim @groups.get(top) is some(whole) and whole.parent is none and whole.placement.span.start == 0
 
   // The groups form a tree. Every member fits inside its group, so adding up nested addresses can't
   // overflow.
@@ -100,6 +100,15 @@ pub type Layout { groups: Map<GroupId, PlacedGroup>, next_serial: Int }
         inner.group == id
           and inner.serial < @next_serial
           and is_inside(window.placement, group.placement)
+      }
+    }
+  }
+
+  // No two windows were mapped at the same time, so a tie always has a winner.
+  claim every a: WindowId {
+    every b: WindowId {
+      if @groups.get(a.group) is some(first) and @groups.get(b.group) is some(second) {
+        not (first.windows.has(a) and second.windows.has(b)) or a.serial != b.serial or a == b
       }
     }
   }
@@ -143,9 +152,22 @@ fn Layout.parent(self, member: Member) -> GroupId {
 
 // Returns the addresses that a member takes up in the whole space.
 pub fn Layout.span_of(self, member: Member) -> Span fails MapError {
+  claim succeeds == @has(member)
+  claim if succeeds {
+    @setting(member).is_at(result) and 0 <= result.start <= result.end <= @room(top)
+  }
+
   placement = @placement(member)
   var span = placement.span, enclosing: GroupId? = @parent(member)
   while enclosing is some(id) {
+    invariant span.end - span.start == placement.extent() and span.start >= 0
+    invariant if enclosing is some(outer) {
+      span.end <= @room(outer)
+        and @group_setting(outer).start + span.start == @setting(member).start
+    } else {
+      span.end <= @room(top) and span.start == @setting(member).start
+    }
+
     group = @group(id)
     span = span.shifted(group.placement.span.start)
     enclosing = group.parent
@@ -292,21 +314,101 @@ fn Frame.layer(self, id: WindowId, window: PlacedWindow) -> Layer {
 // Returns a layer for each enabled window that overlaps a span. It doesn't recurse, so groups can
 // be nested to any depth.
 pub fn Layout.layers_in(self, span: Span) -> List<Layer> {
+  claim every layer in result { @has_layer(layer) }
+  claim every id: WindowId {
+    if @shows_in(:window(id), span) { has_window(result, id) }
+  }
+
   var layers = List<Layer>()
-  var pending: List<(GroupId, Frame)> = [
-    (top, Frame { start: 0, priority: 0, is_read_only: false }),
+  var pending: List<Visit> = [
+    Visit { group: top, frame: Frame { start: 0, priority: 0, is_read_only: false } },
   ]
-  while pending.pop() is some((group_id, frame)) {
-    group = @group(group_id)
-    for id, window in group.windows {
-      if frame.shows(window.placement, span) { layers.push(frame.layer(id, window)) }
+  spec var visited = SpecSet<GroupId>()
+  while pending.pop() is some(visit) {
+    invariant every waiting in pending { @is_right(waiting) }
+    invariant every layer in layers { @has_layer(layer) }
+
+    // Nothing that shows in the span has been left out of a group that was visited.
+    invariant visited.has(top) or has_group(pending, top)
+    invariant every id: GroupId {
+      if @parent_of(:group(id)) is some(parent)
+          and visited.has(parent)
+          and @shows_in(:group(id), span) {
+        visited.has(id) or has_group(pending, id)
+      }
     }
 
-    for id in group.groups {
-      placement = @group(id).placement
-      if frame.shows(placement, span) { pending.push((id, frame.enter(placement))) }
+    invariant every id: WindowId {
+      if visited.has(id.group) and @shows_in(:window(id), span) { has_window(layers, id) }
     }
+
+    @push_layers(visit, span, edit layers)
+    @push_visits(visit, span, edit pending)
+    spec visited = visited.with_key(visit.group)
+  }
+
+  prove every id: WindowId {
+    if @shows_in(:window(id), span) { visited.has(id.group) }
+  } by {
+    visits_all(self, span, visited, id.group)
   }
 
   layers
+}
+
+// A group that's still to be looked through, and what its members inherit.
+data Visit { group: GroupId, frame: Frame }
+
+fn Layout.push_layers(self, visit: Visit, span: Span, edit layers: List<Layer>) {
+  proved require @is_right(visit) and every layer in layers { @has_layer(layer) }
+  claim every layer in layers { @has_layer(layer) }
+  claim every id: WindowId {
+    if has_window(old layers, id) or (id.group == visit.group and @shows_in(:window(id), span)) {
+      has_window(layers, id)
+    }
+  }
+
+  group = @group(visit.group)
+  for id, window in group.windows {
+    invariant every layer in layers { @has_layer(layer) }
+    invariant every done: WindowId {
+      if has_window(old layers, done)
+          or (done.group == visit.group
+            and @shows_in(:window(done), span)
+            and not _rest.has(done)) {
+        has_window(layers, done)
+      }
+    }
+
+    prove id.group == visit.group and @window_of(id) == window
+    if visit.frame.shows(window.placement, span) { layers.push(visit.frame.layer(id, window)) }
+  }
+}
+
+fn Layout.push_visits(self, visit: Visit, span: Span, edit pending: List<Visit>) {
+  proved require @is_right(visit) and every waiting in pending { @is_right(waiting) }
+  claim every waiting in pending { @is_right(waiting) }
+  claim every id: GroupId {
+    if has_group(old pending, id)
+        or (@parent_of(:group(id)) == visit.group and @shows_in(:group(id), span)) {
+      has_group(pending, id)
+    }
+  }
+
+  group = @group(visit.group)
+  for id in group.groups {
+    invariant every waiting in pending { @is_right(waiting) }
+    invariant every done: GroupId {
+      if has_group(old pending, done)
+          or (group.groups.has(done) and @shows_in(:group(done), span) and not _rest.has(done)) {
+        has_group(pending, done)
+      }
+    }
+
+    placement = @group(id).placement
+    prove @group_setting(id) == @group_setting(visit.group).inside(placement)
+    if visit.frame.shows(placement, span) {
+      pending.push(Visit { group: id, frame: visit.frame.enter(placement) })
+    }
+  }
 }
