@@ -97,6 +97,13 @@ pub spec fn lists_changes(spans: [Span], before: [Segment], after: [Segment]) ->
   }
 }
 
+// Whether the spans hold just the addresses that resolve differently, and are as few as can be.
+pub spec fn lists_exactly(spans: [Span], before: [Segment], after: [Segment]) -> Bool {
+  are_apart(spans) and every address: Int {
+    is_listed(spans, address) == (target_at(before, address) != target_at(after, address))
+  }
+}
+
 // Whether the spans are in order, none is empty, and no two of them touch.
 pub spec fn are_apart(spans: [Span]) -> Bool {
   (every span in spans { span.start < span.end })

@@ -2,7 +2,7 @@
 
 part layout_terms, priority_rule, proofs/layout
 
-import ./segments { ArrayId, GroupId, Layer, Span, Target, WindowId, wins }
+import ./segments { ArrayId, GroupId, Layer, Segment, Span, Target, WindowId, layer_at, wins }
 
 // Shows `size` cells of an array, starting with the one at `offset`, at the addresses from `at` on.
 pub data Window {
@@ -272,7 +272,7 @@ pub fn Layout.moved(self, member: Member, at: Int) -> Placement fails MapError {
 
 pub fn Layout.replace(edit self, member: Member, placement: Placement) {
   proved require @can_replace(member, placement)
-  claim @replaces(old self, member) and @placement_of(member) == placement
+  claim @replaces(old self, member, placement)
 
   match member {
     :window(id) => @group(id.group).windows[id].placement = placement

@@ -76,6 +76,19 @@ pub spec fn Placement.is_moved(self, before: Placement, at: Int) -> Bool {
   @span.start == at and @extent() == before.extent() and self == Placement { ..before, span: @span }
 }
 
+pub spec fn Layout.has_as_given(self, id: WindowId, window: Window, into: GroupId) -> Bool {
+  id.group == into and @window_of(id) is some(placed) and placed.is_made_from(window)
+}
+
+// Whether nothing has changed but that these windows were added, in this order.
+pub spec fn Layout.adds_only_windows(self, before: Layout, ids: [WindowId]) -> Bool {
+  @next_serial >= before.next_serial
+    and (every id in ids { before.next_serial <= id.serial < @next_serial })
+    and (every i in 1..ids.size { ids[i - 1].serial < ids[i].serial })
+    and (every id: GroupId { @keeps_group(before, id) })
+    and every id: WindowId { ids.has(id) or @window_of(id) == before.window_of(id) }
+}
+
 pub spec fn Layout.adds_group(
   self,
   before: Layout,
@@ -106,13 +119,19 @@ pub spec fn Layout.adds_only(self, before: Layout, member: Member) -> Bool {
 }
 
 // Whether nothing has changed but one member's placement.
-pub spec fn Layout.replaces(self, before: Layout, member: Member) -> Bool {
-  @differs_only_in(before, member) and match member {
+pub spec fn Layout.replaces(self, before: Layout, member: Member, placement: Placement) -> Bool {
+  @placement_of(member) == placement and @differs_only_in(before, member) and match member {
     :window(id) => before.window_of(id) is some(was)
-      and @window_of(id) is some(now)
-      and now == PlacedWindow { ..was, placement: now.placement }
+      and @window_of(id) == PlacedWindow { ..was, placement }
     :group(_) => @parent_of(member) == before.parent_of(member)
   }
+}
+
+pub spec fn Layout.moves(self, before: Layout, member: Member, at: Int) -> Bool {
+  before.placement_of(member) is some(was)
+    and @placement_of(member) is some(now)
+    and now.is_moved(was, at)
+    and @replaces(before, member, now)
 }
 
 pub spec fn Layout.switches(

@@ -5,10 +5,14 @@
 
 pub module
 
-import ./changes { lists_changes }
+import ./changes { lists_exactly }
 import ./flat_map { FlatMap, Piece }
-import ./layout { Layout, Member, PlacedWindow, Placement, top }
-import ./segments { target_at }
+import ./layout {
+  Layout, Member, PlacedWindow, Placement, empty_group, groups_stay, stale_only_at, top,
+  winner_resolves,
+}
+import ./reflatten { is_flattening, refresh, refresh_both }
+import ./segments { layer_at, target_at }
 
 pub type AccessError = flat_map.AccessError
 pub type Addresses = flat_map.Addresses
@@ -26,10 +30,12 @@ pub type WindowId = segments.WindowId
 // An address space whose cells are Ts. It owns its arrays. Use an id only with the space that it
 // came from, or with a later copy of that space.
 pub type Space<T: Copy + Owned> { arrays: List<List<T>>, layout: Layout, flat: FlatMap }
+  claim is_flattening(@flat, @layout) and @flat.size == @layout.room(top)
 
 // Returns a space with the addresses from 0 up to size, all unmapped. Its size costs no memory.
 pub fn Space.new(size: Int) -> Space<T> {
   require size >= 0
+  claim result.size() == size and every id: WindowId { result.layout.window_of(id) is none }
 
   Space { arrays: [], layout: Layout.new(size), flat: FlatMap.new(size) }
 }
@@ -49,6 +55,10 @@ pub fn Space.array(self, id: ArrayId) -> edit [T] { @arrays[id.index][..] }
 // Returns the window and the cell that an address reaches, or none if it's unmapped.
 pub fn Space.resolve(self, address: Int) -> Target? {
   claim result == target_at(@flat.segments, address)
+  claim @layout.resolves(address, result) by {
+    winner_resolves(@layout, layer_at(@flat.segments, address), address)
+  }
+
   claim FlatMap.find.calls.size <= 1
 
   layer = try @flat.layer_at(address)
@@ -197,15 +207,19 @@ pub data Mapped { window: WindowId, changed: List<Span> }
 // Adds a window to a group, or else to the space itself.
 pub fn Space.map(edit self, window: Window, into: GroupId? = none) -> ignorable Mapped
     fails MapError {
+  claim succeeds == (old self).can_map(window, into else top)
   claim if succeeds {
-    @is_remapping_of(old self, result.changed)
+    @layout.adds_only(old @layout, :window(result.window))
+      and @layout.has_as_given(result.window, window, into else top)
+      and @is_remapping_of(old self, result.changed)
   } else {
     identical(self, old self)
   }
 
   group = into else top
   id = @layout.add_window(@place(window, group), group)
-  Mapped { window: id, changed: @refresh(@layout.span_of(:window(id))) }
+  proof stale_only_at(old @layout, @layout, :window(id), @flat.segments)
+  Mapped { window: id, changed: refresh(edit @flat, @layout, @layout.span_of(:window(id))) }
 }
 
 pub data MappedAll { windows: List<WindowId>, changed: List<Span> }
@@ -214,27 +228,55 @@ pub data MappedAll { windows: List<WindowId>, changed: List<Span> }
 // thousands of windows it's far faster than calling `map` for each.
 pub fn Space.map_all(edit self, windows: [Window], into: GroupId? = none) -> ignorable MappedAll
     fails MapError {
+  claim succeeds == every window in windows { (old self).can_map(window, into else top) }
   claim if succeeds {
-    @is_remapping_of(old self, result.changed)
+    @layout.adds_only_windows(old @layout, result.windows)
+      and result.windows.size == windows.size
+      and (every i, id in result.windows { @layout.has_as_given(id, windows[i], into else top) })
+      and @is_remapping_of(old self, result.changed)
   } else {
     identical(self, old self)
   }
 
   group = into else top
   placed = windows.map(window => @place(window, group))
+  prove placed.size == windows.size and every i, window in placed {
+    window.is_made_from(windows[i]) and @layout.fits(window.placement, group)
+  }
+
   var ids = List<WindowId>(), covered: Span? = none
-  for window in placed {
+  for done, window in placed {
+    invariant ids.size == done and @layout.adds_only_windows(old @layout, ids)
+    invariant @layout.room(group) == (old @layout).room(group) and @layout.room(top) == @flat.size
+    invariant every i, id in ids { id.group == group and @layout.window_of(id) == placed[i] }
+    invariant every address: Int {
+      (covered is some(stale) and stale.has(address))
+        or @layout.is_winner(layer_at(@flat.segments, address), address)
+    }
+
+    spec before = @layout
     id = @layout.add_window(window, group)
+    proof stale_only_at(before, @layout, :window(id), @flat.segments)
     ids.push(id)
     span = @layout.span_of(:window(id))
     covered = span.hull(covered else span)
   }
 
-  MappedAll { windows: ids, changed: if covered is some(span) { @refresh(span) } else { [] } }
+  prove every address: Int { @layout.follows(layer_at(@flat.segments, address)) } by {
+    winner_resolves(old @layout, layer_at(@flat.segments, address), address)
+  }
+
+  changed = if covered is some(span) { refresh(edit @flat, @layout, span) } else { [] }
+  MappedAll { windows: ids, changed }
 }
 
 // Checks that a window fits both its group and its array, without adding it.
 fn Space.place(self, window: Window, into: GroupId) -> PlacedWindow fails MapError {
+  claim succeeds == @can_map(window, into)
+  claim if succeeds {
+    result.is_made_from(window) and @layout.fits(result.placement, into)
+  }
+
   placed = @layout.place(window, into)
   check_cells(@arrays, window.array, window.offset, window.size)
   placed
@@ -242,18 +284,28 @@ fn Space.place(self, window: Window, into: GroupId) -> PlacedWindow fails MapErr
 
 // Adds an empty group, which affects no address.
 pub fn Space.add_group(edit self, group: Group, into: GroupId? = none) -> GroupId fails MapError {
-  claim if succeeds { @is_remapping_of(old self, []) } else { identical(self, old self) }
+  claim succeeds == (old @layout).has_room(into else top, group.at, group.size)
+  claim if succeeds {
+    @layout.adds_group(old @layout, result, group, into else top) and @is_remapping_of(old self, [])
+  } else {
+    identical(self, old self)
+  }
 
-  @layout.add_group(group, into else top)
+  id = @layout.add_group(group, into else top)
+  prove is_flattening(@flat, @layout) by { empty_group(old @layout, @layout, id, @flat.segments) }
+  id
 }
 
 // Removes a window for good, or a group and all that it holds. The arrays keep their values.
 pub fn Space.unmap(edit self, id: any Mapping) -> ignorable List<Span> fails MapError {
+  claim succeeds == (old @layout).has(id.member())
+  claim if succeeds { @layout.removes(old @layout, id.member()) }
   claim if succeeds { @is_remapping_of(old self, result) } else { identical(self, old self) }
 
   span = @layout.span_of(id.member())
   @layout.remove(id.member())
-  @refresh(span)
+  proof stale_only_at(old @layout, @layout, id.member(), @flat.segments)
+  refresh(edit @flat, @layout, span)
 }
 
 // Makes a window show the same number of cells from somewhere else, in this array or another.
@@ -263,28 +315,45 @@ pub fn Space.switch_bank(
   array: ArrayId,
   offset: Int,
 ) -> ignorable List<Span> fails MapError {
+  claim succeeds
+    == ((old @layout).window_of(id) is some(was) and has_cells(@arrays, array, offset, was.period))
+  claim if succeeds { @layout.switches(old @layout, id, array, offset) }
   claim if succeeds { @is_remapping_of(old self, result) } else { identical(self, old self) }
 
   window = @layout.window(id) else fail :removed
   check_cells(@arrays, array, offset, window.period)
   @layout.switch_bank(id, array, offset)
-  @refresh(@layout.span_of(:window(id)))
+  proof stale_only_at(old @layout, @layout, :window(id), @flat.segments)
+  proof groups_stay(old @layout, @layout, id.group)
+  refresh(edit @flat, @layout, @layout.span_of(:window(id)))
 }
 
 // Moves a window or a group to another address in the group that holds it.
 pub fn Space.move(edit self, id: any Mapping, at: Int) -> ignorable List<Span> fails MapError {
+  claim succeeds == (old @layout).can_move(id.member(), at)
+  claim if succeeds { @layout.moves(old @layout, id.member(), at) }
   claim if succeeds { @is_remapping_of(old self, result) } else { identical(self, old self) }
 
   @replace(id.member(), @layout.moved(id.member(), at))
 }
 
 pub fn Space.enable(edit self, id: any Mapping) -> ignorable List<Span> fails MapError {
+  claim succeeds == (old @layout).has(id.member())
+  claim if (old @layout).placement_of(id.member()) is some(was) {
+    @layout.replaces(old @layout, id.member(), Placement { ..was, is_enabled: true })
+  }
+
   claim if succeeds { @is_remapping_of(old self, result) } else { identical(self, old self) }
 
   @replace(id.member(), Placement { ..@layout.placement(id.member()), is_enabled: true })
 }
 
 pub fn Space.disable(edit self, id: any Mapping) -> ignorable List<Span> fails MapError {
+  claim succeeds == (old @layout).has(id.member())
+  claim if (old @layout).placement_of(id.member()) is some(was) {
+    @layout.replaces(old @layout, id.member(), Placement { ..was, is_enabled: false })
+  }
+
   claim if succeeds { @is_remapping_of(old self, result) } else { identical(self, old self) }
 
   @replace(id.member(), Placement { ..@layout.placement(id.member()), is_enabled: false })
@@ -292,6 +361,11 @@ pub fn Space.disable(edit self, id: any Mapping) -> ignorable List<Span> fails M
 
 pub fn Space.set_priority(edit self, id: any Mapping, priority: i32) -> ignorable List<Span>
     fails MapError {
+  claim succeeds == (old @layout).has(id.member())
+  claim if (old @layout).placement_of(id.member()) is some(was) {
+    @layout.replaces(old @layout, id.member(), Placement { ..was, priority })
+  }
+
   claim if succeeds { @is_remapping_of(old self, result) } else { identical(self, old self) }
 
   @replace(id.member(), Placement { ..@layout.placement(id.member()), priority })
@@ -299,6 +373,11 @@ pub fn Space.set_priority(edit self, id: any Mapping, priority: i32) -> ignorabl
 
 pub fn Space.set_read_only(edit self, id: any Mapping, is_read_only: Bool) -> ignorable List<Span>
     fails MapError {
+  claim succeeds == (old @layout).has(id.member())
+  claim if (old @layout).placement_of(id.member()) is some(was) {
+    @layout.replaces(old @layout, id.member(), Placement { ..was, is_read_only })
+  }
+
   claim if succeeds { @is_remapping_of(old self, result) } else { identical(self, old self) }
 
   @replace(id.member(), Placement { ..@layout.placement(id.member()), is_read_only })
@@ -307,21 +386,14 @@ pub fn Space.set_read_only(edit self, id: any Mapping, is_read_only: Bool) -> ig
 // Gives a member another placement of the same size.
 fn Space.replace(edit self, member: Member, placement: Placement) -> List<Span> fails MapError {
   proved require @layout.can_replace(member, placement)
+  claim succeeds
+    and @layout.replaces(old @layout, member, placement)
+    and @is_remapping_of(old self, result)
 
   before = @layout.span_of(member)
   @layout.replace(member, placement)
-  after = @layout.span_of(member)
-  (low, high) = if before.start <= after.start { (before, after) } else { (after, before) }
-
-  // What lies between two distant places doesn't have to be flattened again.
-  if low.end < high.start { @refresh(low) + @refresh(high) } else { @refresh(low.hull(high)) }
-}
-
-// Brings a span of the flat map up to date with the layout, and returns what changed.
-fn Space.refresh(edit self, span: Span) -> List<Span> {
-  claim @is_remapping_of(old self, result)
-
-  if span.start < span.end { @flat.update(span, @layout.layers_in(span)) } else { [] }
+  proof stale_only_at(old @layout, @layout, member, @flat.segments)
+  refresh_both(edit @flat, @layout, before, @layout.span_of(member))
 }
 
 fn check_cells<T: Copy + Owned>(arrays: [List<T>], array: ArrayId, offset: Int, count: Int)
@@ -336,9 +408,24 @@ pub spec fn Space.is_mapped(self, address: Int) -> Bool { @flat.allows(:reading,
 
 pub spec fn Space.is_writable(self, address: Int) -> Bool { @flat.allows(:writing, address) }
 
-// Whether every array is as it was, and every address that now resolves differently is listed.
+pub spec fn Space.can_map(self, window: Window, into: GroupId) -> Bool {
+  @layout.can_hold(window, into) and has_cells(@arrays, window.array, window.offset, window.size)
+}
+
+pub spec fn has_cells<T: Copy + Owned>(
+  arrays: [List<T>],
+  array: ArrayId,
+  offset: Int,
+  count: Int,
+) -> Bool {
+  array.index < arrays.size and 0 <= offset and offset + count <= arrays[array.index].size
+}
+
+// Whether every array is as it was, and just the addresses that now resolve differently are listed.
 pub spec fn Space.is_remapping_of(self, before: Space<T>, changed: [Span]) -> Bool {
-  identical(@arrays, before.arrays) and lists_changes(changed, before.flat.segments, @flat.segments)
+  identical(@arrays, before.arrays)
+    and @flat.size == before.flat.size
+    and lists_exactly(changed, before.flat.segments, @flat.segments)
 }
 
 pub spec fn Space.stored(self, cell: Cell) -> T? {

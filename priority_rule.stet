@@ -50,7 +50,7 @@ pub spec fn Layout.setting(self, member: Member) -> Setting {
   }
 }
 
-spec fn Layout.group_setting(self, id: GroupId) -> Setting {
+pub spec fn Layout.group_setting(self, id: GroupId) -> Setting {
   decreases max(id.serial, 0)
   claim result.end - result.start == max(@room(id), 0)
 
@@ -109,4 +109,12 @@ pub spec fn Layout.shows_in(self, member: Member, span: Span) -> Bool {
 
 pub spec fn has_window(layers: [Layer], id: WindowId) -> Bool {
   layers.any(layer => layer.window == id)
+}
+
+// Whether a layer's window hasn't since been resized, or both moved and switched.
+pub spec fn Layout.follows(self, earlier: Layer?) -> Bool {
+  layer = earlier else return true
+  window = @window_of(layer.window) else return true
+  layer.period == window.period
+    and (layer.offset == window.offset or layer.span.start == @setting(:window(layer.window)).start)
 }

@@ -58,3 +58,117 @@ pub proof fn resolves_one_way(layout: Layout, address: Int, a: Target?, b: Targe
   require layout.resolves(address, a), layout.resolves(address, b)
   claim a == b
 }
+
+pub proof fn winner_resolves(layout: Layout, winner: Layer?, address: Int) {
+  require layout.is_winner(winner, address)
+  claim layout.resolves(address, winner?.target_at(address))
+  claim if winner is some(layer) { layout.has_layer(layer) }
+
+  unfold layout.is_winner(winner, address)
+}
+
+// After one member changes, the segments are out of date only where it was, and where it is now.
+pub proof fn stale_only_at(before: Layout, after: Layout, member: Member, segments: [Segment]) {
+  require after.is_one_change(before, member)
+  claim every address: Int {
+    winner = layer_at(segments, address)
+    if before.is_winner(winner, address) {
+      after.follows(winner)
+        and (before.setting(member).has(address)
+          or after.setting(member).has(address)
+          or after.is_winner(winner, address))
+    }
+  } by {
+    winner_stays(before, after, member, layer_at(segments, address), address)
+  }
+}
+
+// What every remapping of one member has in common.
+pub spec fn Layout.is_one_change(self, before: Layout, member: Member) -> Bool {
+  if member is :window(id) and before.window_of(id) is some(was) and @window_of(id) is some(now) {
+    @differs_only_in(before, member)
+      and now.period == was.period
+      and (now.offset == was.offset or now.placement == was.placement)
+  } else {
+    @differs_only_within(before, member)
+  }
+}
+
+proof fn winner_stays(before: Layout, after: Layout, member: Member, winner: Layer?, address: Int) {
+  spec is_outside =
+    not before.setting(member).has(address) and not after.setting(member).has(address)
+
+  require after.is_one_change(before, member), before.is_winner(winner, address)
+
+  claim after.follows(winner)
+  claim if is_outside { after.is_winner(winner, address) }
+
+  unfold before.is_winner(winner, address)
+  unfold after.is_winner(winner, address)
+  if member is :window(id) and before.has(member) and after.has(member) {
+    groups_stay(before, after, id.group)
+  }
+
+  if is_outside {
+    prove every id: WindowId {
+      if before.covers(id, address) or after.covers(id, address) {
+        after.setting(:window(id)) == before.setting(:window(id))
+          and after.window_of(id) == before.window_of(id)
+      }
+    } by {
+      group_stays(before, after, member, id.group, address)
+    }
+  }
+}
+
+// A group is affected only if it's inside the member, and then so are its addresses.
+proof fn group_stays(before: Layout, after: Layout, member: Member, id: GroupId, address: Int) {
+  spec was = before.group_setting(id)
+  spec now = after.group_setting(id)
+
+  require after.differs_only_within(before, member)
+  decreases max(id.serial, 0)
+
+  claim if not before.setting(member).has(address) and not after.setting(member).has(address) {
+    now == was or not (was.has(address) or now.has(address))
+  }
+
+  if before.parent_of(:group(id)) is some(parent) {
+    group_stays(before, after, member, parent, address)
+  }
+}
+
+// A new group holds nothing, so it leaves every winner as it was.
+pub proof fn empty_group(before: Layout, after: Layout, group: GroupId, segments: [Segment]) {
+  require after.adds_only(before, :group(group))
+  require every address: Int { before.is_winner(layer_at(segments, address), address) }
+  claim every address: Int { after.is_winner(layer_at(segments, address), address) }
+
+  prove every id: WindowId {
+    after.setting(:window(id)) == before.setting(:window(id))
+      and after.window_of(id) == before.window_of(id)
+  } by {
+    groups_stay(before, after, id.group)
+  }
+
+  prove every address: Int { after.is_winner(layer_at(segments, address), address) } by {
+    unfold before.is_winner(layer_at(segments, address), address)
+    unfold after.is_winner(layer_at(segments, address), address)
+  }
+}
+
+// A change that leaves every group as it was leaves their settings alone too.
+pub proof fn groups_stay(before: Layout, after: Layout, id: GroupId) {
+  require every other: GroupId {
+    if before.has(:group(other)) { after.keeps_group(before, other) }
+  }
+
+  decreases max(id.serial, 0)
+  claim if before.has(:group(id)) { after.group_setting(id) == before.group_setting(id) }
+
+  if before.groups.get(id) is some(group) and group.parent is some(parent) {
+    groups_stay(before, after, parent)
+    prove after.keeps_group(before, id)
+    prove after.group_setting(id) == after.group_setting(parent).inside(group.placement)
+  }
+}
