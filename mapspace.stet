@@ -5,6 +5,8 @@
 
 pub module
 
+part proofs/mapspace
+
 import ./changes { lists_exactly }
 import ./flat_map { FlatMap, Piece }
 import ./layout {
@@ -30,7 +32,15 @@ pub type WindowId = segments.WindowId
 // An address space whose cells are Ts. It owns its arrays. Use an id only with the space that it
 // came from, or with a later copy of that space.
 pub type Space<T: Copy + Owned> { arrays: List<List<T>>, layout: Layout, flat: FlatMap }
+  // The flat map is never out of date.
   claim is_flattening(@flat, @layout) and @flat.size == @layout.room(top)
+
+  // Every window's cells are inside its array, even if it's hidden or disabled.
+  claim every id: WindowId {
+    if @layout.window_of(id) is some(window) {
+      has_cells(@arrays, window.array, window.offset, window.period)
+    }
+  }
 
 // Returns a space with the addresses from 0 up to size, all unmapped. Its size costs no memory.
 pub fn Space.new(size: Int) -> Space<T> {
@@ -44,6 +54,9 @@ pub fn Space.size(self) -> Int { @flat.size }
 
 // Adds a backing array, which has no address until a window shows it.
 pub fn Space.add_array(edit self, take cells: List<T>) -> ArrayId {
+  claim identical(@arrays, old @arrays + [cells]) and result.index == old @arrays.size
+  claim identical(self, Space { ..old self, arrays: @arrays })
+
   id = ArrayId { index: @arrays.size }
   @arrays.push(cells)
   id
@@ -60,6 +73,7 @@ pub fn Space.resolve(self, address: Int) -> Target? {
   }
 
   claim FlatMap.find.calls.size <= 1
+  claim never panics
 
   layer = try @flat.layer_at(address)
   layer.target(address)
@@ -85,7 +99,9 @@ pub fn Space.get(self, address: Int) -> T? {
   claim (result is none) == (@resolve(address) is none)
   claim identical(result, @value_at(address))
   claim FlatMap.find.calls.size <= 1
+  claim never panics
 
+  proof cells_exist(self)
   cell = (try @resolve(address)).cell
   @arrays[cell.array.index][cell.index]
 }
@@ -93,6 +109,7 @@ pub fn Space.get(self, address: Int) -> T? {
 pub fn Space.set(edit self, address: Int, take value: T) fails AccessError {
   claim succeeds == (old self).is_writable(address)
   claim FlatMap.find.calls.size <= 1
+  claim never panics
   claim if fails { identical(self, old self) }
   claim identical(self, Space { ..old self, arrays: @arrays })
   claim if succeeds {
@@ -104,6 +121,7 @@ pub fn Space.set(edit self, address: Int, take value: T) fails AccessError {
     }
   }
 
+  proof cells_exist(self)
   target = @resolve(address) else fail :unmapped(address)
   if target.is_read_only { fail :read_only(address) }
   @arrays[target.cell.array.index][target.cell.index] = value
@@ -115,6 +133,7 @@ pub fn Space.read(self, address: Int, count: Int) -> List<T> fails AccessError {
   claim succeeds == every at in address..address + count { @is_mapped(at) }
   claim if succeeds { result.size == count and @holds(address, result) }
   claim FlatMap.find.calls.size <= 1
+  claim never panics
 
   pieces = @flat.divide(address, count, :reading)
   var values = List<T>()
@@ -123,6 +142,7 @@ pub fn Space.read(self, address: Int, count: Int) -> List<T> fails AccessError {
     invariant identical(_rest.flat, @flat) and _rest.end == address + count
     invariant _rest.address == address + values.size and @holds(address, values)
 
+    proof piece_exists(self, address + values.size, piece)
     values.extend(@arrays[piece.array.index][piece.index..piece.index + piece.size])
   }
 
@@ -134,6 +154,7 @@ pub fn Space.read_into(self, address: Int, edit buffer: [T]) fails AccessError {
   claim succeeds == every at in address..address + buffer.size { @is_mapped(at) }
   claim if succeeds { @holds(address, buffer) } else { identical(buffer, old buffer) }
   claim FlatMap.find.calls.size <= 1
+  claim never panics
 
   var done = 0
   for piece in @flat.divide(address, buffer.size, :reading) {
@@ -141,6 +162,7 @@ pub fn Space.read_into(self, address: Int, edit buffer: [T]) fails AccessError {
       and 0 <= done <= buffer.size
       and @holds(address, buffer[..done])
 
+    proof piece_exists(self, address + done, piece)
     copy_cells(
       @arrays[piece.array.index][piece.index..piece.index + piece.size],
       edit buffer[done..done + piece.size],
@@ -154,6 +176,7 @@ pub fn Space.read_into(self, address: Int, edit buffer: [T]) fails AccessError {
 pub fn Space.write(edit self, address: Int, values: [T]) fails AccessError {
   claim succeeds == every at in address..address + values.size { (old self).is_writable(at) }
   claim FlatMap.find.calls.size <= 1
+  claim never panics
   claim if fails { identical(self, old self) }
   claim identical(self, Space { ..old self, arrays: @arrays })
   claim if succeeds {
@@ -165,6 +188,8 @@ pub fn Space.write(edit self, address: Int, values: [T]) fails AccessError {
   var done = 0
   for piece in @flat.divide(address, values.size, :writing) {
     invariant _rest.address == address + done and 0 <= done <= values.size
+    invariant @arrays.size == old @arrays.size
+      and every i, cells in @arrays { cells.size == (old @arrays)[i].size }
 
     // The cells are as if the values so far had been written one at a time.
     invariant every cell: Cell {
@@ -184,6 +209,7 @@ pub fn Space.write(edit self, address: Int, values: [T]) fails AccessError {
       write_piece(old self, address, values, done, piece, piece.size, cell)
     }
 
+    proof piece_exists(old self, address + done, piece)
     copy_cells(
       values[done..done + piece.size],
       edit @arrays[piece.array.index][piece.index..piece.index + piece.size],
@@ -447,36 +473,5 @@ pub spec fn Space.stored_after(self, address: Int, values: [T], cell: Cell) -> T
     values[last]
   } else {
     @stored_after(address, values[..last], cell)
-  }
-}
-
-// Writing the first `count` values of a piece one at a time is the same as copying them.
-proof fn write_piece<T: Copy + Owned>(
-  space: Space<T>,
-  address: Int,
-  values: [T],
-  done: Int,
-  piece: Piece,
-  count: Int,
-  cell: Cell,
-) {
-  require 0 <= done, 0 <= count, done + count <= values.size
-  require every at in address + done..address + done + count {
-    space.flat.cell_at(at) is some(found)
-      and found.array == piece.array
-      and found.index == piece.index + at - address - done
-  }
-
-  claim identical(
-    space.stored_after(address, values[..done + count], cell),
-    if cell.array == piece.array and piece.index <= cell.index < piece.index + count {
-      some(values[done + cell.index - piece.index])
-    } else {
-      space.stored_after(address, values[..done], cell)
-    },
-  )
-
-  if count > 0 {
-    write_piece(space, address, values, done, piece, count - 1, cell)
   }
 }
