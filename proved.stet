@@ -2,7 +2,8 @@
 // package's users can't import it.
 
 import cost
-import ./mapspace { Cell, Group, Space, Target, Window }
+import ./layout
+import ./mapspace { Cell, ArrayId, Group, GroupId, Space, Target, Window, WindowId }
 
 // A write through one mirror is visible through every other, and nowhere else.
 pub fn write_then_look(edit space: Space<Int>, address: Int, value: Int, other: Int) -> Bool {
@@ -56,6 +57,66 @@ pub fn times_listed(space: Space<Int>, cell: Cell, address: Int) -> Int {
   times
 }
 
+// These are harms that the priority rule is meant to prevent. They're worded without it, so that a
+// slip in the rule itself would be noticed.
+
+// Once a group is disabled, no address reaches a window that was mapped into it.
+pub fn disabled_group_is_silent(edit space: Space<Int>, group: GroupId, address: Int) -> Bool {
+  require group != layout.top
+  claim if succeeds { result }
+
+  space.disable(group)
+  space.resolve(address)?.window.group != group
+}
+
+// Once a window is made read-only, no write gets through it.
+pub fn protected_window_refuses(edit space: Space<Int>, id: WindowId, address: Int) -> Bool {
+  claim if succeeds { result }
+
+  space.set_read_only(id, true)
+  if space.resolve(address)?.window != id { return true }
+  space.set(address, 0) catch _ { return true }
+  false
+}
+
+// A removed window's id is never given to a later window, and no address reaches it.
+pub fn removed_window_stays_gone(
+  edit space: Space<Int>,
+  id: WindowId,
+  later: Window,
+  address: Int,
+) -> Bool {
+  claim if succeeds { result }
+
+  space.unmap(id)
+  mapped = space.map(later)
+  mapped.window != id and space.resolve(address)?.window != id
+}
+
+// After a bank switch, no address reaches the old bank through that window.
+pub fn switched_window_is_fresh(
+  edit space: Space<Int>,
+  id: WindowId,
+  array: ArrayId,
+  offset: Int,
+  address: Int,
+) -> Bool {
+  claim if succeeds { result }
+
+  space.switch_bank(id, array, offset)
+  target = space.resolve(address) else return true
+  target.window != id or (target.cell.array == array and target.cell.index >= offset)
+}
+
+// An enabled window leaves none of its addresses unmapped, whatever else the space holds.
+pub fn mapped_window_has_no_holes(edit space: Space<Int>, window: Window, address: Int) -> Bool {
+  require window.is_enabled, 0 <= address - window.at < window.size * window.repeats
+  claim if succeeds { result }
+
+  space.map(window)
+  space.get(address) is not none
+}
+
 // An access to one address takes one binary search, however many windows there are. These limits
 // aren't on the methods themselves, since a cell of another type may take longer to copy.
 pub fn resolve_quickly(space: Space<Int>, address: Int) -> Target? {
@@ -74,6 +135,13 @@ pub fn set_quickly(edit space: Space<Int>, address: Int, value: Int) {
   claim cost.steps() <= 70
 
   space.set(address, value)
+}
+
+// A bulk read takes that one search, and then a few steps for each cell.
+pub fn read_quickly(space: Space<Int>, address: Int, count: Size) -> List<Int> {
+  claim cost.steps() <= 150 + 20 * count
+
+  space.read(address, count)
 }
 
 // The claims of a generic function are checked only if something calls it.
