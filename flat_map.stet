@@ -60,6 +60,7 @@ pub fn FlatMap.layer_at(self, address: Int) -> read Layer? {
 pub fn FlatMap.divide(self, address: Int, count: Int, access: Access) -> Pieces fails AccessError {
   require count >= 0
   claim succeeds == every at in address..address + count { @allows(access, at) }
+  claim if fails error { @is_first_fault(error, access, address) }
   claim if succeeds {
     identical(result.flat, self) and result.address == address and result.end == address + count
   }
@@ -251,4 +252,16 @@ pub spec fn FlatMap.cell_at(self, address: Int) -> Cell? { target_at(@segments, 
 
 pub spec fn FlatMap.allows(self, access: Access, address: Int) -> Bool {
   layer_at(@segments, address) is some(layer) and (access == :reading or not layer.is_read_only)
+}
+
+// Whether an error names the first address from `start` on that refuses an access, and says why.
+pub spec fn FlatMap.is_first_fault(self, error: AccessError, access: Access, start: Int) -> Bool {
+  fault = match error {
+    :unmapped(address) | :read_only(address) => address
+  }
+
+  start <= fault
+    and (every at in start..fault { @allows(access, at) })
+    and not @allows(access, fault)
+    and (error is :unmapped(_)) == (layer_at(@segments, fault) is none)
 }

@@ -108,6 +108,7 @@ pub fn Space.get(self, address: Int) -> T? {
 
 pub fn Space.set(edit self, address: Int, take value: T) fails AccessError {
   claim succeeds == (old self).is_writable(address)
+  claim if fails error { @flat.is_first_fault(error, :writing, address) }
   claim FlatMap.find.calls.size <= 1
   claim never panics
   claim if fails { identical(self, old self) }
@@ -131,6 +132,7 @@ pub fn Space.set(edit self, address: Int, take value: T) fails AccessError {
 pub fn Space.read(self, address: Int, count: Int) -> List<T> fails AccessError {
   require count >= 0
   claim succeeds == every at in address..address + count { @is_mapped(at) }
+  claim if fails error { @flat.is_first_fault(error, :reading, address) }
   claim if succeeds { result.size == count and @holds(address, result) }
   claim FlatMap.find.calls.size <= 1
   claim never panics
@@ -152,6 +154,7 @@ pub fn Space.read(self, address: Int, count: Int) -> List<T> fails AccessError {
 // Fills a buffer with the values from an address on. If that fails, the buffer is left alone.
 pub fn Space.read_into(self, address: Int, edit buffer: [T]) fails AccessError {
   claim succeeds == every at in address..address + buffer.size { @is_mapped(at) }
+  claim if fails error { @flat.is_first_fault(error, :reading, address) }
   claim if succeeds { @holds(address, buffer) } else { identical(buffer, old buffer) }
   claim FlatMap.find.calls.size <= 1
   claim never panics
@@ -175,6 +178,7 @@ pub fn Space.read_into(self, address: Int, edit buffer: [T]) fails AccessError {
 // mirrors of one cell, it keeps the later value.
 pub fn Space.write(edit self, address: Int, values: [T]) fails AccessError {
   claim succeeds == every at in address..address + values.size { (old self).is_writable(at) }
+  claim if fails error { @flat.is_first_fault(error, :writing, address) }
   claim FlatMap.find.calls.size <= 1
   claim never panics
   claim if fails { identical(self, old self) }
