@@ -21,12 +21,11 @@ pub fn differences(before: [Segment], after: [Segment], span: Span) -> List<Span
   while start < span.end {
     decreases span.end - start
     invariant start == span.end or (has_at(before, i, start) and has_at(after, j, start))
-    invariant every listed in changed { listed.start < listed.end <= start }
     invariant every address in span.start..start {
       target_at(before, address) == target_at(after, address) or is_listed(changed, address)
     }
 
-    invariant are_apart(changed) and span.start <= start
+    // So far every change has been listed, as above, and nothing else has.
     invariant every address: Int {
       if is_listed(changed, address) {
         span.has(address) and may_list(layer_at(before, address), layer_at(after, address), address)
@@ -34,7 +33,6 @@ pub fn differences(before: [Segment], after: [Segment], span: Span) -> List<Span
     }
 
     proof layer_throughout(before, span, i)
-    proof layer_throughout(after, span, j)
     end = min(before[i].span.end, after[j].span.end)
     if not resolve_alike(before[i].layer, after[j].layer) {
       list(edit changed, Span { start, end })

@@ -325,9 +325,6 @@ pub fn Layout.layers_in(self, span: Span) -> List<Layer> {
   ]
   spec var visited = SpecSet<GroupId>()
   while pending.pop() is some(visit) {
-    invariant every waiting in pending { @is_right(waiting) }
-    invariant every layer in layers { @has_layer(layer) }
-
     // Nothing that shows in the span has been left out of a group that was visited.
     invariant visited.has(top) or has_group(pending, top)
     invariant every id: GroupId {

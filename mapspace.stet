@@ -101,7 +101,6 @@ pub fn Space.get(self, address: Int) -> T? {
   claim FlatMap.find.calls.size <= 1
   claim never panics
 
-  proof cells_exist(self)
   cell = (try @resolve(address)).cell
   @arrays[cell.array.index][cell.index]
 }
@@ -122,7 +121,6 @@ pub fn Space.set(edit self, address: Int, take value: T) fails AccessError {
     }
   }
 
-  proof cells_exist(self)
   target = @resolve(address) else fail :unmapped(address)
   if target.is_read_only { fail :read_only(address) }
   @arrays[target.cell.array.index][target.cell.index] = value

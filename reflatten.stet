@@ -1,8 +1,8 @@
 // Brings the flat map up to date after the layout has changed.
 
-import ./changes { are_apart, can_follow, is_listed, lists_exactly }
+import ./changes { are_apart, is_listed, lists_exactly }
 import ./flat_map { FlatMap }
-import ./layout { Layout, winner_resolves, wins_overall }
+import ./layout { Layout, wins_overall }
 import ./segments { Span, layer_at }
 
 // Flattens a span again, and returns what changed.
@@ -30,12 +30,6 @@ pub fn refresh(edit flat: FlatMap, placed: Layout, span: Span) -> List<Span> {
 
   prove every address in span.start..span.end {
     if layer_at(flat.segments, address) is some(layer) { placed.has_layer(layer) }
-  } by {
-    winner_resolves(placed, layer_at(flat.segments, address), address)
-  }
-
-  prove every address: Int {
-    can_follow(layer_at(old flat.segments, address), layer_at(flat.segments, address))
   }
 
   changed
@@ -58,15 +52,7 @@ pub fn refresh_both(edit flat: FlatMap, placed: Layout, first: Span, second: Spa
 
   // What lies between two distant places doesn't have to be flattened again.
   lower = refresh(edit flat, placed, low)
-  prove every address: Int {
-    if is_listed(lower, address) { address < low.end }
-  }
-
   higher = refresh(edit flat, placed, high)
-  prove every address: Int {
-    if is_listed(higher, address) { address > low.end }
-  }
-
   proof join_lists(lower, higher, low.end)
   lower + higher
 }

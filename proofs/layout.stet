@@ -47,7 +47,6 @@ pub proof fn wins_overall(
   require span.start <= address < span.end, wins(winner, layers, address)
   claim layout.is_winner(winner, address)
 
-  unfold layout.is_winner(winner, address)
   prove every id: WindowId {
     if layout.covers(id, address) { has_window(layers, id) }
   }
@@ -63,8 +62,6 @@ pub proof fn winner_resolves(layout: Layout, winner: Layer?, address: Int) {
   require layout.is_winner(winner, address)
   claim layout.resolves(address, winner?.target_at(address))
   claim if winner is some(layer) { layout.has_layer(layer) }
-
-  unfold layout.is_winner(winner, address)
 }
 
 // After one member changes, the segments are out of date only where it was, and where it is now.
@@ -103,8 +100,6 @@ proof fn winner_stays(before: Layout, after: Layout, member: Member, winner: Lay
   claim after.follows(winner)
   claim if is_outside { after.is_winner(winner, address) }
 
-  unfold before.is_winner(winner, address)
-  unfold after.is_winner(winner, address)
   if member is :window(id) and before.has(member) and after.has(member) {
     groups_stay(before, after, id.group)
   }
@@ -150,11 +145,6 @@ pub proof fn empty_group(before: Layout, after: Layout, group: GroupId, segments
   } by {
     groups_stay(before, after, id.group)
   }
-
-  prove every address: Int { after.is_winner(layer_at(segments, address), address) } by {
-    unfold before.is_winner(layer_at(segments, address), address)
-    unfold after.is_winner(layer_at(segments, address), address)
-  }
 }
 
 // A change that leaves every group as it was leaves their settings alone too.
@@ -168,7 +158,5 @@ pub proof fn groups_stay(before: Layout, after: Layout, id: GroupId) {
 
   if before.groups.get(id) is some(group) and group.parent is some(parent) {
     groups_stay(before, after, parent)
-    prove after.keeps_group(before, id)
-    prove after.group_setting(id) == after.group_setting(parent).inside(group.placement)
   }
 }

@@ -8,8 +8,6 @@ proof fn cells_exist<T: Copy + Owned>(space: Space<T>) {
     if space.flat.cell_at(address) is some(cell) {
       has_cells(space.arrays, cell.array, cell.index, 1)
     }
-  } by {
-    winner_resolves(space.layout, layer_at(space.flat.segments, address), address)
   }
 }
 
