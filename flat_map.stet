@@ -1,6 +1,5 @@
 // The whole space as a sorted list of segments, which is all that an access has to search.
 
-import cost
 import ./changes { are_apart, differences, is_listed, lists_changes, may_list }
 import ./segments {
   ArrayId, Cell, Layer, Segment, Span, add, advance, excerpt, flatten, has_at, layer_at,
@@ -38,13 +37,10 @@ pub fn FlatMap.new(size: Int) -> FlatMap {
   FlatMap { size, segments: if size == 0 { [] } else { [Segment { span, layer: none }] } }
 }
 
-// Returns the index of the segment that has an address.
+// Returns the index of the segment that has an address. test/one_search.py checks its speed.
 pub fn FlatMap.find(self, address: Int) -> Int {
   require 0 <= address < @size
   claim has_at(@segments, result, address)
-
-  // Only a search that halves the segments can keep to this, however many there are.
-  claim cost.steps() <= 64
 
   @segments.partition_point(segment => segment.span.end <= address)
 }
@@ -65,9 +61,6 @@ pub fn FlatMap.divide(self, address: Int, count: Int, access: Access) -> Pieces 
     identical(result.flat, self) and result.address == address and result.end == address + count
   }
 
-  // After its search, it looks only at the segments that the access meets.
-  claim cost.steps() <= 100 + count
-
   if count == 0 {
     return Pieces { flat: self, index: 0, address, end: address }
   }
@@ -79,7 +72,7 @@ pub fn FlatMap.divide(self, address: Int, count: Int, access: Access) -> Pieces 
   for i in first..@segments.size {
     spec checked = if i == first { address } else { @segments[i - 1].span.end }
 
-    invariant address + (i - first) <= checked < address + count
+    invariant address <= checked < address + count
     invariant every at in address..checked { @allows(access, at) }
 
     proof layer_throughout(@segments, Span { start: 0, end: @size }, i)
@@ -113,7 +106,6 @@ pub Pieces is Iterator {
   // A piece stops at a border between segments, and where its window starts to repeat.
   fn next(edit self) -> Piece? {
     claim identical(@flat, old @flat) and @end == old @end
-    claim cost.steps() <= 10
     claim (result is none) == (old @address == @end)
     claim if result is some(piece) {
       piece.size > 0

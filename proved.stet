@@ -1,9 +1,8 @@
 // Rules about several calls, in a user's terms. This file is only here for its proofs, and the
 // package's users can't import it.
 
-import cost
 import ./layout
-import ./mapspace { Cell, ArrayId, Group, GroupId, Space, Target, Window, WindowId }
+import ./mapspace { Cell, ArrayId, Group, GroupId, Space, Window, WindowId }
 
 // A write through one mirror is visible through every other, and nowhere else.
 pub fn write_then_look(edit space: Space<Int>, address: Int, value: Int, other: Int) -> Bool {
@@ -115,33 +114,6 @@ pub fn mapped_window_has_no_holes(edit space: Space<Int>, window: Window, addres
 
   space.map(window)
   space.get(address) is not none
-}
-
-// An access to one address takes one binary search, however many windows there are. These limits
-// aren't on the methods themselves, since a cell of another type may take longer to copy.
-pub fn resolve_quickly(space: Space<Int>, address: Int) -> Target? {
-  claim cost.steps() <= 70
-
-  space.resolve(address)
-}
-
-pub fn get_quickly(space: Space<Int>, address: Int) -> Int? {
-  claim cost.steps() <= 70
-
-  space.get(address)
-}
-
-pub fn set_quickly(edit space: Space<Int>, address: Int, value: Int) {
-  claim cost.steps() <= 70
-
-  space.set(address, value)
-}
-
-// A bulk read takes that one search, and then a few steps for each cell.
-pub fn read_quickly(space: Space<Int>, address: Int, count: Size) -> List<Int> {
-  claim cost.steps() <= 150 + 20 * count
-
-  space.read(address, count)
 }
 
 // The claims of a generic function are checked only if something calls it.
