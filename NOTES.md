@@ -17,6 +17,9 @@
 5. A remapping lists every address that now resolves differently, and no others.
 6. The addresses listed for a cell are exactly those that reach it.
 7. A remapping that's refused changes nothing, and no remapping changes what's stored.
+8. A remapping that's valid is accepted, and changes only the window or group that it names.
+9. Every window's cells are inside its array, so no access panics halfway.
+10. An access takes one binary search, however many windows there are.
 
 ## Other rules
 - A read-only window refuses a write. It doesn't pass it to a writable window below.
@@ -25,6 +28,8 @@
   wrap around: the addresses there are unmapped, as are negative ones.
 - A window or a group that sticks out of its array, its group or the space is refused, not clipped.
   One of size 0, or with 0 repeats, is accepted and covers nothing.
+- If there are several reasons to refuse a remapping, its `MapError` may be any one of them.
+- `map_all` of no windows succeeds, even into a group that has been removed.
 - Only windows repeat. To mirror a group, or to leave gaps between mirrors, map the cells again.
 - Moving, enabling or switching a window doesn't change its place in a tie.
 - An address counts as affected if another window now wins it, even one that shows the same cell.

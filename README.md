@@ -73,17 +73,27 @@ bench/main.stet gave these times on one core of a server.
 A bulk access searches once, and then copies whole runs. A remapping flattens only the addresses that it concerns, but still takes time in proportion to the number of windows, so load many patches with `map_all`. `addresses_of` looks through the whole flattened map.
 
 ## What's proved
-These hold for every call that returns, and are checked for cells of Int.
-- Flattening gives each address the highest-priority window among those that it's given, or leaves it unmapped, and `resolve` finds that window's cell.
-- A write through one mirror is visible through all the others, and changes no other cell.
-- A write is refused exactly if it meets a read-only or unmapped address, and then changes nothing.
-- A bulk read or write does what single ones would, in ascending order of address.
+The proofs are checked for cells of Int. They cover every space that the package's calls can build.
+
+**Addresses**
+- Each address resolves to the right cell of the highest-priority enabled window that covers it, or is unmapped if none does. That's proved from the windows and groups as you placed them, with exact sums of their addresses and priorities, and with a tie going to the later window. priority_rule.stet has the rule.
+- Every window's cells are inside its array, and every window or group is inside its group.
 - `addresses_of` yields exactly the addresses that resolve to a cell, once each.
-- A remapping lists every address that now resolves differently, and leaves the arrays alone. One that's refused changes nothing.
 
-The rest is only tested, by examples and against a plain model that searches every window for each address:
-- that flattening is given the right windows after each remapping, with the addresses, priorities and flags that their groups give them;
-- that a remapping lists no address that didn't change, and which remappings are refused;
-- which address an `AccessError` names, and `regions`.
+**Reading and writing**
+- A write through one mirror is visible through all the others, and changes no other cell.
+- A write is refused exactly if it meets a read-only or unmapped address, and then changes nothing. A read is refused exactly if it meets an unmapped one. The error names the first address at fault.
+- A bulk read or write does what single ones would, in ascending order of address.
+- `resolve`, `get`, `set`, `read`, `read_into` and `write` never panic, so a write can't stop halfway. That doesn't cover running out of memory, as a `read` of a huge mapped range would.
+- Each of those six calls the flattened map's search at most once. That the search is fast is only tested.
 
-Indexes and sums that aren't proved safe are checked at run time. A negative size for `Space.new`, a negative count for `read` and an unknown id for `array` are the caller's mistakes, and panic.
+**Remapping**
+- A remapping makes the change that it's asked for, and leaves every other window and group, and every array, as it was. `unmap` also removes all that a group holds.
+- It's refused exactly if an id that it needs isn't in the space, a size or a number of repeats is negative, or something wouldn't fit its group or its array. It then changes nothing.
+- It lists every address that now resolves differently and no others, in ascending spans that don't touch.
+
+**Where the proofs stop.** Apart from the six accesses, they're about calls that return: it isn't proved that a remapping or `addresses_of` never panics, and their unproved indexes and sums are checked at run time. No call is proved to end. A negative size for `Space.new`, a negative count for `read` and an unknown id for `array` are the caller's mistakes, and panic.
+
+## What's only tested
+- That remappings return, which `MapError` a refused one gives, and `regions` and `array`. tests/model.tests compares every call with a plain model that searches every window, in spaces of up to 47 addresses and at the top of huge ones, with arrays of several sizes and priorities at both ends of an i32.
+- That an access doesn't scan the map. test/one_search.py counts the work of each kind of access, which may at most double between 64 windows and 16,384. `stet test --scripts` runs it.
