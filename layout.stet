@@ -33,15 +33,24 @@ pub data Group {
 
 pub type Member = window(WindowId) | group(GroupId)
 
-// The id of a window or of a group.
+// The id of a window or of a group. The remappings' claims call `member` just as their code does,
+// so it needs claims of its own.
 pub trait Mapping { member(self) -> Member }
 
 pub WindowId is Mapping {
-  fn member(self) -> Member { :window(self) }
+  fn member(self) -> Member {
+    claim result == :window(self)
+
+    :window(self)
+  }
 }
 
 pub GroupId is Mapping {
-  fn member(self) -> Member { :group(self) }
+  fn member(self) -> Member {
+    claim result == :group(self)
+
+    :group(self)
+  }
 }
 
 // Why a remapping was refused.
