@@ -1,13 +1,12 @@
 #!/usr/bin/env python3
 """Checks that an access hardly takes more work when there are 256 times as many windows.
 
-A binary search takes 8 more steps then, and a scan takes thousands. The work is counted by
-`stet eval --cost` and isn't timed, so a slow or busy machine gets the same answer.
+A binary search takes 8 more steps then, and a scan takes thousands.
 """
 
-import re
-import subprocess
 import sys
+
+import work
 
 FEW, MANY = 64, 16384
 
@@ -30,16 +29,7 @@ ACCESSES = [
 def measure(count):
     """Returns each access and its work, at the start, the middle and the end of a space."""
     calls = [access.format(at=at) for access in ACCESSES for at in (0, count // 2, count - 2)]
-
-    # An indented line continues from the setup, and its cost includes the setup's.
-    lines = "\n  ".join([SETUP.format(count=count), *calls])
-    command = ["stet", "eval", "mapspace.stet", "--cost"]
-    run = subprocess.run(command, input=lines + "\n", capture_output=True, text=True)
-    costs = [int(units) for units in re.findall(r"cost: (\d+) units of work", run.stdout)]
-    if run.returncode != 0 or len(costs) != 1 + len(calls) or re.search("fails|PANIC", run.stdout):
-        sys.exit(f"The accesses didn't all run:\n{run.stdout}{run.stderr}")
-
-    return [(call, cost - costs[0]) for call, cost in zip(calls, costs[1:])]
+    return list(zip(calls, work.measure(SETUP.format(count=count), calls)))
 
 
 problems = [
