@@ -7,13 +7,13 @@ pub module
 
 part proofs/mapspace
 
-import ./changes { lists_exactly }
+import ./changes { is_listed, lists_exactly }
 import ./flat_map { FlatMap, Piece }
 import ./layout {
   Layout, Member, PlacedWindow, Placement, empty_group, groups_stay, stale_only_at, top,
   winner_resolves,
 }
-import ./reflatten { is_flattening, refresh, refresh_both }
+import ./reflatten { is_flattening, refresh, refresh_all }
 import ./segments { layer_at, target_at }
 
 pub type AccessError = flat_map.AccessError
@@ -252,8 +252,8 @@ pub fn Space.map(edit self, window: Window, into: GroupId? = none) -> ignorable 
 
 pub data MappedAll { windows: List<WindowId>, changed: List<Span> }
 
-// Adds windows in order, as one remapping, or fails and adds none. It flattens only once, so for
-// thousands of windows it's far faster than calling `map` for each.
+// Adds windows in order, as one remapping, or fails and adds none. For thousands of windows it's
+// far faster than calling `map` for each, and for a few it's about as fast.
 pub fn Space.map_all(edit self, windows: [Window], into: GroupId? = none) -> ignorable MappedAll
     fails MapError {
   claim succeeds == every window in windows { (old self).can_map(window, into else top) }
@@ -272,30 +272,27 @@ pub fn Space.map_all(edit self, windows: [Window], into: GroupId? = none) -> ign
     window.is_made_from(windows[i]) and @layout.fits(window.placement, group)
   }
 
-  var ids = List<WindowId>(), covered: Span? = none
+  var ids = List<WindowId>(), stale = List<Span>()
   for done, window in placed {
     invariant ids.size == done and @layout.adds_only_windows(old @layout, ids)
     invariant @layout.room(group) == (old @layout).room(group) and @layout.room(top) == @flat.size
     invariant every i, id in ids { id.group == group and @layout.window_of(id) == placed[i] }
     invariant every address: Int {
-      (covered is some(stale) and stale.has(address))
-        or @layout.is_winner(layer_at(@flat.segments, address), address)
+      is_listed(stale, address) or @layout.is_winner(layer_at(@flat.segments, address), address)
     }
 
     spec before = @layout
     id = @layout.add_window(window, group)
     proof stale_only_at(before, @layout, :window(id), @flat.segments)
     ids.push(id)
-    span = @layout.span_of(:window(id))
-    covered = span.hull(covered else span)
+    stale.push(@layout.span_of(:window(id)))
   }
 
   prove every address: Int { @layout.follows(layer_at(@flat.segments, address)) } by {
     winner_resolves(old @layout, layer_at(@flat.segments, address), address)
   }
 
-  changed = if covered is some(span) { refresh(edit @flat, @layout, span) } else { [] }
-  MappedAll { windows: ids, changed }
+  MappedAll { windows: ids, changed: refresh_all(edit @flat, @layout, stale) }
 }
 
 // Checks that a window fits both its group and its array, without adding it.
@@ -421,7 +418,7 @@ fn Space.replace(edit self, member: Member, placement: Placement) -> List<Span> 
   before = @layout.span_of(member)
   @layout.replace(member, placement)
   proof stale_only_at(old @layout, @layout, member, @flat.segments)
-  refresh_both(edit @flat, @layout, before, @layout.span_of(member))
+  refresh_all(edit @flat, @layout, [before, @layout.span_of(member)])
 }
 
 fn check_cells<T: Copy + Owned>(arrays: [List<T>], array: ArrayId, offset: Int, count: Int)

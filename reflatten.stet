@@ -35,26 +35,68 @@ pub fn refresh(edit flat: FlatMap, placed: Layout, span: Span) -> List<Span> {
   changed
 }
 
-// Flattens two spans again, when the rest of the map is up to date.
-pub fn refresh_both(edit flat: FlatMap, placed: Layout, first: Span, second: Span) -> List<Span> {
+// Flattens several spans again, when the rest of the map is up to date.
+pub fn refresh_all(edit flat: FlatMap, placed: Layout, take spans: List<Span>) -> List<Span> {
   proved require is_recent(flat, placed)
   proved require every address: Int {
-    first.has(address)
-      or second.has(address)
-      or placed.is_winner(layer_at(flat.segments, address), address)
+    is_listed(spans, address) or placed.is_winner(layer_at(flat.segments, address), address)
   }
 
   claim is_flattening(flat, placed) and flat.size == old flat.size
   claim lists_exactly(result, old flat.segments, flat.segments)
 
-  (low, high) = if first.start <= second.start { (first, second) } else { (second, first) }
-  if low.end >= high.start { return refresh(edit flat, placed, low.hull(high)) }
+  passes = plan_passes(spans)
+  var changed = List<Span>()
+  for done, span in passes {
+    invariant is_recent(flat, placed) and flat.size == old flat.size
+    invariant lists_exactly(changed, old flat.segments, flat.segments)
+    invariant every address: Int {
+      if is_listed(changed, address) { done > 0 and address < passes[done - 1].end }
+    }
 
-  // What lies between two distant places doesn't have to be flattened again.
-  lower = refresh(edit flat, placed, low)
-  higher = refresh(edit flat, placed, high)
-  proof join_lists(lower, higher, low.end)
-  lower + higher
+    invariant every address: Int {
+      is_listed(passes[done..], address)
+        or placed.is_winner(layer_at(flat.segments, address), address)
+    }
+
+    more = refresh(edit flat, placed, span)
+    proof join_lists(changed, more, span.start - 1)
+    changed.append(more)
+  }
+
+  changed
+}
+
+// Each pass looks through all the windows. This many take about as long as flattening them all.
+const max_passes = 64
+
+// Chooses the spans to flatten, which cover those that are stale. What lies between those is left
+// alone, unless there are so many that it's quicker to flatten that too.
+fn plan_passes(take stale: List<Span>) -> List<Span> {
+  claim are_apart(result)
+  claim every address: Int {
+    if is_listed(old stale, address) { is_listed(result, address) }
+  }
+
+  stale.sort_by_int(span => span.start)
+  var passes = List<Span>()
+  for done, span in stale {
+    invariant are_apart(passes)
+    invariant if passes.last() is some(last) { done > 0 and last.start <= stale[done - 1].start }
+    invariant every address: Int {
+      if is_listed(stale[..done], address) { is_listed(passes, address) }
+    }
+
+    if span.start >= span.end { continue }
+    if edit passes.last() is some(last) and span.start <= last.end {
+      last.end = max(last.end, span.end)
+    } else {
+      passes.push(span)
+    }
+  }
+
+  if passes.size <= max_passes { return passes }
+  [passes[0].hull(passes[passes.size - 1])]
 }
 
 // Whether every address has the layer of the window that the priority rule gives it.

@@ -92,6 +92,18 @@ test "a batch of windows is one remapping, in which later ones win ties" {
   expect space.map_all([]).changed.is_empty()
 }
 
+// A batch of up to 64 separate places is flattened a place at a time, and a larger one all at once.
+test "a batch of any size lists just its own places, in order" {
+  count = each(1, 63, 64, 65, 200)
+  var space = Space<u8>.new(3 * count)
+  array = add_text(edit space, "ab")
+  space.map_all(List.filled_by(count, i => Window { array, at: 3 * i, size: 1 }))
+  patches = List.filled_by(count, i => Window { array, at: 3 * i + 1, size: 1, offset: 1 })
+  changed = space.map_all(patches.reversed()).changed
+  expect bounds(changed) == List.filled_by(count, i => (3 * i + 1, 3 * i + 2))
+  expect picture(space) == "ab.".repeat(count)
+}
+
 test "a batch with a bad window adds none" {
   var space = Space<u8>.new(4)
   good = Window { array: add_text(edit space, "ab"), at: 0, size: 2 }
