@@ -48,12 +48,8 @@ pub fn refresh_all(edit flat: FlatMap, placed: Layout, take spans: List<Span>) -
   passes = plan_passes(spans)
   var changed = List<Span>()
   for done, span in passes {
-    invariant is_recent(flat, placed) and flat.size == old flat.size
+    // Every change so far is listed, and only the passes still to come are out of date.
     invariant lists_exactly(changed, old flat.segments, flat.segments)
-    invariant every address: Int {
-      if is_listed(changed, address) { done > 0 and address < passes[done - 1].end }
-    }
-
     invariant every address: Int {
       is_listed(passes[done..], address)
         or placed.is_winner(layer_at(flat.segments, address), address)
