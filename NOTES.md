@@ -7,6 +7,17 @@
 - **Who wins a tie?** The window that was mapped last, as a later patch covers an earlier one.
 - **Is 2^63 - 1 addresses enough?** An address is an Int from 0 up, so a simulator of a full 64-bit
   space needs one Space for each half.
+- **Should a space refuse another space's id?** Today it can't tell, so with a CPU's space and a video
+  chip's, `video.unmap(cpu_window)` may remove one of video's own windows. An id made after a copy
+  was saved is just as foreign once that's restored. A tag that the caller gives `Space.new` would
+  catch the first mistake, but changes that call.
+- **Should `read` have a limit?** A read of more mapped cells than fit in memory ends the program, and
+  mirrors make such a range cheap to map. `read_into` is safe for a count that isn't trusted.
+- **Should `map_all` of no windows refuse a removed group?** It succeeds, as an empty access does.
+- **Must remapping be fast among very many windows?** Each one looks through them all, so 100,000
+  calls of `map` take 13 s, and giving each patch a group takes over a minute. Among that many,
+  disabling a nearly empty group that spans the space takes 40 ms. README.md says how to load them
+  quickly. An index of the windows would help, but would add work to a small machine's remappings.
 
 ## Rules that must always hold
 1. Each address resolves to the highest-priority enabled window that covers it, or is reported as
@@ -29,7 +40,6 @@
 - A window or a group that sticks out of its array, its group or the space is refused, not clipped.
   One of size 0, or with 0 repeats, is accepted and covers nothing.
 - If there are several reasons to refuse a remapping, its `MapError` may be any one of them.
-- `map_all` of no windows succeeds, even into a group that has been removed.
 - Only windows repeat. To mirror a group, or to leave gaps between mirrors, map the cells again.
 - Moving, enabling or switching a window doesn't change its place in a tie.
 - An address counts as affected if another window now wins it, even one that shows the same cell.

@@ -58,19 +58,23 @@ A `Group` has an `at` and a `size`, and holds windows and other groups, which ha
 
 A remapping returns the affected `Span`s, each from `start` up to but not including `end`. They hold just the addresses for which `resolve` now gives a different answer, so they're what a cache has to forget. `map` and `map_all` return them as `changed`, beside the new ids, and `add_group` affects none. A remapping that's refused fails with a `MapError`.
 
-Use an id only with the space that it came from. Another space can't always tell that it's foreign.
+Use an id only with the space that it came from, or with a later copy of that space. Any other space may take it for one of its own, and use the wrong array, window or group with no error. So when you restore a saved copy, forget the ids that you got after saving it.
 
 ## Speed
 bench/main.stet gave these times on one core of a server.
 
-| Windows | `get` at a random address | One remapping | `map_all` of them all |
+| Windows | `get` at a random address | Remapping one small window | `map_all` of them all |
 |-|-|-|-|
 | 14 | 7 ns | 130 ns | |
 | 1,000 | 45 ns | 3 µs | 0.6 ms |
 | 100,000 | 140 ns | 0.7 ms | 60 ms |
 | 1,000,000 | 250 ns | 9 ms | 0.9 s |
 
-A bulk access searches once, and then copies whole runs. A remapping flattens only the addresses that it concerns, but still takes time in proportion to the number of windows, so load many patches with `map_all`. `addresses_of` looks through the whole flattened map.
+A bulk access searches once, and then copies whole runs. `addresses_of` looks through the whole flattened map.
+
+A remapping looks through all the windows, and then flattens those that overlap the window or group that changed. For one that spans the whole space, even a group that's nearly empty, that takes about as long as `map_all` of them all.
+
+So load many patches with `map_all`, in as few batches as you can. To load many groups, add them inside a disabled group, and enable that last.
 
 ## What's proved
 The proofs are checked for cells of Int. They cover every space that the package's calls can build.
@@ -96,4 +100,5 @@ The proofs are checked for cells of Int. They cover every space that the package
 
 ## What's only tested
 - That remappings return, which `MapError` a refused one gives, and `regions` and `array`. tests/model.tests compares every call with a plain model that searches every window, in spaces of up to 47 addresses and at the top of huge ones, with arrays of several sizes and priorities at both ends of an i32.
-- That an access doesn't scan the map. test/one_search.py counts the work of each kind of access, which may at most double between 64 windows and 16,384. `stet test --scripts` runs it.
+- That an access doesn't scan the map. test/one_search.py counts the work of each kind of access, which may at most double between 64 windows and 16,384. `stet test --scripts` runs it and the next.
+- That `map_all` and `move` don't do needless work. Among 8,192 windows, test/remap_work.py allows a batch at most three times the work of mapping its windows one at a time, or of building the space again.
