@@ -80,7 +80,7 @@ fn resolve_alike(before: Layer?, after: Layer?) -> Bool {
   b = after else return false
   a.window == b.window
     and a.is_read_only == b.is_read_only
-    and (a.array, a.offset, a.period) == (b.array, b.offset, b.period)
+    and (a.source, a.offset, a.period) == (b.source, b.offset, b.period)
     and (a.span.start - b.span.start) % a.period == 0
 }
 

@@ -2,23 +2,22 @@
 
 import ./changes { are_apart, differences, is_listed, lists_changes, may_list }
 import ./segments {
-  ArrayId, Cell, Layer, Segment, Span, add, advance, excerpt, flatten, has_at, layer_at,
-  layer_throughout, splice, target_at, tiles, wins,
+  Access, Cell, Layer, Location, Segment, Source, Span, add, advance, excerpt, flatten, has_at,
+  layer_at, layer_throughout, splice, target_at, tiles, wins,
 }
 
 // Why an access was refused, and the first address that was at fault.
-pub type AccessError = unmapped(Int) | read_only(Int)
+pub type AccessError = unmapped(Int) | read_only(Int) | device(Int)
 
 pub AccessError is Shown {
   fn text(self) -> Text {
     match self {
       :unmapped(address) => "address {address} is unmapped"
       :read_only(address) => "address {address} is read-only"
+      :device(address) => "address {address} is a device's"
     }
   }
 }
-
-pub type Access = reading | writing
 
 // The segments run from 0 to size with no gaps, since unmapped addresses have segments too.
 pub type FlatMap { pub readonly size: Int, pub readonly segments: List<Segment> }
@@ -58,11 +57,14 @@ pub fn FlatMap.divide(self, address: Int, count: Int, access: Access) -> Pieces 
   claim succeeds == every at in address..address + count { @allows(access, at) }
   claim if fails error { @is_first_fault(error, access, address) }
   claim if succeeds {
-    identical(result.flat, self) and result.address == address and result.end == address + count
+    identical(result.flat, self)
+      and result.access == access
+      and result.address == address
+      and result.end == address + count
   }
 
   if count == 0 {
-    return Pieces { flat: self, index: 0, address, end: address }
+    return Pieces { flat: self, access, index: 0, address, end: address }
   }
 
   // These are the addresses at fault when an access starts or ends outside the space.
@@ -81,20 +83,22 @@ pub fn FlatMap.divide(self, address: Int, count: Int, access: Access) -> Pieces 
     prove layer_at(@segments, start) == segment.layer
     layer = segment.layer else fail :unmapped(start)
     if access == :writing and layer.is_read_only { fail :read_only(start) }
+    if layer.source is :device(_) { fail :device(start) }
     if count <= segment.span.end - address {
-      return Pieces { flat: self, index: first, address, end: address + count }
+      return Pieces { flat: self, access, index: first, address, end: address + count }
     }
   }
 
   fail :unmapped(@size)
 }
 
-// Cells that are next to each other both in their array and in the space.
-pub data Piece { array: ArrayId, index: Int, size: Int }
+// Cells or registers that are next to each other both in their source and in the space.
+pub data Piece { source: Source, index: Int, size: Int }
 
 // The pieces from address up to end. The index is of the segment that has that address.
 pub type Pieces {
   pub readonly flat: read FlatMap,
+  pub readonly access: Access,
   index: Int,
   pub readonly address: Int,
   pub readonly end: Int,
@@ -105,16 +109,12 @@ pub type Pieces {
 pub Pieces is Iterator {
   // A piece stops at a border between segments, and where its window starts to repeat.
   fn next(edit self) -> Piece? {
-    claim identical(@flat, old @flat) and @end == old @end
+    claim identical(@flat, old @flat) and @access == old @access and @end == old @end
     claim (result is none) == (old @address == @end)
     claim if result is some(piece) {
       piece.size > 0
         and @address == old @address + piece.size
-        and every at in old @address..@address {
-          @flat.cell_at(at) is some(cell)
-            and cell.array == piece.array
-            and cell.index == piece.index + at - old @address
-        }
+        and @flat.has_piece(@access, old @address, piece)
     } else {
       @address == @end
     }
@@ -125,25 +125,25 @@ pub Pieces is Iterator {
     prove layer_at(@flat.segments, @address) == segment.layer
     layer = segment.layer else panic("divide found every address to be mapped")
     proof advance(layer, @address)
-    cell = layer.target(@address).cell
-    size = min(min(@end, segment.span.end) - @address, layer.offset + layer.period - cell.index)
+    position = layer.position(@address)
+    size = min(min(@end, segment.span.end) - @address, layer.period - position)
     @address += size
     if @address == segment.span.end { @index += 1 }
-    Piece { array: cell.array, index: cell.index, size }
+    Piece { source: layer.source, index: layer.offset + position, size }
   }
 }
 
 // Returns the first address from `start` on that reaches a cell.
 fn FlatMap.next_address(self, cell: Cell, start: Int) -> Int? {
   require start >= 0
-  claim if result is some(found) { start <= found < @size and @cell_at(found) == cell }
-  claim every address in start..(result else @size) { @cell_at(address) != cell }
+  claim if result is some(found) { start <= found < @size and @cell_at(:reading, found) == cell }
+  claim every address in start..(result else @size) { @cell_at(:reading, address) != cell }
 
   if start >= @size { return none }
   first = @find(start)
   for i in first..@segments.size {
     invariant every address in start..(if i == first { start } else { @segments[i - 1].span.end }) {
-      @cell_at(address) != cell
+      @cell_at(:reading, address) != cell
     }
 
     proof layer_throughout(@segments, Span { start: 0, end: @size }, i)
@@ -171,12 +171,12 @@ pub Addresses is Iterator {
   fn next(edit self) -> Int? {
     claim identical(@flat, old @flat) and @cell == old @cell
     claim if result is some(found) {
-      found >= old @start and @flat.cell_at(found) == @cell and @start == found + 1
+      found >= old @start and @flat.cell_at(:reading, found) == @cell and @start == found + 1
     }
 
     claim every skipped: Int {
       if old @start <= skipped and (result is none or skipped < @start - 1) {
-        @flat.cell_at(skipped) != @cell
+        @flat.cell_at(:reading, skipped) != @cell
       }
     }
 
@@ -240,20 +240,38 @@ pub fn FlatMap.update(edit self, span: Span, layers: [Layer]) -> List<Span> {
 
 // The claims are written in terms of these definitions, which are never compiled.
 
-pub spec fn FlatMap.cell_at(self, address: Int) -> Cell? { target_at(@segments, address)?.cell }
+pub spec fn FlatMap.location_at(self, access: Access, address: Int) -> Location? {
+  target = try target_at(@segments, address)
+  target.location(access)
+}
+
+pub spec fn FlatMap.cell_at(self, access: Access, address: Int) -> Cell? {
+  if @location_at(access, address) is some(:cell(cell)) { cell } else { none }
+}
+
+// Whether the addresses from `start` on go to a piece's cells or registers, in order.
+pub spec fn FlatMap.has_piece(self, access: Access, start: Int, piece: Piece) -> Bool {
+  every at in start..start + piece.size {
+    @location_at(access, at) is some(found) and found.is_at(piece.source, piece.index + at - start)
+  }
+}
 
 pub spec fn FlatMap.allows(self, access: Access, address: Int) -> Bool {
-  layer_at(@segments, address) is some(layer) and (access == :reading or not layer.is_read_only)
+  target_at(@segments, address) is some(target)
+    and (access == :reading or not target.is_read_only)
+    and target.location(access) is :cell(_)
 }
 
 // Whether an error names the first address from `start` on that refuses an access, and says why.
 pub spec fn FlatMap.is_first_fault(self, error: AccessError, access: Access, start: Int) -> Bool {
   fault = match error {
-    :unmapped(address) | :read_only(address) => address
+    :unmapped(address) | :read_only(address) | :device(address) => address
   }
 
   start <= fault
     and (every at in start..fault { @allows(access, at) })
     and not @allows(access, fault)
     and (error is :unmapped(_)) == (layer_at(@segments, fault) is none)
+    and (error is :read_only(_))
+      == (access == :writing and layer_at(@segments, fault)?.is_read_only == true)
 }

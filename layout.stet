@@ -2,11 +2,15 @@
 
 part layout_terms, priority_rule, proofs/layout
 
-import ./segments { ArrayId, GroupId, Layer, Segment, Span, Target, WindowId, layer_at, wins }
+import ./segments {
+  ArrayId, DeviceId, GroupId, Layer, Segment, Source, Span, Target, WindowId, layer_at, wins,
+}
 
-// Shows `size` cells of an array, starting with the one at `offset`, at the addresses from `at` on.
+// Shows `size` cells of an array, or registers of a device, starting with the one at `offset`, at
+// the addresses from `at` on.
 pub data Window {
-  array: ArrayId,
+  array: ArrayId? = none,
+  device: DeviceId? = none,
   at: Int,
   size: Int,
   offset: Int = 0,
@@ -18,6 +22,11 @@ pub data Window {
   priority: i32 = 0,
   is_read_only: Bool = false,
   is_enabled: Bool = true,
+} where (array is none) != (device is none), "a window shows either an array or a device"
+
+fn Window.source(self) -> Source {
+  if @array is some(array) { return :array(array) }
+  :device(@device else panic("a window with no array has a device"))
 }
 
 // A range that holds windows and other groups, so that they can be changed together. Their
@@ -54,7 +63,14 @@ pub GroupId is Mapping {
 }
 
 // Why a remapping was refused.
-pub type MapError = negative_size | outside_array | does_not_fit | unknown_array | removed
+pub type MapError =
+  | negative_size
+  | outside_array
+  | does_not_fit
+  | unknown_array
+  | removed
+  | outside_device
+  | unknown_device
 
 pub MapError is Shown {
   fn text(self) -> Text {
@@ -64,6 +80,8 @@ pub MapError is Shown {
       :does_not_fit => "it doesn't fit inside its group or the space"
       :unknown_array => "the array isn't in this space"
       :removed => "the window or the group has been removed"
+      :outside_device => "the window needs registers that the device doesn't have"
+      :unknown_device => "the device isn't in this space"
     }
   }
 }
@@ -71,7 +89,7 @@ pub MapError is Shown {
 // The span counts from the start of the enclosing group, and includes all of a window's repeats.
 pub data Placement { span: Span, priority: i32, is_read_only: Bool, is_enabled: Bool }
 
-pub data PlacedWindow { placement: Placement, array: ArrayId, offset: Int, period: Int }
+pub data PlacedWindow { placement: Placement, source: Source, offset: Int, period: Int }
 
 type PlacedGroup {
   placement: Placement,
@@ -203,11 +221,11 @@ pub fn Layout.place(self, window: Window, into: GroupId) -> PlacedWindow fails M
     result.is_made_from(window) and @fits(result.placement, into)
   }
 
-  Window { array, at, size, offset, repeats, priority, is_read_only, is_enabled } = window
+  Window { at, size, offset, repeats, priority, is_read_only, is_enabled, .. } = window
   if size < 0 or repeats < 0 { fail :negative_size }
   extent = size.checked_mul(repeats) else fail :does_not_fit
   placement = Placement { span: @fit(at, extent, into), priority, is_read_only, is_enabled }
-  PlacedWindow { placement, array, offset, period: size }
+  PlacedWindow { placement, source: window.source(), offset, period: size }
 }
 
 // Adds a window that `place` returned for the same group.
@@ -289,12 +307,12 @@ pub fn Layout.replace(edit self, member: Member, placement: Placement) {
   }
 }
 
-pub fn Layout.switch_bank(edit self, id: WindowId, array: ArrayId, offset: Int) {
+pub fn Layout.switch_bank(edit self, id: WindowId, source: Source, offset: Int) {
   proved require @has(:window(id))
-  claim @switches(old self, id, array, offset)
+  claim @switches(old self, id, source, offset)
 
   edit window = @group(id.group).windows[id]
-  window.array = array
+  window.source = source
   window.offset = offset
 }
 
@@ -314,10 +332,10 @@ fn Frame.enter(self, placement: Placement) -> Frame {
 }
 
 fn Frame.layer(self, id: WindowId, window: PlacedWindow) -> Layer {
-  PlacedWindow { placement, array, offset, period } = window
+  PlacedWindow { placement, source, offset, period } = window
   Frame { priority, is_read_only, .. } = @enter(placement)
   span = placement.span.shifted(@start)
-  Layer { window: id, span, priority, array, offset, period, is_read_only }
+  Layer { window: id, span, priority, source, offset, period, is_read_only }
 }
 
 // Returns a layer for each enabled window that overlaps a span. It doesn't recurse, so groups can

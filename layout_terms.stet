@@ -67,9 +67,16 @@ pub spec fn PlacedWindow.is_made_from(self, window: Window) -> Bool {
     and @placement.priority == window.priority
     and @placement.is_read_only == window.is_read_only
     and @placement.is_enabled == window.is_enabled
-    and @array == window.array
+    and window.shows(@source)
     and @offset == window.offset
     and @period == window.size
+}
+
+spec fn Window.shows(self, source: Source) -> Bool {
+  match source {
+    :array(array) => @array == array
+    :device(device) => @device == device
+  }
 }
 
 pub spec fn Placement.is_moved(self, before: Placement, at: Int) -> Bool {
@@ -138,12 +145,12 @@ pub spec fn Layout.switches(
   self,
   before: Layout,
   id: WindowId,
-  array: ArrayId,
+  source: Source,
   offset: Int,
 ) -> Bool {
   @differs_only_in(before, :window(id))
     and before.window_of(id) is some(was)
-    and @window_of(id) == PlacedWindow { ..was, array, offset }
+    and @window_of(id) == PlacedWindow { ..was, source, offset }
 }
 
 // Every member's group exists, so all that the member held has gone with it.

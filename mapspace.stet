@@ -1,4 +1,4 @@
-// One range of addresses, assembled from windows onto several arrays.
+// One range of addresses, assembled from windows onto several arrays and devices.
 //
 // Each address resolves to the highest-priority enabled window that covers it. The windows are
 // flattened whenever they change, so an access takes one binary search however they overlap.
@@ -14,16 +14,19 @@ import ./layout {
   winner_resolves,
 }
 import ./reflatten { is_flattening, refresh, refresh_all }
-import ./segments { layer_at, target_at }
+import ./segments { Access, Source, layer_at, target_at }
 
 pub type AccessError = flat_map.AccessError
 pub type Addresses = flat_map.Addresses
 pub type ArrayId = segments.ArrayId
 pub type Cell = segments.Cell
+pub type DeviceId = segments.DeviceId
 pub type Group = layout.Group
 pub type GroupId = segments.GroupId
+pub type Location = segments.Location
 pub type MapError = layout.MapError
 pub trait Mapping = layout.Mapping
+pub type Register = segments.Register
 pub type Span = segments.Span
 pub type Target = segments.Target
 pub type Window = layout.Window
@@ -31,14 +34,21 @@ pub type WindowId = segments.WindowId
 
 // An address space whose cells are Ts. It owns its arrays. Use an id only with the space that it
 // came from, or with a later copy of that space.
-pub type Space<T: Copy + Owned> { arrays: List<List<T>>, layout: Layout, flat: FlatMap }
+pub type Space<T: Copy + Owned> {
+  arrays: List<List<T>>,
+
+  // How many registers each device has.
+  devices: List<Int>,
+  layout: Layout,
+  flat: FlatMap,
+}
   // The flat map is never out of date.
   claim is_flattening(@flat, @layout) and @flat.size == @layout.room(top)
 
-  // Every window's cells are inside its array, even if it's hidden or disabled.
+  // Every window's cells or registers exist, even if it's hidden or disabled.
   claim every id: WindowId {
     if @layout.window_of(id) is some(window) {
-      has_cells(@arrays, window.array, window.offset, window.period)
+      has_items(@arrays, @devices, window.source, window.offset, window.period)
     }
   }
 
@@ -47,7 +57,7 @@ pub fn Space.new(size: Int) -> Space<T> {
   require size >= 0
   claim result.size() == size and every id: WindowId { result.layout.window_of(id) is none }
 
-  Space { arrays: [], layout: Layout.new(size), flat: FlatMap.new(size) }
+  Space { arrays: [], devices: [], layout: Layout.new(size), flat: FlatMap.new(size) }
 }
 
 pub fn Space.size(self) -> Int { @flat.size }
@@ -65,7 +75,20 @@ pub fn Space.add_array(edit self, take cells: List<T>) -> ArrayId {
 // Returns an array's cells themselves, to read or to edit, even if its windows are read-only.
 pub fn Space.array(self, id: ArrayId) -> edit [T] { @arrays[id.index][..] }
 
-// Returns the window and the cell that an address reaches, or none if it's unmapped.
+// Adds a device, whose registers are counted from 0. It stores no values, so its size costs no
+// memory.
+pub fn Space.add_device(edit self, register_count: Int) -> DeviceId {
+  require register_count >= 0
+  claim @devices == old @devices + [register_count] and result.index == old @devices.size
+  claim identical(self, Space { ..old self, devices: @devices })
+
+  id = DeviceId { index: @devices.size }
+  @devices.push(register_count)
+  id
+}
+
+// Returns the window that wins an address and where its reads and writes go, or none if it's
+// unmapped.
 pub fn Space.resolve(self, address: Int) -> Target? {
   claim result == target_at(@flat.segments, address)
   claim @layout.resolves(address, result) by {
@@ -94,14 +117,16 @@ pub fn Space.regions(self) -> List<Region> {
   })
 }
 
-// Returns the value at an address, or none if it's unmapped.
+// The plain accesses never reach a device. They refuse an address at which they would.
+
+// Returns the value at an address, or none if it's unmapped or a device's.
 pub fn Space.get(self, address: Int) -> T? {
-  claim (result is none) == (@resolve(address) is none)
+  claim (result is not none) == (@resolve(address)?.reads is some(:cell(_)))
   claim identical(result, @value_at(address))
   claim FlatMap.find.calls.size <= 1
   claim never panics
 
-  cell = (try @resolve(address)).cell
+  :cell(cell) = (try @resolve(address)).reads else return none
   @arrays[cell.array.index][cell.index]
 }
 
@@ -116,20 +141,25 @@ pub fn Space.set(edit self, address: Int, take value: T) fails AccessError {
     every cell: Cell {
       identical(
         @stored(cell),
-        if @flat.cell_at(address) == cell { some(old value) } else { (old self).stored(cell) },
+        if @flat.cell_at(:writing, address) == cell {
+          some(old value)
+        } else {
+          (old self).stored(cell)
+        },
       )
     }
   }
 
   target = @resolve(address) else fail :unmapped(address)
   if target.is_read_only { fail :read_only(address) }
-  @arrays[target.cell.array.index][target.cell.index] = value
+  :cell(cell) = target.writes else fail :device(address)
+  @arrays[cell.array.index][cell.index] = value
 }
 
 // Returns the values at `count` addresses in a row.
 pub fn Space.read(self, address: Int, count: Int) -> List<T> fails AccessError {
   require count >= 0
-  claim succeeds == every at in address..address + count { @is_mapped(at) }
+  claim succeeds == every at in address..address + count { @is_readable(at) }
   claim if fails error { @flat.is_first_fault(error, :reading, address) }
   claim if succeeds { result.size == count and @holds(address, result) }
   claim FlatMap.find.calls.size <= 1
@@ -142,8 +172,8 @@ pub fn Space.read(self, address: Int, count: Int) -> List<T> fails AccessError {
     invariant identical(_rest.flat, @flat) and _rest.end == address + count
     invariant _rest.address == address + values.size and @holds(address, values)
 
-    proof piece_exists(self, address + values.size, piece)
-    values.extend(@arrays[piece.array.index][piece.index..piece.index + piece.size])
+    proof piece_exists(self, :reading, address + values.size, piece)
+    values.extend(@arrays[array_of(piece).index][piece.index..piece.index + piece.size])
   }
 
   values
@@ -151,7 +181,7 @@ pub fn Space.read(self, address: Int, count: Int) -> List<T> fails AccessError {
 
 // Fills a buffer with the values from an address on. If that fails, the buffer is left alone.
 pub fn Space.read_into(self, address: Int, edit buffer: [T]) fails AccessError {
-  claim succeeds == every at in address..address + buffer.size { @is_mapped(at) }
+  claim succeeds == every at in address..address + buffer.size { @is_readable(at) }
   claim if fails error { @flat.is_first_fault(error, :reading, address) }
   claim if succeeds { @holds(address, buffer) } else { identical(buffer, old buffer) }
   claim FlatMap.find.calls.size <= 1
@@ -163,9 +193,9 @@ pub fn Space.read_into(self, address: Int, edit buffer: [T]) fails AccessError {
       and 0 <= done <= buffer.size
       and @holds(address, buffer[..done])
 
-    proof piece_exists(self, address + done, piece)
+    proof piece_exists(self, :reading, address + done, piece)
     copy_cells(
-      @arrays[piece.array.index][piece.index..piece.index + piece.size],
+      @arrays[array_of(piece).index][piece.index..piece.index + piece.size],
       edit buffer[done..done + piece.size],
     )
     done += piece.size
@@ -201,7 +231,8 @@ pub fn Space.write(edit self, address: Int, values: [T]) fails AccessError {
     prove every cell: Cell {
       identical(
         (old self).stored_after(address, values[..done + piece.size], cell),
-        if cell.array == piece.array and piece.index <= cell.index < piece.index + piece.size {
+        if piece.source == :array(cell.array)
+            and piece.index <= cell.index < piece.index + piece.size {
           some(values[done + cell.index - piece.index])
         } else {
           (old self).stored_after(address, values[..done], cell)
@@ -211,13 +242,18 @@ pub fn Space.write(edit self, address: Int, values: [T]) fails AccessError {
       write_piece(old self, address, values, done, piece, piece.size, cell)
     }
 
-    proof piece_exists(old self, address + done, piece)
+    proof piece_exists(old self, :writing, address + done, piece)
     copy_cells(
       values[done..done + piece.size],
-      edit @arrays[piece.array.index][piece.index..piece.index + piece.size],
+      edit @arrays[array_of(piece).index][piece.index..piece.index + piece.size],
     )
     done += piece.size
   }
+}
+
+fn array_of(piece: Piece) -> ArrayId {
+  :array(array) = piece.source else panic("divide refuses a plain access to a device")
+  array
 }
 
 fn copy_cells<T: Copy + Owned>(source: [T], edit destination: [T]) {
@@ -295,7 +331,7 @@ pub fn Space.map_all(edit self, windows: [Window], into: GroupId? = none) -> ign
   MappedAll { windows: ids, changed: refresh_all(edit @flat, @layout, stale) }
 }
 
-// Checks that a window fits both its group and its array, without adding it.
+// Checks that a window fits both its group and what it shows, without adding it.
 fn Space.place(self, window: Window, into: GroupId) -> PlacedWindow fails MapError {
   claim succeeds == @can_map(window, into)
   claim if succeeds {
@@ -303,7 +339,7 @@ fn Space.place(self, window: Window, into: GroupId) -> PlacedWindow fails MapErr
   }
 
   placed = @layout.place(window, into)
-  check_cells(@arrays, window.array, window.offset, window.size)
+  @check_items(placed.source, window.offset, window.size)
   placed
 }
 
@@ -341,13 +377,14 @@ pub fn Space.switch_bank(
   offset: Int,
 ) -> ignorable List<Span> fails MapError {
   claim succeeds
-    == ((old @layout).window_of(id) is some(was) and has_cells(@arrays, array, offset, was.period))
-  claim if succeeds { @layout.switches(old @layout, id, array, offset) }
+    == ((old @layout).window_of(id) is some(was)
+      and has_items(@arrays, @devices, :array(array), offset, was.period))
+  claim if succeeds { @layout.switches(old @layout, id, :array(array), offset) }
   claim if succeeds { @is_remapping_of(old self, result) } else { identical(self, old self) }
 
   window = @layout.window(id) else fail :removed
-  check_cells(@arrays, array, offset, window.period)
-  @layout.switch_bank(id, array, offset)
+  @check_items(:array(array), offset, window.period)
+  @layout.switch_bank(id, :array(array), offset)
   proof stale_only_at(old @layout, @layout, :window(id), @flat.segments)
   proof groups_stay(old @layout, @layout, id.group)
   refresh(edit @flat, @layout, @layout.span_of(:window(id)))
@@ -421,20 +458,49 @@ fn Space.replace(edit self, member: Member, placement: Placement) -> List<Span> 
   refresh_all(edit @flat, @layout, [before, @layout.span_of(member)])
 }
 
-fn check_cells<T: Copy + Owned>(arrays: [List<T>], array: ArrayId, offset: Int, count: Int)
-    fails MapError {
-  cells = arrays.get(array.index) else fail :unknown_array
-  if offset < 0 or offset > cells.size - count { fail :outside_array }
+// Checks that a source has `count` cells or registers from an offset on.
+fn Space.check_items(self, source: Source, offset: Int, count: Int) fails MapError {
+  match source {
+    :array(array) => {
+      cells = @arrays.get(array.index) else fail :unknown_array
+      if offset < 0 or offset > cells.size - count { fail :outside_array }
+    }
+    :device(device) => {
+      register_count = @devices.get(device.index) else fail :unknown_device
+      if offset < 0 or offset > register_count - count { fail :outside_device }
+    }
+  }
 }
 
 // The claims above are written in terms of these definitions, which are never compiled.
 
-pub spec fn Space.is_mapped(self, address: Int) -> Bool { @flat.allows(:reading, address) }
+pub spec fn Space.is_readable(self, address: Int) -> Bool { @flat.allows(:reading, address) }
 
 pub spec fn Space.is_writable(self, address: Int) -> Bool { @flat.allows(:writing, address) }
 
 pub spec fn Space.can_map(self, window: Window, into: GroupId) -> Bool {
-  @layout.can_hold(window, into) and has_cells(@arrays, window.array, window.offset, window.size)
+  @layout.can_hold(window, into)
+    and (if window.array is some(array) { has_cells(@arrays, array, window.offset, window.size) })
+    and if window.device is some(device) {
+      has_registers(@devices, device, window.offset, window.size)
+    }
+}
+
+spec fn has_items<T: Copy + Owned>(
+  arrays: [List<T>],
+  devices: [Int],
+  source: Source,
+  offset: Int,
+  count: Int,
+) -> Bool {
+  match source {
+    :array(array) => has_cells(arrays, array, offset, count)
+    :device(device) => has_registers(devices, device, offset, count)
+  }
+}
+
+pub spec fn has_registers(devices: [Int], device: DeviceId, offset: Int, count: Int) -> Bool {
+  device.index < devices.size and 0 <= offset and offset + count <= devices[device.index]
 }
 
 pub spec fn has_cells<T: Copy + Owned>(
@@ -446,9 +512,11 @@ pub spec fn has_cells<T: Copy + Owned>(
   array.index < arrays.size and 0 <= offset and offset + count <= arrays[array.index].size
 }
 
-// Whether every array is as it was, and just the addresses that now resolve differently are listed.
+// Whether every array and device is as it was, and just the addresses that now resolve differently
+// are listed.
 pub spec fn Space.is_remapping_of(self, before: Space<T>, changed: [Span]) -> Bool {
   identical(@arrays, before.arrays)
+    and @devices == before.devices
     and @flat.size == before.flat.size
     and lists_exactly(changed, before.flat.segments, @flat.segments)
 }
@@ -458,7 +526,9 @@ pub spec fn Space.stored(self, cell: Cell) -> T? {
   try cells.get(cell.index)
 }
 
-pub spec fn Space.value_at(self, address: Int) -> T? { @stored(try @flat.cell_at(address)) }
+pub spec fn Space.value_at(self, address: Int) -> T? {
+  @stored(try @flat.cell_at(:reading, address))
+}
 
 pub spec fn Space.holds(self, address: Int, values: [T]) -> Bool {
   every i in 0..values.size { identical(@value_at(address + i), some(values[i])) }
@@ -468,7 +538,7 @@ pub spec fn Space.holds(self, address: Int, values: [T]) -> Bool {
 pub spec fn Space.stored_after(self, address: Int, values: [T], cell: Cell) -> T? {
   if values.size == 0 { return @stored(cell) }
   last = values.size - 1
-  if @flat.cell_at(address + last) == cell {
+  if @flat.cell_at(:writing, address + last) == cell {
     values[last]
   } else {
     @stored_after(address, values[..last], cell)

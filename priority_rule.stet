@@ -3,17 +3,21 @@
 
 part of layout
 
-// Whether a target is the cell of the highest-priority enabled window that covers an address, or is
-// none since no such window does.
+// Whether a target is the right cell or register of the highest-priority enabled window that covers
+// an address, or is none since no such window does.
 pub spec fn Layout.resolves(self, address: Int, target: Target?) -> Bool {
   found = target else return @is_uncovered(address)
   window = @window_of(found.window) else return false
   setting = @setting(:window(found.window))
   @is_highest(found.window, address)
     and found.is_read_only == setting.is_read_only
-    and found.cell.array == window.array
     and window.period > 0
-    and found.cell.index == window.offset + (address - setting.start).floor_mod(window.period)
+    and window.directs((address - setting.start).floor_mod(window.period), found)
+}
+
+// Whether a target has the reads and writes of a window's nth cell, counting from 0.
+spec fn PlacedWindow.directs(self, n: Int, target: Target) -> Bool {
+  target.reads.is_at(@source, @offset + n) and target.writes == target.reads
 }
 
 spec fn Layout.is_uncovered(self, address: Int) -> Bool {
@@ -97,7 +101,7 @@ pub spec fn Layout.has_layer(self, layer: Layer) -> Bool {
     and setting.is_at(layer.span)
     and layer.priority == setting.priority
     and layer.is_read_only == setting.is_read_only
-    and layer.array == window.array
+    and layer.source == window.source
     and layer.offset == window.offset
     and layer.period == window.period
 }

@@ -9,7 +9,7 @@ pub fn write_then_look(edit space: Space<Int>, address: Int, value: Int, other: 
   claim result
 
   before = space.get(other)
-  is_mirror = space.resolve(other)?.cell == space.resolve(address)?.cell
+  is_mirror = space.resolve(other)?.reads == space.resolve(address)?.reads
   space.set(address, value) catch _ { return space.get(other) == before }
   space.get(other) == if is_mirror { some(value) } else { before }
 }
@@ -43,12 +43,16 @@ pub fn read_both_ways(space: Space<Int>, address: Int, edit buffer: [Int], i: In
 
 // An address is listed for a cell exactly if it resolves to that cell, and then only once.
 pub fn times_listed(space: Space<Int>, cell: Cell, address: Int) -> Int {
-  claim result == if space.resolve(address)?.cell == cell { 1 } else { 0 }
+  claim result == if space.resolve(address)?.reads == some(:cell(cell)) { 1 } else { 0 }
 
   var times = 0
   for listed in space.addresses_of(cell) {
     invariant times
-      == if address < _rest.start and space.resolve(address)?.cell == cell { 1 } else { 0 }
+      == if address < _rest.start and space.resolve(address)?.reads == some(:cell(cell)) {
+        1
+      } else {
+        0
+      }
 
     if listed == address { times += 1 }
   }
@@ -104,7 +108,8 @@ pub fn switched_window_is_fresh(
 
   space.switch_bank(id, array, offset)
   target = space.resolve(address) else return true
-  target.window != id or (target.cell.array == array and target.cell.index >= offset)
+  target.window != id
+    or (target.reads is :cell(cell) and cell.array == array and cell.index >= offset)
 }
 
 // An enabled window leaves none of its addresses unmapped, whatever else the space holds.
@@ -112,16 +117,19 @@ pub fn mapped_window_has_no_holes(edit space: Space<Int>, window: Window, addres
   require window.is_enabled, 0 <= address - window.at < window.size * window.repeats
   claim if succeeds { result }
 
-  space.map(window)
-  space.get(address) is not none
+  mapped = space.map(window)
+  space.resolve(address) is not none
+    and (window.array is none
+      or space.resolve(address)?.window != mapped.window
+      or space.get(address) is not none)
 }
 
 // The claims of a generic function are checked only if something calls it.
-pub fn remap_every_way(edit space: Space<Int>, window: Window, group: Group) {
+pub fn remap_every_way(edit space: Space<Int>, window: Window, group: Group, array: ArrayId) {
   group_id = space.add_group(group)
   window_id = space.map(window, into: group_id).window
   space.map_all([window])
-  space.switch_bank(window_id, window.array, 0)
+  space.switch_bank(window_id, array, 0)
   change_every_way(edit space, window_id)
   change_every_way(edit space, group_id)
 }

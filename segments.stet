@@ -21,49 +21,79 @@ internal fn Span.hull(self, other: Span) -> Span {
 }
 
 pub type ArrayId { internal index: Size }
+pub type DeviceId { internal index: Size }
 
 // A serial number is never used twice in one space, and later windows have higher ones.
 pub type WindowId { internal serial: Int, internal group: GroupId }
 pub type GroupId { internal serial: Int }
 
 pub ArrayId is Equal
+pub DeviceId is Equal
 pub WindowId is Equal
 pub GroupId is Equal
 
-// An enabled window, at its place in the whole space. It shows the `period` cells from `offset`
-// over and over, so its repeats cost nothing.
+// What a window shows part of.
+pub type Source = array(ArrayId) | device(DeviceId)
+
+// An enabled window, at its place in the whole space. It shows the `period` cells or registers from
+// `offset` over and over, so its repeats cost nothing.
 pub data Layer {
   window: WindowId,
   span: Span,
   priority: Int,
-  array: ArrayId,
-  offset: Size,
-  period: Size,
+  source: Source,
+  offset: Int,
+  period: Int,
   is_read_only: Bool,
-} where period > 0 and span.start >= 0
+} where period > 0 and span.start >= 0 and 0 <= offset <= Int.max_value() - period
 
 // One item of a backing array.
 pub data Cell { array: ArrayId, index: Int }
 
-// What an address resolves to.
-pub data Target { window: WindowId, cell: Cell, is_read_only: Bool }
+// One of a device's registers, which are counted from 0.
+pub data Register { device: DeviceId, index: Int }
+
+// Where a read or a write goes.
+pub type Location = cell(Cell) | register(Register)
+
+fn Source.at(self, index: Int) -> Location {
+  match self {
+    :array(array) => :cell(Cell { array, index })
+    :device(device) => :register(Register { device, index })
+  }
+}
+
+// What an address resolves to. If it's read-only, a write is refused on its way to `writes`.
+pub data Target { window: WindowId, reads: Location, writes: Location, is_read_only: Bool }
+
+pub type Access = reading | writing
+
+// Returns how far an address is into its repeat.
+pub fn Layer.position(self, address: Int) -> Int {
+  proved require @span.has(address)
+  claim result == @position_at(address)
+
+  (address - @span.start) % @period
+}
 
 pub fn Layer.target(self, address: Int) -> Target {
   proved require @span.has(address)
   claim result == @target_at(address)
 
-  cell = Cell { array: @array, index: @offset + (address - @span.start) % @period }
-  Target { window: @window, cell, is_read_only: @is_read_only }
+  shown = @source.at(@offset + @position(address))
+  Target { window: @window, reads: shown, writes: shown, is_read_only: @is_read_only }
 }
 
 // Returns the first address in a part of the layer's span that reaches a cell.
 pub fn Layer.first_address(self, cell: Cell, span: Span) -> Int? {
   proved require @span.start <= span.start < span.end <= @span.end
-  claim if result is some(found) { span.has(found) and @target_at(found).cell == cell }
-  claim every address in span.start..(result else span.end) { @target_at(address).cell != cell }
+  claim if result is some(found) { span.has(found) and @target_at(found).reads == :cell(cell) }
+  claim every address in span.start..(result else span.end) {
+    @target_at(address).reads != :cell(cell)
+  }
 
-  if cell.array != @array or not @offset <= cell.index < @offset + @period { return none }
-  ahead = cell.index - @target(span.start).cell.index
+  if @source != :array(cell.array) or not @offset <= cell.index < @offset + @period { return none }
+  ahead = cell.index - @offset - @position(span.start)
   proof advance(self, span.start)
   distance = if ahead < 0 { ahead + @period } else { ahead }
   if distance < span.size() { span.start + distance } else { none }
@@ -172,9 +202,30 @@ pub fn add(edit segments: List<Segment>, span: Span, layer: Layer?) {
 // The claims are written in terms of these definitions, which are never compiled.
 
 // A layer shows its cells in order from its first address, and then starts again.
+pub spec fn Layer.position_at(self, address: Int) -> Int {
+  (address - @span.start).floor_mod(@period)
+}
+
 pub spec fn Layer.target_at(self, address: Int) -> Target {
-  index = @offset + (address - @span.start).floor_mod(@period)
-  Target { window: @window, cell: Cell { array: @array, index }, is_read_only: @is_read_only }
+  index = @offset + @position_at(address)
+  shown: Location = match @source {
+    :array(array) => :cell(Cell { array, index })
+    :device(device) => :register(Register { device, index })
+  }
+
+  Target { window: @window, reads: shown, writes: shown, is_read_only: @is_read_only }
+}
+
+internal spec fn Target.location(self, access: Access) -> Location {
+  if access == :reading { @reads } else { @writes }
+}
+
+// Whether a location is the cell or the register that has an index in a source.
+internal spec fn Location.is_at(self, source: Source, index: Int) -> Bool {
+  match self {
+    :cell(cell) => source == :array(cell.array) and cell.index == index
+    :register(register) => source == :device(register.device) and register.index == index
+  }
 }
 
 pub spec fn target_at(segments: [Segment], address: Int) -> Target? {

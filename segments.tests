@@ -3,7 +3,7 @@ fn layer(serial: Int, start: Int, end: Int, priority: Int) -> Layer {
     window: WindowId { serial, group: GroupId { serial: 0 } },
     span: Span { start, end },
     priority,
-    array: ArrayId { index: 0 },
+    source: :array(ArrayId { index: 0 }),
     offset: 0,
     period: 1,
     is_read_only: false,

@@ -2,30 +2,30 @@
 
 part of mapspace
 
-// Every address that's mapped reaches a cell that exists.
-proof fn cells_exist<T: Copy + Owned>(space: Space<T>) {
+// Every cell that an address goes to exists.
+proof fn cells_exist<T: Copy + Owned>(space: Space<T>, access: Access) {
   claim every address: Int {
-    if space.flat.cell_at(address) is some(cell) {
+    if space.flat.cell_at(access, address) is some(cell) {
       has_cells(space.arrays, cell.array, cell.index, 1)
     }
   }
 }
 
 // A piece's first and last cells exist, and so all of them do.
-proof fn piece_exists<T: Copy + Owned>(space: Space<T>, address: Int, piece: Piece) {
-  require piece.size > 0
-  require every at in address..address + piece.size {
-    space.flat.cell_at(at) is some(found)
-      and found.array == piece.array
-      and found.index == piece.index + at - address
-  }
+proof fn piece_exists<T: Copy + Owned>(
+  space: Space<T>,
+  access: Access,
+  address: Int,
+  piece: Piece,
+) {
+  require piece.size > 0 and space.flat.has_piece(access, address, piece)
+  claim if piece.source is :array(array) { has_cells(space.arrays, array, piece.index, piece.size) }
 
-  claim has_cells(space.arrays, piece.array, piece.index, piece.size)
-
-  cells_exist(space)
-  prove space.flat.cell_at(address) is some(first) and first.index == piece.index
-  prove space.flat.cell_at(address + piece.size - 1) is some(last)
-    and last.index == piece.index + piece.size - 1
+  cells_exist(space, access)
+  prove space.flat.location_at(access, address) is some(first)
+    and first.is_at(piece.source, piece.index)
+  prove space.flat.location_at(access, address + piece.size - 1) is some(last)
+    and last.is_at(piece.source, piece.index + piece.size - 1)
 }
 
 // Writing the first `count` values of a piece one at a time is the same as copying them.
@@ -38,16 +38,12 @@ proof fn write_piece<T: Copy + Owned>(
   count: Int,
   cell: Cell,
 ) {
-  require 0 <= done, 0 <= count, done + count <= values.size
-  require every at in address + done..address + done + count {
-    space.flat.cell_at(at) is some(found)
-      and found.array == piece.array
-      and found.index == piece.index + at - address - done
-  }
+  require 0 <= done, 0 <= count <= piece.size, done + count <= values.size
+  require space.flat.has_piece(:writing, address + done, piece)
 
   claim identical(
     space.stored_after(address, values[..done + count], cell),
-    if cell.array == piece.array and piece.index <= cell.index < piece.index + count {
+    if piece.source == :array(cell.array) and piece.index <= cell.index < piece.index + count {
       some(values[done + cell.index - piece.index])
     } else {
       space.stored_after(address, values[..done], cell)

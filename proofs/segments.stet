@@ -76,11 +76,10 @@ proof fn join(low: [Segment], high: [Segment], start: Int, middle: Int, end: Int
 // Within one repeat's length of an address, the cells follow each other, and wrap around once.
 pub proof fn advance(layer: Layer, start: Int) {
   claim every address in start..start + layer.period {
-    layer.target_at(address).cell.index
-      == wrapped(layer, layer.target_at(start).cell.index + address - start)
+    layer.position_at(address) == wrapped(layer, layer.position_at(start) + address - start)
   }
 }
 
-pub spec fn wrapped(layer: Layer, index: Int) -> Int {
-  if index < layer.offset + layer.period { index } else { index - layer.period }
+pub spec fn wrapped(layer: Layer, position: Int) -> Int {
+  if position < layer.period { position } else { position - layer.period }
 }

@@ -2,7 +2,8 @@
 // address.
 
 import mapspace {
-  AccessError, ArrayId, Cell, Group, GroupId, MapError, Space, Span, Target, Window, WindowId,
+  AccessError, ArrayId, Cell, DeviceId, Group, GroupId, Location, MapError, Register, Space, Span,
+  Target, Window, WindowId,
 }
 import random
 
@@ -18,10 +19,28 @@ data Item {
   is_removed: Bool = false,
 }
 
-// A window has its size, and the cell that it shows at each of its addresses.
-type ItemId = window(WindowId, Int, List<Cell>) | group(GroupId)
+// A window has what it shows in each of its repeats.
+type ItemId = window(WindowId, List<Location>) | group(GroupId)
 
-data Model { size: Int, items: List<Item> = [], values: Map<Cell, Int> = Map() }
+data Model {
+  size: Int,
+  items: List<Item> = [],
+  values: Map<Cell, Int> = Map(),
+  registers: List<Register> = [],
+}
+
+// The first of the cells or registers that a window shows.
+fn first_shown(window: Window) -> Location {
+  if window.device is some(device) { return :register(Register { device, index: window.offset }) }
+  :cell(Cell { array: window.array else panic("it has no device"), index: window.offset })
+}
+
+fn run_from(first: Location, size: Int) -> List<Location> {
+  List.filled_by(size, n => match first {
+    :cell(cell) => Location.cell(Cell { ..cell, index: cell.index + n })
+    :register(register) => Location.register(Register { ..register, index: register.index + n })
+  })
+}
 
 // An item and the groups around it.
 fn Model.chain(self, index: Int) -> List<Item> {
@@ -41,24 +60,31 @@ fn Model.place_faults(self, at: Int, extent: Int, parent: Int?) -> List<MapError
   faults
 }
 
-fn Model.cell_faults(self, array: ArrayId, offset: Int, size: Int) -> List<MapError> {
-  array_size = @values.count((cell, _) => cell.array == array)
-  if offset < 0 or offset + size > array_size { [:outside_array] } else { [] }
+fn Model.run_faults(self, first: Location, size: Int) -> List<MapError> {
+  match first {
+    :cell(Cell { array, index }) => {
+      count = @values.count((cell, _) => cell.array == array)
+      if index < 0 or index + size > count { [:outside_array] } else { [] }
+    }
+    :register(Register { device, index }) => {
+      count = @registers.count(register => register.device == device)
+      if index < 0 or index + size > count { [:outside_device] } else { [] }
+    }
+  }
 }
 
 fn Model.window_faults(self, window: Window, parent: Int?) -> List<MapError> {
-  Window { array, at, size, offset, repeats, .. } = window
-  var faults = @place_faults(at, size * repeats, parent) + @cell_faults(array, offset, size)
+  Window { at, size, repeats, .. } = window
+  var faults = @place_faults(at, size * repeats, parent) + @run_faults(first_shown(window), size)
   if size < 0 or repeats < 0 { faults.push(:negative_size) }
   faults
 }
 
 fn Model.add_window(edit self, id: WindowId, window: Window, parent: Int?) {
-  Window { array, at, size, offset, repeats, priority, is_read_only, is_enabled } = window
-  cells = List.filled_by(size, i => Cell { array, index: offset + i }).repeat(repeats)
-  extent = cells.size
+  Window { at, size, repeats, priority, is_read_only, is_enabled, .. } = window
+  extent = size * repeats
   @items.push(Item {
-    id: :window(id, size, cells),
+    id: :window(id, run_from(first_shown(window), size)),
     parent,
     at,
     extent,
@@ -72,15 +98,17 @@ fn Model.add_window(edit self, id: WindowId, window: Window, parent: Int?) {
 fn Model.targets(self) -> List<Target?> {
   var targets = List<Target?>.filled(@size, none), best = List.filled(@size, Int.min_value())
   for index, item in @items {
-    :window(window, _, cells) = item.id else continue
+    :window(window, shown) = item.id else continue
     chain = @chain(index)
     if chain.any(link => link.is_removed or not link.is_enabled) { continue }
     priority = chain.sum(link => link.priority)
-    for i, cell in cells {
+    is_read_only = chain.any(link => link.is_read_only)
+    for i in 0..item.extent {
       address = chain.sum(link => link.at) + i
       if priority < best[address] { continue }
       best[address] = priority
-      targets[address] = Target { window, cell, is_read_only: chain.any(link => link.is_read_only) }
+      reads = shown[i % shown.size]
+      targets[address] = Target { window, reads, writes: reads, is_read_only }
     }
   }
 
@@ -89,9 +117,16 @@ fn Model.targets(self) -> List<Target?> {
 
 // The model's address 0 is the space's `base`, so that a small model can follow the last few
 // addresses of a huge space.
-data Trial { space: Space<Int>, base: Int, model: Model, arrays: List<ArrayId>, rng: random.Rng }
+data Trial {
+  space: Space<Int>,
+  base: Int,
+  model: Model,
+  arrays: List<ArrayId>,
+  devices: List<DeviceId>,
+  rng: random.Rng,
+}
 
-fn Trial.new(seed: u64, base: Int, size: Int, array_sizes: [Int]) -> Trial {
+fn Trial.new(seed: u64, base: Int, size: Int, array_sizes: [Int], device_sizes: [Int]) -> Trial {
   var space = Space<Int>.new(base + size), model = Model { size }, arrays = List<ArrayId>()
   for i, array_size in array_sizes {
     first = -100 * (i + 1)
@@ -100,7 +135,14 @@ fn Trial.new(seed: u64, base: Int, size: Int, array_sizes: [Int]) -> Trial {
     arrays.push(array)
   }
 
-  Trial { space, base, model, arrays, rng: random.new(seed) }
+  var devices = List<DeviceId>()
+  for device_size in device_sizes {
+    device = space.add_device(device_size)
+    for index in 0..device_size { model.registers.push(Register { device, index }) }
+    devices.push(device)
+  }
+
+  Trial { space, base, model, arrays, devices, rng: random.new(seed) }
 }
 
 // The space's span for a run of the model's addresses.
@@ -154,18 +196,27 @@ fn Trial.draw_priority(edit self) -> i32 {
   }
 }
 
-fn Trial.draw_bank(edit self) -> (ArrayId, Int) {
+fn Trial.draw_cell(edit self) -> Cell {
   array = @arrays[@rng.below(@arrays.size)]
-  (array, @draw_count(@space.array(array).size + 1))
+  Cell { array, index: @draw_count(@space.array(array).size + 1) }
+}
+
+// Draws a register one time in three, if there are devices.
+fn Trial.draw_register(edit self) -> Register? {
+  if @devices.is_empty() or @rng.below(3) > 0 { return none }
+  device = @devices[@rng.below(@devices.size)]
+  count = @model.registers.count(register => register.device == device)
+  Register { device, index: @draw_count(count + 1) }
 }
 
 fn Trial.draw_window(edit self, parent: Int?) -> Window {
-  (array, offset) = @draw_bank()
+  (cell, register) = (@draw_cell(), @draw_register())
   Window {
-    array,
+    array: if register is none { cell.array } else { none },
+    device: register?.device,
     at: @draw_at(parent),
     size: @draw_count(5),
-    offset,
+    offset: register?.index else cell.index,
     repeats: if @rng.below(10) == 0 { -@rng.below(2) } else { 1 + @rng.below(4) },
     priority: @draw_priority(),
     is_read_only: @rng.below(8) == 0,
@@ -270,7 +321,7 @@ fn Trial.change(edit self, index: Int) -> List<Span>? {
   }
 
   changed = match item.id {
-    :window(id, _, _) => apply(edit @space, id, real)
+    :window(id, _) => apply(edit @space, id, real)
     :group(id) => apply(edit @space, id, real)
   } catch error {
     expect faults.has(error)
@@ -292,18 +343,17 @@ fn Trial.change(edit self, index: Int) -> List<Span>? {
 }
 
 fn Trial.switch_bank(edit self, index: Int) -> List<Span>? {
-  (array, offset) = @draw_bank()
-  :window(id, size, cells) = @model.items[index].id else return none
-  var faults = @model.cell_faults(array, offset, size)
+  cell = @draw_cell()
+  :window(id, shown) = @model.items[index].id else return none
+  var faults = @model.run_faults(:cell(cell), shown.size)
   if not @model.exists(index) { faults.push(:removed) }
-  changed = @space.switch_bank(id, array, offset) catch error {
+  changed = @space.switch_bank(id, cell.array, cell.index) catch error {
     expect faults.has(error)
     return none
   }
 
   expect faults.is_empty()
-  switched = cells.map(cell => Cell { array, index: offset + cell.index - cells[0].index })
-  @model.items[index].id = :window(id, size, switched)
+  @model.items[index].id = :window(id, run_from(:cell(cell), shown.size))
   changed
 }
 
@@ -326,9 +376,16 @@ fn Trial.first_fault(
   for at in start..start + count {
     some(some(target)) = targets.get(at) else return :unmapped(@base + at)
     if is_write and target.is_read_only { return :read_only(@base + at) }
+    location = if is_write { target.writes } else { target.reads }
+    if location is :register(_) { return :device(@base + at) }
   }
 
   none
+}
+
+fn cell_of(location: Location?) -> Cell {
+  some(:cell(cell)) = location else panic("the plain access has no fault")
+  cell
 }
 
 fn Trial.set(edit self, targets: [Target?]) {
@@ -337,7 +394,7 @@ fn Trial.set(edit self, targets: [Target?]) {
     expect @space.set(@base + at, value) fails error and error == fault
   } else {
     @space.set(@base + at, value)
-    @model.values[targets[at]?.cell else panic("it has no fault")] = value
+    @model.values[cell_of(targets[at]?.writes)] = value
   }
 }
 
@@ -346,12 +403,11 @@ fn Trial.access(edit self, targets: [Target?]) {
   (start, count) = (@rng.below(@model.size + 2) - 1, @rng.below(10))
   address = @base + start
   values = List.filled_by(count, _ => @rng.below(1_000_000))
-  cells = List.filled_by(count, i => start + i).filter_map(at => (try targets.get(at))?.cell)
   if @first_fault(targets, start, count, true) is some(fault) {
     expect @space.write(address, values) fails error and error == fault
   } else {
     @space.write(address, values)
-    for i, cell in cells { @model.values[cell] = values[i] }
+    for i, value in values { @model.values[cell_of(targets[start + i]?.writes)] = value }
   }
 
   var buffer = List.filled(count, 0)
@@ -361,7 +417,7 @@ fn Trial.access(edit self, targets: [Target?]) {
     expect buffer.all(value => value == 0)
   } else {
     @space.read_into(address, edit buffer)
-    expect buffer == cells.map(cell => @model.values[cell])
+    expect buffer == List.filled_by(count, i => @model.values[cell_of(targets[start + i]?.reads)])
       and @space.read(address, count) == buffer
   }
 }
@@ -370,13 +426,14 @@ fn Trial.compare(self, targets: [Target?]) {
   addresses = List.filled_by(@model.size, address => address)
   for at, target in targets {
     expect @space.resolve(@base + at) == target
-    expect @space.get(@base + at) == target.map(found => @model.values[found.cell])
+    expect @space.get(@base + at)
+      == if target?.reads is some(:cell(cell)) { some(@model.values[cell]) } else { none }
   }
 
   for cell, value in @model.values {
     expect @space.array(cell.array)[cell.index] == value
     expect @space.addresses_of(cell).map(address => address - @base)
-      == addresses.filter(at => targets[at]?.cell == cell)
+      == addresses.filter(at => targets[at]?.reads == Location.cell(cell))
   }
 
   regions = addresses.chunks_by(address => targets[address]?.window).filter_map(run => {
@@ -388,8 +445,8 @@ fn Trial.compare(self, targets: [Target?]) {
 }
 
 // The steps are drawn from a seed, since most have to fit the groups that earlier steps made.
-fn run_trial(seed: u64, base: Int, size: Int, array_sizes: [Int]) {
-  var trial = Trial.new(seed, base, size, array_sizes), before = trial.model.targets()
+fn run_trial(seed: u64, base: Int, size: Int, array_sizes: [Int], device_sizes: [Int] = []) {
+  var trial = Trial.new(seed, base, size, array_sizes, device_sizes), before = trial.model.targets()
   for _ in 0..80 {
     changed = trial.remap() else []
     after = trial.model.targets()
@@ -415,4 +472,12 @@ test "addresses around 2^32 agree with the model" (seed: u64) {
 
 test "the top of the largest space agrees with the model" (seed: u64) {
   run_trial(seed, Int.max_value() - 16, 16, [13, 5])
+}
+
+test "a space with devices agrees with the model" (seed: u64) {
+  run_trial(seed, 0, 24, [8, 8], [8, 5])
+}
+
+test "devices at the top of the largest space agree with the model" (seed: u64) {
+  run_trial(seed, Int.max_value() - 16, 16, [13], [0, 3, 13])
 }

@@ -70,14 +70,15 @@ test "a move lists both places, apart from addresses that still reach the same c
 
 test "a removed window's id never refers to a later window" {
   var space = Space<u8>.new(2)
-  window = Window { array: add_text(edit space, "ab"), at: 0, size: 2 }
+  array = add_text(edit space, "ab")
+  window = Window { array, at: 0, size: 2 }
   gone = space.map(window).window
   space.unmap(gone)
   space.map(window)
   expect space.unmap(gone) fails :removed
   expect space.disable(gone) fails :removed
   expect space.move(gone, 0) fails :removed
-  expect space.switch_bank(gone, window.array, 0) fails :removed
+  expect space.switch_bank(gone, array, 0) fails :removed
   expect picture(space) == "ab"
 }
 

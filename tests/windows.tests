@@ -1,4 +1,4 @@
-import mapspace { Cell, Space, Target, Window }
+import mapspace { Cell, Location, Space, Target, Window }
 import ./helpers { add_text, picture }
 
 test "a window shows part of an array, as many times as it repeats" {
@@ -36,8 +36,8 @@ test "a write to a read-only window doesn't fall through to the one below" {
   rom = add_text(edit space, "R")
   space.map(Window { array: ram, at: 0, size: 2 })
   window = space.map(Window { array: rom, at: 1, size: 1, is_read_only: true }).window
-  expect space.resolve(1)
-    == Target { window, cell: Cell { array: rom, index: 0 }, is_read_only: true }
+  cell = Location.cell(Cell { array: rom, index: 0 })
+  expect space.resolve(1) == Target { window, reads: cell, writes: cell, is_read_only: true }
   expect space.set(1, 'X') fails :read_only(1)
   expect space.set(2, 'X') fails :unmapped(2)
   expect space.array(ram) == "ab".bytes and space.array(rom) == "R".bytes

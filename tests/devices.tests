@@ -1,0 +1,49 @@
+import mapspace { Location, Register, Space, Target, Window }
+import ./helpers { add_text, picture }
+
+test "an address resolves to a device's register, as it would to a cell" {
+  var space = Space<u8>.new(10)
+  device = space.add_device(5)
+  window = space.map(Window { device, at: 2, size: 3, offset: 1, repeats: 2 }).window
+  register = Location.register(Register { device, index: 2 })
+  expect space.resolve(each(3, 6))
+    == Target { window, reads: register, writes: register, is_read_only: false }
+}
+
+test "a plain access is refused at its first fault, and read-only comes before device" {
+  var space = Space<u8>.new(6), buffer = copy "???".bytes
+  device = space.add_device(1)
+  space.map(Window { array: add_text(edit space, "ab"), at: 0, size: 2 })
+  space.map(Window { device, at: 2, size: 1 })
+  space.map(Window { device, at: 4, size: 1, is_read_only: true })
+  expect space.set(2, 'X') fails :device(2)
+  expect space.set(4, 'X') fails :read_only(4)
+  expect space.write(0, "12345") fails :device(2)
+  expect space.write(4, "12") fails :read_only(4)
+  expect space.read(3, 2) fails :unmapped(3)
+  expect space.read(4, 2) fails :device(4)
+  expect space.read_into(0, edit buffer) fails error and "{error}" == "address 2 is a device's"
+  expect buffer == "???".bytes and picture(space) == "ab...."
+}
+
+test "a window that doesn't fit its device is refused" {
+  var space = Space<u8>.new(8)
+  good = Window { device: space.add_device(4), at: 0, size: 4 }
+  (least, most) = (Int.min_value(), Int.max_value())
+  expect space.map(Window { ..good, offset: each(-1, 1, least, most) }) fails :outside_device
+  expect space.map(Window { ..good, device: space.add_device(0) }) fails :outside_device
+  expect space.regions().is_empty()
+
+  var other = Space<u8>.new(8)
+  expect other.map(good) fails :unknown_device
+}
+
+test "a device can have more registers than any array has cells" {
+  most = Int.max_value()
+  var space = Space<u8>.new(most)
+  device = space.add_device(most)
+  space.map(Window { device, at: 0, size: most })
+  space.map(Window { device, at: 0, size: 2, offset: most - 2 })
+  last = Location.register(Register { device, index: most - 1 })
+  expect space.resolve(each(1, most - 1))?.reads == last
+}
