@@ -62,6 +62,26 @@ pub GroupId is Mapping {
   }
 }
 
+// The id of an array or of a device. As with `member`, the claims call `source` just as the code
+// does.
+pub trait Bank { source(self) -> Source }
+
+pub ArrayId is Bank {
+  fn source(self) -> Source {
+    claim result == :array(self)
+
+    :array(self)
+  }
+}
+
+pub DeviceId is Bank {
+  fn source(self) -> Source {
+    claim result == :device(self)
+
+    :device(self)
+  }
+}
+
 // Why a remapping was refused.
 pub type MapError =
   | negative_size

@@ -19,6 +19,7 @@ import ./segments { Access, Source, layer_at, target_at }
 pub type AccessError = flat_map.AccessError
 pub type Addresses = flat_map.Addresses
 pub type ArrayId = segments.ArrayId
+pub trait Bank = layout.Bank
 pub type Cell = segments.Cell
 pub type DeviceId = segments.DeviceId
 pub type Group = layout.Group
@@ -369,22 +370,22 @@ pub fn Space.unmap(edit self, id: any Mapping) -> ignorable List<Span> fails Map
   refresh(edit @flat, @layout, span)
 }
 
-// Makes a window show the same number of cells from somewhere else, in this array or another.
+// Makes a window show the same number of cells or registers from elsewhere, in any array or device.
 pub fn Space.switch_bank(
   edit self,
   id: WindowId,
-  array: ArrayId,
+  bank: any Bank,
   offset: Int,
 ) -> ignorable List<Span> fails MapError {
   claim succeeds
     == ((old @layout).window_of(id) is some(was)
-      and has_items(@arrays, @devices, :array(array), offset, was.period))
-  claim if succeeds { @layout.switches(old @layout, id, :array(array), offset) }
+      and has_items(@arrays, @devices, bank.source(), offset, was.period))
+  claim if succeeds { @layout.switches(old @layout, id, bank.source(), offset) }
   claim if succeeds { @is_remapping_of(old self, result) } else { identical(self, old self) }
 
   window = @layout.window(id) else fail :removed
-  @check_items(:array(array), offset, window.period)
-  @layout.switch_bank(id, :array(array), offset)
+  @check_items(bank.source(), offset, window.period)
+  @layout.switch_bank(id, bank.source(), offset)
   proof stale_only_at(old @layout, @layout, :window(id), @flat.segments)
   proof groups_stay(old @layout, @layout, id.group)
   refresh(edit @flat, @layout, @layout.span_of(:window(id)))

@@ -130,6 +130,7 @@ pub fn remap_every_way(edit space: Space<Int>, window: Window, group: Group, arr
   window_id = space.map(window, into: group_id).window
   space.map_all([window])
   space.switch_bank(window_id, array, 0)
+  space.switch_bank(window_id, space.add_device(1), 0)
   change_every_way(edit space, window_id)
   change_every_way(edit space, group_id)
 }

@@ -1,5 +1,5 @@
 import mapspace { Location, Register, Space, Target, Window }
-import ./helpers { add_text, picture }
+import ./helpers { add_text, bounds, picture }
 
 test "an address resolves to a device's register, as it would to a cell" {
   var space = Space<u8>.new(10)
@@ -46,4 +46,18 @@ test "a device can have more registers than any array has cells" {
   space.map(Window { device, at: 0, size: 2, offset: most - 2 })
   last = Location.register(Register { device, index: most - 1 })
   expect space.resolve(each(1, most - 1))?.reads == last
+}
+
+test "a bank switch can go from an array to a device, and back" {
+  var space = Space<u8>.new(4)
+  array = add_text(edit space, "abc")
+  device = space.add_device(3)
+  bank = space.map(Window { array, at: 1, size: 2 }).window
+  expect space.switch_bank(bank, device, each(-1, 2)) fails :outside_device
+  expect picture(space) == ".ab."
+
+  // The first array and the first device differ, even at the same offset.
+  expect bounds(space.switch_bank(bank, device, 0)) == [(1, 3)] and picture(space) == "...."
+  expect space.switch_bank(bank, device, 0).is_empty()
+  expect bounds(space.switch_bank(bank, array, 1)) == [(1, 3)] and picture(space) == ".bc."
 }

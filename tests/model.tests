@@ -343,17 +343,25 @@ fn Trial.change(edit self, index: Int) -> List<Span>? {
 }
 
 fn Trial.switch_bank(edit self, index: Int) -> List<Span>? {
-  cell = @draw_cell()
+  first: Location = if @draw_register() is some(register) {
+    :register(register)
+  } else {
+    :cell(@draw_cell())
+  }
+
   :window(id, shown) = @model.items[index].id else return none
-  var faults = @model.run_faults(:cell(cell), shown.size)
+  var faults = @model.run_faults(first, shown.size)
   if not @model.exists(index) { faults.push(:removed) }
-  changed = @space.switch_bank(id, cell.array, cell.index) catch error {
+  changed = match first {
+    :cell(cell) => @space.switch_bank(id, cell.array, cell.index)
+    :register(register) => @space.switch_bank(id, register.device, register.index)
+  } catch error {
     expect faults.has(error)
     return none
   }
 
   expect faults.is_empty()
-  @model.items[index].id = :window(id, run_from(:cell(cell), shown.size))
+  @model.items[index].id = :window(id, run_from(first, shown.size))
   changed
 }
 
