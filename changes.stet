@@ -80,6 +80,7 @@ fn resolve_alike(before: Layer?, after: Layer?) -> Bool {
   b = after else return false
   a.window == b.window
     and a.is_read_only == b.is_read_only
+    and a.writes_to == b.writes_to
     and (a.source, a.offset, a.period) == (b.source, b.offset, b.period)
     and (a.span.start - b.span.start) % a.period == 0
 }
@@ -108,13 +109,15 @@ pub spec fn are_apart(spans: [Span]) -> Bool {
     and every i in 1..spans.size { spans[i - 1].end < spans[i].start }
 }
 
-// Whether one remapping could put one layer in the place of another. It can't resize a window, or
-// both move it and change its offset.
+// Whether one remapping could put one layer in the place of another. It can't resize a window,
+// change its `writes_to`, or both move it and change its offset.
 pub spec fn can_follow(before: Layer?, after: Layer?) -> Bool {
   a = before else return true
   b = after else return true
   a.window != b.window
-    or (a.period == b.period and (a.offset == b.offset or a.span.start == b.span.start))
+    or (a.period == b.period
+      and a.writes_to == b.writes_to
+      and (a.offset == b.offset or a.span.start == b.span.start))
 }
 
 // An address may be listed only if it resolves differently, given layers that can follow each

@@ -83,7 +83,7 @@ pub fn FlatMap.divide(self, address: Int, count: Int, access: Access) -> Pieces 
     prove layer_at(@segments, start) == segment.layer
     layer = segment.layer else fail :unmapped(start)
     if access == :writing and layer.is_read_only { fail :read_only(start) }
-    if layer.source is :device(_) { fail :device(start) }
+    if layer.origin(access).0 is :device(_) { fail :device(start) }
     if count <= segment.span.end - address {
       return Pieces { flat: self, access, index: first, address, end: address + count }
     }
@@ -129,7 +129,8 @@ pub Pieces is Iterator {
     size = min(min(@end, segment.span.end) - @address, layer.period - position)
     @address += size
     if @address == segment.span.end { @index += 1 }
-    Piece { source: layer.source, index: layer.offset + position, size }
+    (source, first) = layer.origin(@access)
+    Piece { source, index: first + position, size }
   }
 }
 

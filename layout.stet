@@ -3,7 +3,8 @@
 part layout_terms, priority_rule, proofs/layout
 
 import ./segments {
-  ArrayId, DeviceId, GroupId, Layer, Segment, Source, Span, Target, WindowId, layer_at, wins,
+  ArrayId, DeviceId, GroupId, Layer, Register, Segment, Source, Span, Target, WindowId, layer_at,
+  wins,
 }
 
 // Shows `size` cells of an array, or registers of a device, starting with the one at `offset`, at
@@ -22,6 +23,10 @@ pub data Window {
   priority: i32 = 0,
   is_read_only: Bool = false,
   is_enabled: Bool = true,
+
+  // Sends a write to the window's nth cell, in any repeat, to this register plus n. Reads still
+  // come from what the window shows.
+  writes_to: Register? = none,
 } where (array is none) != (device is none), "a window shows either an array or a device"
 
 fn Window.source(self) -> Source {
@@ -109,7 +114,13 @@ pub MapError is Shown {
 // The span counts from the start of the enclosing group, and includes all of a window's repeats.
 pub data Placement { span: Span, priority: i32, is_read_only: Bool, is_enabled: Bool }
 
-pub data PlacedWindow { placement: Placement, source: Source, offset: Int, period: Int }
+pub data PlacedWindow {
+  placement: Placement,
+  source: Source,
+  offset: Int,
+  period: Int,
+  writes_to: Register?,
+}
 
 type PlacedGroup {
   placement: Placement,
@@ -241,11 +252,11 @@ pub fn Layout.place(self, window: Window, into: GroupId) -> PlacedWindow fails M
     result.is_made_from(window) and @fits(result.placement, into)
   }
 
-  Window { at, size, offset, repeats, priority, is_read_only, is_enabled, .. } = window
+  Window { at, size, offset, repeats, priority, is_read_only, is_enabled, writes_to, .. } = window
   if size < 0 or repeats < 0 { fail :negative_size }
   extent = size.checked_mul(repeats) else fail :does_not_fit
   placement = Placement { span: @fit(at, extent, into), priority, is_read_only, is_enabled }
-  PlacedWindow { placement, source: window.source(), offset, period: size }
+  PlacedWindow { placement, source: window.source(), offset, period: size, writes_to }
 }
 
 // Adds a window that `place` returned for the same group.
@@ -352,10 +363,10 @@ fn Frame.enter(self, placement: Placement) -> Frame {
 }
 
 fn Frame.layer(self, id: WindowId, window: PlacedWindow) -> Layer {
-  PlacedWindow { placement, source, offset, period } = window
+  PlacedWindow { placement, source, offset, period, writes_to } = window
   Frame { priority, is_read_only, .. } = @enter(placement)
   span = placement.span.shifted(@start)
-  Layer { window: id, span, priority, source, offset, period, is_read_only }
+  Layer { window: id, span, priority, source, offset, period, writes_to, is_read_only }
 }
 
 // Returns a layer for each enabled window that overlaps a span. It doesn't recurse, so groups can

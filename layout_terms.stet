@@ -70,6 +70,7 @@ pub spec fn PlacedWindow.is_made_from(self, window: Window) -> Bool {
     and window.shows(@source)
     and @offset == window.offset
     and @period == window.size
+    and @writes_to == window.writes_to
 }
 
 spec fn Window.shows(self, source: Source) -> Bool {

@@ -46,10 +46,11 @@ pub type Space<T: Copy + Owned> {
   // The flat map is never out of date.
   claim is_flattening(@flat, @layout) and @flat.size == @layout.room(top)
 
-  // Every window's cells or registers exist, even if it's hidden or disabled.
+  // All that a window shows or writes to exists, even if the window is hidden or disabled.
   claim every id: WindowId {
     if @layout.window_of(id) is some(window) {
       has_items(@arrays, @devices, window.source, window.offset, window.period)
+        and can_send(@devices, window.writes_to, window.period)
     }
   }
 
@@ -127,7 +128,8 @@ pub fn Space.get(self, address: Int) -> T? {
   claim FlatMap.find.calls.size <= 1
   claim never panics
 
-  :cell(cell) = (try @resolve(address)).reads else return none
+  layer = try @flat.layer_at(address)
+  :cell(cell) = layer.location(:reading, address) else return none
   @arrays[cell.array.index][cell.index]
 }
 
@@ -151,9 +153,9 @@ pub fn Space.set(edit self, address: Int, take value: T) fails AccessError {
     }
   }
 
-  target = @resolve(address) else fail :unmapped(address)
-  if target.is_read_only { fail :read_only(address) }
-  :cell(cell) = target.writes else fail :device(address)
+  layer = @flat.layer_at(address) else fail :unmapped(address)
+  if layer.is_read_only { fail :read_only(address) }
+  :cell(cell) = layer.location(:writing, address) else fail :device(address)
   @arrays[cell.array.index][cell.index] = value
 }
 
@@ -332,7 +334,7 @@ pub fn Space.map_all(edit self, windows: [Window], into: GroupId? = none) -> ign
   MappedAll { windows: ids, changed: refresh_all(edit @flat, @layout, stale) }
 }
 
-// Checks that a window fits both its group and what it shows, without adding it.
+// Checks that a window fits its group, what it shows and what it writes to, without adding it.
 fn Space.place(self, window: Window, into: GroupId) -> PlacedWindow fails MapError {
   claim succeeds == @can_map(window, into)
   claim if succeeds {
@@ -341,6 +343,10 @@ fn Space.place(self, window: Window, into: GroupId) -> PlacedWindow fails MapErr
 
   placed = @layout.place(window, into)
   @check_items(placed.source, window.offset, window.size)
+  if window.writes_to is some(first) {
+    @check_items(:device(first.device), first.index, window.size)
+  }
+
   placed
 }
 
@@ -371,6 +377,7 @@ pub fn Space.unmap(edit self, id: any Mapping) -> ignorable List<Span> fails Map
 }
 
 // Makes a window show the same number of cells or registers from elsewhere, in any array or device.
+// If the window has a `writes_to`, its writes still go there.
 pub fn Space.switch_bank(
   edit self,
   id: WindowId,
@@ -481,10 +488,16 @@ pub spec fn Space.is_writable(self, address: Int) -> Bool { @flat.allows(:writin
 
 pub spec fn Space.can_map(self, window: Window, into: GroupId) -> Bool {
   @layout.can_hold(window, into)
+    and can_send(@devices, window.writes_to, window.size)
     and (if window.array is some(array) { has_cells(@arrays, array, window.offset, window.size) })
     and if window.device is some(device) {
       has_registers(@devices, device, window.offset, window.size)
     }
+}
+
+spec fn can_send(devices: [Int], writes_to: Register?, count: Int) -> Bool {
+  first = writes_to else return true
+  has_registers(devices, first.device, first.index, count)
 }
 
 spec fn has_items<T: Copy + Owned>(

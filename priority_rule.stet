@@ -17,7 +17,12 @@ pub spec fn Layout.resolves(self, address: Int, target: Target?) -> Bool {
 
 // Whether a target has the reads and writes of a window's nth cell, counting from 0.
 spec fn PlacedWindow.directs(self, n: Int, target: Target) -> Bool {
-  target.reads.is_at(@source, @offset + n) and target.writes == target.reads
+  target.reads.is_at(@source, @offset + n)
+    and if @writes_to is some(first) {
+      target.writes.is_at(:device(first.device), first.index + n)
+    } else {
+      target.writes == target.reads
+    }
 }
 
 spec fn Layout.is_uncovered(self, address: Int) -> Bool {
@@ -104,6 +109,7 @@ pub spec fn Layout.has_layer(self, layer: Layer) -> Bool {
     and layer.source == window.source
     and layer.offset == window.offset
     and layer.period == window.period
+    and layer.writes_to == window.writes_to
 }
 
 pub spec fn Layout.shows_in(self, member: Member, span: Span) -> Bool {
@@ -115,10 +121,11 @@ pub spec fn has_window(layers: [Layer], id: WindowId) -> Bool {
   layers.any(layer => layer.window == id)
 }
 
-// Whether a layer's window hasn't since been resized, or both moved and switched.
+// Whether a layer's window hasn't since been resized, redirected, or both moved and switched.
 pub spec fn Layout.follows(self, earlier: Layer?) -> Bool {
   layer = earlier else return true
   window = @window_of(layer.window) else return true
   layer.period == window.period
+    and layer.writes_to == window.writes_to
     and (layer.offset == window.offset or layer.span.start == @setting(:window(layer.window)).start)
 }

@@ -44,8 +44,13 @@ pub data Layer {
   source: Source,
   offset: Int,
   period: Int,
+  writes_to: Register?,
   is_read_only: Bool,
-} where period > 0 and span.start >= 0 and 0 <= offset <= Int.max_value() - period
+}
+  where period > 0
+    and span.start >= 0
+    and 0 <= offset <= Int.max_value() - period
+    and 0 <= (writes_to?.index else 0) <= Int.max_value() - period
 
 // One item of a backing array.
 pub data Cell { array: ArrayId, index: Int }
@@ -56,17 +61,19 @@ pub data Register { device: DeviceId, index: Int }
 // Where a read or a write goes.
 pub type Location = cell(Cell) | register(Register)
 
-fn Source.at(self, index: Int) -> Location {
-  match self {
-    :array(array) => :cell(Cell { array, index })
-    :device(device) => :register(Register { device, index })
-  }
-}
-
 // What an address resolves to. If it's read-only, a write is refused on its way to `writes`.
 pub data Target { window: WindowId, reads: Location, writes: Location, is_read_only: Bool }
 
 pub type Access = reading | writing
+
+// Returns where an access to the first address of a repeat goes, as a source and an index in it.
+pub fn Layer.origin(self, access: Access) -> (Source, Int) {
+  if access == :writing and @writes_to is some(first) {
+    (:device(first.device), first.index)
+  } else {
+    (@source, @offset)
+  }
+}
 
 // Returns how far an address is into its repeat.
 pub fn Layer.position(self, address: Int) -> Int {
@@ -76,12 +83,26 @@ pub fn Layer.position(self, address: Int) -> Int {
   (address - @span.start) % @period
 }
 
+// Returns where one kind of access goes. It's much quicker than building a whole target.
+pub fn Layer.location(self, access: Access, address: Int) -> Location {
+  proved require @span.has(address)
+  claim result == @target_at(address).location(access)
+
+  (source, first) = @origin(access)
+  index = first + @position(address)
+  match source {
+    :array(array) => :cell(Cell { array, index })
+    :device(device) => :register(Register { device, index })
+  }
+}
+
 pub fn Layer.target(self, address: Int) -> Target {
   proved require @span.has(address)
   claim result == @target_at(address)
 
-  shown = @source.at(@offset + @position(address))
-  Target { window: @window, reads: shown, writes: shown, is_read_only: @is_read_only }
+  reads = @location(:reading, address)
+  writes = if @writes_to is none { reads } else { @location(:writing, address) }
+  Target { window: @window, reads, writes, is_read_only: @is_read_only }
 }
 
 // Returns the first address in a part of the layer's span that reaches a cell.
@@ -207,13 +228,19 @@ pub spec fn Layer.position_at(self, address: Int) -> Int {
 }
 
 pub spec fn Layer.target_at(self, address: Int) -> Target {
-  index = @offset + @position_at(address)
-  shown: Location = match @source {
-    :array(array) => :cell(Cell { array, index })
-    :device(device) => :register(Register { device, index })
+  n = @position_at(address)
+  reads: Location = match @source {
+    :array(array) => :cell(Cell { array, index: @offset + n })
+    :device(device) => :register(Register { device, index: @offset + n })
   }
 
-  Target { window: @window, reads: shown, writes: shown, is_read_only: @is_read_only }
+  writes: Location = if @writes_to is some(first) {
+    :register(Register { ..first, index: first.index + n })
+  } else {
+    reads
+  }
+
+  Target { window: @window, reads, writes, is_read_only: @is_read_only }
 }
 
 internal spec fn Target.location(self, access: Access) -> Location {

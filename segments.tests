@@ -6,6 +6,7 @@ fn layer(serial: Int, start: Int, end: Int, priority: Int) -> Layer {
     source: :array(ArrayId { index: 0 }),
     offset: 0,
     period: 1,
+    writes_to: none,
     is_read_only: false,
   }
 }

@@ -36,6 +36,10 @@ fn small_machine() {
     space.array(ram)[0]
   })
 
+  time("machine: resolve, at random", addresses.size, () => {
+    addresses.count(address => space.resolve(address)?.window == banks[0])
+  })
+
   var word = [u8(0); 2]
   time("machine: read_into, 2 cells", addresses.size, () => {
     addresses.sum(address => {
@@ -73,6 +77,10 @@ fn patched_image(patch_count: Int) {
   addresses = List.filled_by(1_000_000, _ => rng.below(size))
   time("{name}: get, at random", addresses.size, () => {
     addresses.sum(address => Int(space.get(address) else panic("it's all mapped")))
+  })
+
+  time("{name}: resolve, at random", addresses.size, () => {
+    addresses.count(address => space.resolve(address)?.is_read_only == false)
   })
 
   var buffer = List.filled(size, u8(3))

@@ -85,6 +85,7 @@ pub spec fn Layout.is_one_change(self, before: Layout, member: Member) -> Bool {
   if member is :window(id) and before.window_of(id) is some(was) and @window_of(id) is some(now) {
     @differs_only_in(before, member)
       and now.period == was.period
+      and now.writes_to == was.writes_to
       and (now.offset == was.offset or now.placement == was.placement)
   } else {
     @differs_only_within(before, member)

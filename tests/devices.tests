@@ -1,4 +1,4 @@
-import mapspace { Location, Register, Space, Target, Window }
+import mapspace { Cell, Location, Register, Space, Target, Window }
 import ./helpers { add_text, bounds, picture }
 
 test "an address resolves to a device's register, as it would to a cell" {
@@ -60,4 +60,38 @@ test "a bank switch can go from an array to a device, and back" {
   expect bounds(space.switch_bank(bank, device, 0)) == [(1, 3)] and picture(space) == "...."
   expect space.switch_bank(bank, device, 0).is_empty()
   expect bounds(space.switch_bank(bank, array, 1)) == [(1, 3)] and picture(space) == ".bc."
+}
+
+test "a window that sends its writes elsewhere is read as before, and a bank switch leaves them" {
+  var space = Space<u8>.new(5)
+  array = add_text(edit space, "abcd")
+  device = space.add_device(7)
+  writes_to = Register { device, index: 5 }
+  window = space.map(Window { array, at: 1, size: 2, offset: 1, repeats: 2, writes_to }).window
+  expect space.set(4, 'X') fails :device(4)
+  expect space.write(1, "XY") fails :device(1)
+  expect picture(space) == ".bcbc" and space.read(1, 4) == "bcbc".bytes
+
+  expect bounds(space.switch_bank(window, array, 2)) == [(1, 5)]
+  expect space.resolve(4) == Target {
+    window,
+    reads: :cell(Cell { array, index: 3 }),
+    writes: :register(Register { device, index: 6 }),
+    is_read_only: false,
+  }
+}
+
+test "a window is refused unless all the registers for its writes exist" {
+  var space = Space<u8>.new(8)
+  device = space.add_device(4)
+  window = Window { array: add_text(edit space, "ab"), at: 0, size: 2, repeats: each(0, 4) }
+  index = each(-1, 3, Int.min_value(), Int.max_value())
+  expect space.map(Window { ..window, writes_to: Register { device, index } }) fails :outside_device
+  expect space.regions().is_empty()
+
+  good = Window { ..window, writes_to: Register { device, index: 2 } }
+  space.map(good)
+  var other = Space<u8>.new(8)
+  _ = add_text(edit other, "ab")
+  expect other.map(good) fails :unknown_device
 }

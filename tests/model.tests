@@ -19,8 +19,8 @@ data Item {
   is_removed: Bool = false,
 }
 
-// A window has what it shows in each of its repeats.
-type ItemId = window(WindowId, List<Location>) | group(GroupId)
+// A window has what it shows in each of its repeats, and where it sends writes if that's elsewhere.
+type ItemId = window(WindowId, List<Location>, List<Location>?) | group(GroupId)
 
 data Model {
   size: Int,
@@ -76,6 +76,7 @@ fn Model.run_faults(self, first: Location, size: Int) -> List<MapError> {
 fn Model.window_faults(self, window: Window, parent: Int?) -> List<MapError> {
   Window { at, size, repeats, .. } = window
   var faults = @place_faults(at, size * repeats, parent) + @run_faults(first_shown(window), size)
+  if window.writes_to is some(first) { faults += @run_faults(:register(first), size) }
   if size < 0 or repeats < 0 { faults.push(:negative_size) }
   faults
 }
@@ -83,8 +84,9 @@ fn Model.window_faults(self, window: Window, parent: Int?) -> List<MapError> {
 fn Model.add_window(edit self, id: WindowId, window: Window, parent: Int?) {
   Window { at, size, repeats, priority, is_read_only, is_enabled, .. } = window
   extent = size * repeats
+  sent = window.writes_to.map(first => run_from(:register(first), size))
   @items.push(Item {
-    id: :window(id, run_from(first_shown(window), size)),
+    id: :window(id, run_from(first_shown(window), size), sent),
     parent,
     at,
     extent,
@@ -98,7 +100,7 @@ fn Model.add_window(edit self, id: WindowId, window: Window, parent: Int?) {
 fn Model.targets(self) -> List<Target?> {
   var targets = List<Target?>.filled(@size, none), best = List.filled(@size, Int.min_value())
   for index, item in @items {
-    :window(window, shown) = item.id else continue
+    :window(window, shown, sent) = item.id else continue
     chain = @chain(index)
     if chain.any(link => link.is_removed or not link.is_enabled) { continue }
     priority = chain.sum(link => link.priority)
@@ -108,7 +110,8 @@ fn Model.targets(self) -> List<Target?> {
       if priority < best[address] { continue }
       best[address] = priority
       reads = shown[i % shown.size]
-      targets[address] = Target { window, reads, writes: reads, is_read_only }
+      writes = sent.map(registers => registers[i % shown.size]) else reads
+      targets[address] = Target { window, reads, writes, is_read_only }
     }
   }
 
@@ -221,6 +224,7 @@ fn Trial.draw_window(edit self, parent: Int?) -> Window {
     priority: @draw_priority(),
     is_read_only: @rng.below(8) == 0,
     is_enabled: @rng.below(8) > 0,
+    writes_to: @draw_register(),
   }
 }
 
@@ -321,7 +325,7 @@ fn Trial.change(edit self, index: Int) -> List<Span>? {
   }
 
   changed = match item.id {
-    :window(id, _) => apply(edit @space, id, real)
+    :window(id, _, _) => apply(edit @space, id, real)
     :group(id) => apply(edit @space, id, real)
   } catch error {
     expect faults.has(error)
@@ -349,7 +353,7 @@ fn Trial.switch_bank(edit self, index: Int) -> List<Span>? {
     :cell(@draw_cell())
   }
 
-  :window(id, shown) = @model.items[index].id else return none
+  :window(id, shown, sent) = @model.items[index].id else return none
   var faults = @model.run_faults(first, shown.size)
   if not @model.exists(index) { faults.push(:removed) }
   changed = match first {
@@ -361,7 +365,7 @@ fn Trial.switch_bank(edit self, index: Int) -> List<Span>? {
   }
 
   expect faults.is_empty()
-  @model.items[index].id = :window(id, run_from(first, shown.size))
+  @model.items[index].id = :window(id, run_from(first, shown.size), sent)
   changed
 }
 
