@@ -134,17 +134,17 @@ pub Pieces is Iterator {
   }
 }
 
-// Returns the first address from `start` on that reaches a cell.
-fn FlatMap.next_address(self, cell: Cell, start: Int) -> Int? {
+// Returns the first address from `start` on that reaches a cell or a register.
+fn FlatMap.next_address(self, location: Location, start: Int) -> Int? {
   require start >= 0
-  claim if result is some(found) { start <= found < @size and @cell_at(:reading, found) == cell }
-  claim every address in start..(result else @size) { @cell_at(:reading, address) != cell }
+  claim if result is some(found) { start <= found < @size and @reaches(found, location) }
+  claim every address in start..(result else @size) { not @reaches(address, location) }
 
   if start >= @size { return none }
   first = @find(start)
   for i in first..@segments.size {
     invariant every address in start..(if i == first { start } else { @segments[i - 1].span.end }) {
-      @cell_at(:reading, address) != cell
+      not @reaches(address, location)
     }
 
     proof layer_throughout(@segments, Span { start: 0, end: @size }, i)
@@ -152,36 +152,36 @@ fn FlatMap.next_address(self, cell: Cell, start: Int) -> Int? {
     layer = segment.layer else continue
     span = Span { start: max(start, segment.span.start), end: segment.span.end }
     prove layer_at(@segments, span.start) == layer and layer_at(@segments, span.end - 1) == layer
-    if layer.first_address(cell, span) is some(address) { return address }
+    if layer.first_address(location, span) is some(address) { return address }
   }
 
   none
 }
 
-// The addresses that reach a cell, from `start` on.
-pub type Addresses { flat: read FlatMap, cell: Cell, internal readonly start: Int }
+// The addresses that reach a cell or a register, from `start` on.
+pub type Addresses { flat: read FlatMap, location: Location, internal readonly start: Int }
   claim @start >= 0
 
-pub fn FlatMap.addresses_of(self, cell: Cell) -> Addresses {
-  claim identical(result.flat, self) and result.cell == cell and result.start == 0
+pub fn FlatMap.addresses_of(self, location: Location) -> Addresses {
+  claim identical(result.flat, self) and result.location == location and result.start == 0
 
-  Addresses { flat: self, cell, start: 0 }
+  Addresses { flat: self, location, start: 0 }
 }
 
 pub Addresses is Iterator {
   fn next(edit self) -> Int? {
-    claim identical(@flat, old @flat) and @cell == old @cell
+    claim identical(@flat, old @flat) and @location == old @location
     claim if result is some(found) {
-      found >= old @start and @flat.cell_at(:reading, found) == @cell and @start == found + 1
+      found >= old @start and @flat.reaches(found, @location) and @start == found + 1
     }
 
     claim every skipped: Int {
       if old @start <= skipped and (result is none or skipped < @start - 1) {
-        @flat.cell_at(:reading, skipped) != @cell
+        not @flat.reaches(skipped, @location)
       }
     }
 
-    address = try @flat.next_address(@cell, @start)
+    address = try @flat.next_address(@location, @start)
     @start = address + 1
     address
   }
@@ -248,6 +248,10 @@ pub spec fn FlatMap.location_at(self, access: Access, address: Int) -> Location?
 
 pub spec fn FlatMap.cell_at(self, access: Access, address: Int) -> Cell? {
   if @location_at(access, address) is some(:cell(cell)) { cell } else { none }
+}
+
+pub spec fn FlatMap.reaches(self, address: Int, location: Location) -> Bool {
+  target_at(@segments, address) is some(target) and target.reaches(location)
 }
 
 // Whether the addresses from `start` on go to a piece's cells or registers, in order.

@@ -104,9 +104,15 @@ pub fn Space.resolve(self, address: Int) -> Target? {
   layer.target(address)
 }
 
-// Yields every address that reaches a cell, in ascending order. It's an iterator because a cell
-// that repeats can have more addresses than would fit in memory.
-pub fn Space.addresses_of(self, cell: Cell) -> Addresses { @flat.addresses_of(cell) }
+// Yields every address that reaches a cell, even only to read it, in ascending order. It's an
+// iterator because a cell that repeats can have more addresses than would fit in memory.
+pub fn Space.addresses_of(self, cell: Cell) -> Addresses { @flat.addresses_of(:cell(cell)) }
+
+// Yields every address whose reads or writes are directed to a register, read-only or not, once
+// each and in ascending order.
+pub fn Space.addresses_of_register(self, register: Register) -> Addresses {
+  @flat.addresses_of(:register(register))
+}
 
 // A longest run of addresses that one window wins.
 pub data Region { span: Span, window: WindowId, is_read_only: Bool }

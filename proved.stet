@@ -2,7 +2,7 @@
 // package's users can't import it.
 
 import ./layout
-import ./mapspace { Cell, ArrayId, Group, GroupId, Space, Window, WindowId }
+import ./mapspace { Cell, ArrayId, Group, GroupId, Register, Space, Window, WindowId }
 
 // A write through one mirror is visible through every other, and nowhere else.
 pub fn write_then_look(edit space: Space<Int>, address: Int, value: Int, other: Int) -> Bool {
@@ -53,6 +53,23 @@ pub fn times_listed(space: Space<Int>, cell: Cell, address: Int) -> Int {
       } else {
         0
       }
+
+    if listed == address { times += 1 }
+  }
+
+  times
+}
+
+// An address is listed for a register exactly if its reads or writes go there, and then only once.
+pub fn times_listed_for_register(space: Space<Int>, register: Register, address: Int) -> Int {
+  spec is_reached = space.resolve(address) is some(target)
+    and (target.reads == :register(register) or target.writes == :register(register))
+
+  claim result == if is_reached { 1 } else { 0 }
+
+  var times = 0
+  for listed in space.addresses_of_register(register) {
+    invariant times == if address < _rest.start and is_reached { 1 } else { 0 }
 
     if listed == address { times += 1 }
   }

@@ -61,6 +61,13 @@ pub data Register { device: DeviceId, index: Int }
 // Where a read or a write goes.
 pub type Location = cell(Cell) | register(Register)
 
+fn Location.index_in(self, source: Source) -> Int? {
+  match self {
+    :cell(cell) => if source == :array(cell.array) { cell.index } else { none }
+    :register(register) => if source == :device(register.device) { register.index } else { none }
+  }
+}
+
 // What an address resolves to. If it's read-only, a write is refused on its way to `writes`.
 pub data Target { window: WindowId, reads: Location, writes: Location, is_read_only: Bool }
 
@@ -105,16 +112,35 @@ pub fn Layer.target(self, address: Int) -> Target {
   Target { window: @window, reads, writes, is_read_only: @is_read_only }
 }
 
-// Returns the first address in a part of the layer's span that reaches a cell.
-pub fn Layer.first_address(self, cell: Cell, span: Span) -> Int? {
+// Returns the first address in a part of the layer's span whose reads or writes go to a location.
+pub fn Layer.first_address(self, location: Location, span: Span) -> Int? {
   proved require @span.start <= span.start < span.end <= @span.end
-  claim if result is some(found) { span.has(found) and @target_at(found).reads == :cell(cell) }
+  claim if result is some(found) { span.has(found) and @target_at(found).reaches(location) }
   claim every address in span.start..(result else span.end) {
-    @target_at(address).reads != :cell(cell)
+    not @target_at(address).reaches(location)
   }
 
-  if @source != :array(cell.array) or not @offset <= cell.index < @offset + @period { return none }
-  ahead = cell.index - @offset - @position(span.start)
+  reader = @first_access(:reading, location, span)
+  if @writes_to is none { return reader }
+  writer = @first_access(:writing, location, span) else return reader
+  min(reader else writer, writer)
+}
+
+// The same, for one kind of access.
+fn Layer.first_access(self, access: Access, location: Location, span: Span) -> Int? {
+  proved require @span.start <= span.start < span.end <= @span.end
+  claim if result is some(found) {
+    span.has(found) and @target_at(found).location(access) == location
+  }
+
+  claim every address in span.start..(result else span.end) {
+    @target_at(address).location(access) != location
+  }
+
+  (source, first) = @origin(access)
+  index = try location.index_in(source)
+  if not first <= index < first + @period { return none }
+  ahead = index - first - @position(span.start)
   proof advance(self, span.start)
   distance = if ahead < 0 { ahead + @period } else { ahead }
   if distance < span.size() { span.start + distance } else { none }
@@ -245,6 +271,10 @@ pub spec fn Layer.target_at(self, address: Int) -> Target {
 
 internal spec fn Target.location(self, access: Access) -> Location {
   if access == :reading { @reads } else { @writes }
+}
+
+internal spec fn Target.reaches(self, location: Location) -> Bool {
+  @reads == location or @writes == location
 }
 
 // Whether a location is the cell or the register that has an index in a source.

@@ -1,4 +1,4 @@
-import mapspace { Cell, Space, Window }
+import mapspace { Cell, Register, Space, Window }
 import ./helpers { add_text, bounds }
 
 test "a cell's addresses include every mirror, and leave out those that are hidden" {
@@ -34,4 +34,20 @@ test "a window's regions join again once nothing divides them" {
   expect space.regions().map(region => region.window) == [low, high, low]
   space.unmap(high)
   expect bounds(space.regions().map(region => region.span)) == [(1, 9)]
+}
+
+test "a register's addresses are those that read or write it, once each and in order" {
+  var space = Space<u8>.new(12)
+  device = space.add_device(4)
+  array = add_text(edit space, "ab")
+  writes_to = Register { device, index: 1 }
+  space.map(Window { device, at: 0, size: 3, repeats: 2, writes_to })
+  space.map(Window { device, at: 6, size: 2, offset: 1, writes_to })
+  space.map(Window { array, at: 10, size: 2, writes_to, is_read_only: true })
+  expect space.addresses_of_register(Register { device, index: 1 }).list() == [0, 1, 3, 4, 6, 10]
+  expect space.addresses_of_register(Register { device, index: 3 }).list() == [2, 5]
+  expect space.addresses_of(Cell { array, index: 1 }).list() == [11]
+
+  index = each(4, -1, Int.min_value(), Int.max_value())
+  expect space.addresses_of_register(Register { device, index }).count() == 0
 }

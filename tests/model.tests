@@ -448,6 +448,12 @@ fn Trial.compare(self, targets: [Target?]) {
       == addresses.filter(at => targets[at]?.reads == Location.cell(cell))
   }
 
+  for register in @model.registers {
+    location = Location.register(register)
+    expect @space.addresses_of_register(register).map(address => address - @base)
+      == addresses.filter(at => targets[at]?.reads == location or targets[at]?.writes == location)
+  }
+
   regions = addresses.chunks_by(address => targets[address]?.window).filter_map(run => {
     Target { window, is_read_only, .. } = try targets[run[0]]
     mapspace.Region { span: @span(run), window, is_read_only }
