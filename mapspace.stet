@@ -5,7 +5,7 @@
 
 pub module
 
-part proofs/mapspace
+part live, proofs/mapspace
 
 import ./changes { is_listed, lists_exactly }
 import ./flat_map { FlatMap, Piece }

@@ -384,12 +384,13 @@ fn Trial.first_fault(
   start: Int,
   count: Int,
   is_write: Bool,
+  is_live: Bool = false,
 ) -> AccessError? {
   for at in start..start + count {
     some(some(target)) = targets.get(at) else return :unmapped(@base + at)
     if is_write and target.is_read_only { return :read_only(@base + at) }
     location = if is_write { target.writes } else { target.reads }
-    if location is :register(_) { return :device(@base + at) }
+    if location is :register(_) and not is_live { return :device(@base + at) }
   }
 
   none
@@ -434,6 +435,52 @@ fn Trial.access(edit self, targets: [Target?]) {
   }
 }
 
+// The user's code for the devices. It logs each call, and answers each read with a new value.
+data Devices { calls: List<(Register, Int?)> = [] }
+
+fn Devices.read(edit self, register: Register) -> Int {
+  @calls.push((register, none))
+  1_000_000 + @calls.size
+}
+
+fn Devices.write(edit self, register: Register, value: Int) { @calls.push((register, value)) }
+
+fn Model.read(self, target: Target?, edit devices: Devices) -> Int {
+  match target?.reads else panic("the read has no fault") {
+    :cell(cell) => @values[cell]
+    :register(register) => devices.read(register)
+  }
+}
+
+fn Model.write(edit self, target: Target?, value: Int, edit devices: Devices) {
+  match target?.writes else panic("the write has no fault") {
+    :cell(cell) => @values[cell] = value
+    :register(register) => devices.write(register, value)
+  }
+}
+
+// Makes a single live write, and then reads the same address.
+fn Trial.set_live(edit self, targets: [Target?]) {
+  (at, value) = (@rng.below(@model.size + 2) - 1, @rng.below(1_000_000))
+  var real = Devices {}, expected = Devices {}
+  if @first_fault(targets, at, 1, true, is_live: true) is some(fault) {
+    expect @space.set_live(@base + at, value, (to, sent) => real.write(to, sent)) fails error
+      and error == fault
+  } else {
+    @space.set_live(@base + at, value, (to, sent) => real.write(to, sent))
+    @model.write(targets[at], value, edit expected)
+  }
+
+  found = @space.get_live(@base + at, from => real.read(from))
+  if @first_fault(targets, at, 1, false, is_live: true) is none {
+    expect found == @model.read(targets[at], edit expected)
+  } else {
+    expect found is none
+  }
+
+  expect real == expected
+}
+
 fn Trial.compare(self, targets: [Target?]) {
   addresses = List.filled_by(@model.size, address => address)
   for at, target in targets {
@@ -471,6 +518,7 @@ fn run_trial(seed: u64, base: Int, size: Int, array_sizes: [Int], device_sizes: 
     expect changed == trial.differing(before, after)
     trial.set(after)
     trial.access(after)
+    trial.set_live(after)
     trial.compare(after)
     before = after
   }
