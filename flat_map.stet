@@ -19,6 +19,9 @@ pub AccessError is Shown {
   }
 }
 
+// Only a live access may reach a device.
+pub type Mode = plain | live
+
 // The segments run from 0 to size with no gaps, since unmapped addresses have segments too.
 pub type FlatMap { pub readonly size: Int, pub readonly segments: List<Segment> }
   claim tiles(@segments, Span { start: 0, end: @size })
@@ -52,10 +55,11 @@ pub fn FlatMap.layer_at(self, address: Int) -> read Layer? {
 
 // Divides a bulk access into pieces. It checks every address first, so a caller that has the pieces
 // can't be stopped halfway.
-pub fn FlatMap.divide(self, address: Int, count: Int, access: Access) -> Pieces fails AccessError {
+pub fn FlatMap.divide(self, address: Int, count: Int, access: Access, mode: Mode) -> Pieces
+    fails AccessError {
   require count >= 0
-  claim succeeds == every at in address..address + count { @allows(access, at) }
-  claim if fails error { @is_first_fault(error, access, address) }
+  claim succeeds == every at in address..address + count { @allows(access, mode, at) }
+  claim if fails error { @is_first_fault(error, access, mode, address) }
   claim if succeeds {
     identical(result.flat, self)
       and result.access == access
@@ -68,14 +72,15 @@ pub fn FlatMap.divide(self, address: Int, count: Int, access: Access) -> Pieces 
   }
 
   // These are the addresses at fault when an access starts or ends outside the space.
-  prove (0 <= address < @size or not @allows(access, address)) and not @allows(access, @size)
+  prove (0 <= address < @size or not @allows(access, mode, address))
+    and not @allows(access, mode, @size)
   if not 0 <= address < @size { fail :unmapped(address) }
   first = @find(address)
   for i in first..@segments.size {
     spec checked = if i == first { address } else { @segments[i - 1].span.end }
 
     invariant address <= checked < address + count
-    invariant every at in address..checked { @allows(access, at) }
+    invariant every at in address..checked { @allows(access, mode, at) }
 
     proof layer_throughout(@segments, Span { start: 0, end: @size }, i)
     segment = @segments[i]
@@ -83,7 +88,7 @@ pub fn FlatMap.divide(self, address: Int, count: Int, access: Access) -> Pieces 
     prove layer_at(@segments, start) == segment.layer
     layer = segment.layer else fail :unmapped(start)
     if access == :writing and layer.is_read_only { fail :read_only(start) }
-    if layer.origin(access).0 is :device(_) { fail :device(start) }
+    if mode == :plain and layer.origin(access).0 is :device(_) { fail :device(start) }
     if count <= segment.span.end - address {
       return Pieces { flat: self, access, index: first, address, end: address + count }
     }
@@ -261,21 +266,27 @@ pub spec fn FlatMap.has_piece(self, access: Access, start: Int, piece: Piece) ->
   }
 }
 
-pub spec fn FlatMap.allows(self, access: Access, address: Int) -> Bool {
+pub spec fn FlatMap.allows(self, access: Access, mode: Mode, address: Int) -> Bool {
   target_at(@segments, address) is some(target)
     and (access == :reading or not target.is_read_only)
-    and target.location(access) is :cell(_)
+    and (mode == :live or target.location(access) is :cell(_))
 }
 
 // Whether an error names the first address from `start` on that refuses an access, and says why.
-pub spec fn FlatMap.is_first_fault(self, error: AccessError, access: Access, start: Int) -> Bool {
+pub spec fn FlatMap.is_first_fault(
+  self,
+  error: AccessError,
+  access: Access,
+  mode: Mode,
+  start: Int,
+) -> Bool {
   fault = match error {
     :unmapped(address) | :read_only(address) | :device(address) => address
   }
 
   start <= fault
-    and (every at in start..fault { @allows(access, at) })
-    and not @allows(access, fault)
+    and (every at in start..fault { @allows(access, mode, at) })
+    and not @allows(access, mode, fault)
     and (error is :unmapped(_)) == (layer_at(@segments, fault) is none)
     and (error is :read_only(_))
       == (access == :writing and layer_at(@segments, fault)?.is_read_only == true)

@@ -141,7 +141,7 @@ pub fn Space.get(self, address: Int) -> T? {
 
 pub fn Space.set(edit self, address: Int, take value: T) fails AccessError {
   claim succeeds == (old self).is_writable(address)
-  claim if fails error { @flat.is_first_fault(error, :writing, address) }
+  claim if fails error { @flat.is_first_fault(error, :writing, :plain, address) }
   claim FlatMap.find.calls.size <= 1
   claim never panics
   claim if fails { identical(self, old self) }
@@ -169,12 +169,12 @@ pub fn Space.set(edit self, address: Int, take value: T) fails AccessError {
 pub fn Space.read(self, address: Int, count: Int) -> List<T> fails AccessError {
   require count >= 0
   claim succeeds == every at in address..address + count { @is_readable(at) }
-  claim if fails error { @flat.is_first_fault(error, :reading, address) }
+  claim if fails error { @flat.is_first_fault(error, :reading, :plain, address) }
   claim if succeeds { result.size == count and @holds(address, result) }
   claim FlatMap.find.calls.size <= 1
   claim never panics
 
-  pieces = @flat.divide(address, count, :reading)
+  pieces = @flat.divide(address, count, :reading, :plain)
   var values = List<T>()
   values.reserve(count)
   for piece in pieces {
@@ -191,13 +191,13 @@ pub fn Space.read(self, address: Int, count: Int) -> List<T> fails AccessError {
 // Fills a buffer with the values from an address on. If that fails, the buffer is left alone.
 pub fn Space.read_into(self, address: Int, edit buffer: [T]) fails AccessError {
   claim succeeds == every at in address..address + buffer.size { @is_readable(at) }
-  claim if fails error { @flat.is_first_fault(error, :reading, address) }
+  claim if fails error { @flat.is_first_fault(error, :reading, :plain, address) }
   claim if succeeds { @holds(address, buffer) } else { identical(buffer, old buffer) }
   claim FlatMap.find.calls.size <= 1
   claim never panics
 
   var done = 0
-  for piece in @flat.divide(address, buffer.size, :reading) {
+  for piece in @flat.divide(address, buffer.size, :reading, :plain) {
     invariant _rest.address == address + done
       and 0 <= done <= buffer.size
       and @holds(address, buffer[..done])
@@ -215,7 +215,7 @@ pub fn Space.read_into(self, address: Int, edit buffer: [T]) fails AccessError {
 // mirrors of one cell, it keeps the later value.
 pub fn Space.write(edit self, address: Int, values: [T]) fails AccessError {
   claim succeeds == every at in address..address + values.size { (old self).is_writable(at) }
-  claim if fails error { @flat.is_first_fault(error, :writing, address) }
+  claim if fails error { @flat.is_first_fault(error, :writing, :plain, address) }
   claim FlatMap.find.calls.size <= 1
   claim never panics
   claim if fails { identical(self, old self) }
@@ -227,7 +227,7 @@ pub fn Space.write(edit self, address: Int, values: [T]) fails AccessError {
   }
 
   var done = 0
-  for piece in @flat.divide(address, values.size, :writing) {
+  for piece in @flat.divide(address, values.size, :writing, :plain) {
     invariant _rest.address == address + done and 0 <= done <= values.size
     invariant @arrays.size == old @arrays.size
       and every i, cells in @arrays { cells.size == (old @arrays)[i].size }
@@ -488,9 +488,13 @@ fn Space.check_items(self, source: Source, offset: Int, count: Int) fails MapErr
 
 // The claims above are written in terms of these definitions, which are never compiled.
 
-pub spec fn Space.is_readable(self, address: Int) -> Bool { @flat.allows(:reading, address) }
+pub spec fn Space.is_readable(self, address: Int) -> Bool {
+  @flat.allows(:reading, :plain, address)
+}
 
-pub spec fn Space.is_writable(self, address: Int) -> Bool { @flat.allows(:writing, address) }
+pub spec fn Space.is_writable(self, address: Int) -> Bool {
+  @flat.allows(:writing, :plain, address)
+}
 
 pub spec fn Space.can_map(self, window: Window, into: GroupId) -> Bool {
   @layout.can_hold(window, into)

@@ -10,13 +10,14 @@ import work
 
 FEW, MANY = 64, 16384
 
-# Each address has a window of its own.
+# Each address has a window of its own, which shows an array or a device.
 SETUP = (
     "var space = Space<u8>.new({count}); array = space.add_array([0]); "
-    "space.map_all(List.filled_by({count}, at => Window {{ array, at, size: 1 }})); 0"
+    "device = space.add_device(1); "
+    "space.map_all(List.filled_by({count}, at => Window {{ {shown}, at, size: 1 }})); 0"
 )
 
-ACCESSES = [
+PLAIN = [
     "space.resolve({at})",
     "space.get({at})",
     "space.set({at}, 0)",
@@ -25,16 +26,25 @@ ACCESSES = [
     "space.write({at}, [0, 0])",
 ]
 
+LIVE = [
+    "space.get_live({at}, _ => 0)",
+    "space.set_live({at}, 0, (_, _) => {{}})",
+    "space.read_live({at}, 2, _ => 0)",
+    "var buffer = [u8(0); 2]; space.read_into_live({at}, edit buffer, _ => 0)",
+    "space.write_live({at}, [0, 0], (_, _) => {{}})",
+]
 
-def measure(count):
+
+def measure(count, shown, accesses):
     """Returns each access and its work, at the start, the middle and the end of a space."""
-    calls = [access.format(at=at) for access in ACCESSES for at in (0, count // 2, count - 2)]
-    return list(zip(calls, work.measure(SETUP.format(count=count), calls)))
+    calls = [access.format(at=at) for access in accesses for at in (0, count // 2, count - 2)]
+    return list(zip(calls, work.measure(SETUP.format(count=count, shown=shown), calls)))
 
 
 problems = [
-    f"{call} took {large} units of work with {MANY} windows, and {small} with {FEW}"
-    for (_, small), (call, large) in zip(measure(FEW), measure(MANY))
+    f"{call} took {large} units of work with {MANY} {shown} windows, and {small} with {FEW}"
+    for shown, accesses in [("array", PLAIN + LIVE), ("device", LIVE)]
+    for (_, small), (call, large) in zip(*(measure(n, shown, accesses) for n in (FEW, MANY)))
     if not 0 < large <= 2 * small
 ]
 

@@ -26,3 +26,23 @@ test "a device can be read from one register and written to another" {
   expect written == [(Register { device: output, index: 8 }, "hello")]
   expect space.get_live(3, register => "{register.device == input} {register.index}") == "true 1"
 }
+
+test "a bulk live access can end at the last register of the largest device" {
+  most = Int.max_value()
+  var space = Space<Int>.new(most), written = List<(Int, Int)>()
+  device = space.add_device(most)
+  space.map(Window { device, at: 0, size: most, writes_to: Register { device, index: 0 } })
+  space.write_live(most - 2, [7, 8], (register, value) => written.push((register.index, value)))
+  expect written == [(most - 2, 7), (most - 1, 8)]
+  expect space.read_live(most - 2, 2, register => register.index) == [most - 2, most - 1]
+  expect space.read_live(1, most, _ => panic("it's refused")) fails :unmapped(most)
+  expect space.addresses_of_register(Register { device, index: most - 1 }).list() == [most - 1]
+}
+
+test "an empty live access succeeds anywhere, and calls nothing" {
+  var space = Space<u8>.new(2)
+  space.map(Window { device: space.add_device(1), at: 0, size: 1, is_read_only: true })
+  address = each(-1, 0, 1, Int.max_value())
+  space.write_live(address, "", (_, _) => panic("it meets no address"))
+  expect space.read_live(address, 0, _ => panic("it meets no address")).is_empty()
+}

@@ -481,6 +481,36 @@ fn Trial.set_live(edit self, targets: [Target?]) {
   expect real == expected
 }
 
+// Makes a bulk live write, and then reads the same addresses in both ways.
+fn Trial.access_live(edit self, targets: [Target?]) {
+  (start, count) = (@rng.below(@model.size + 2) - 1, @rng.below(10))
+  address = @base + start
+  values = List.filled_by(count, _ => @rng.below(1_000_000))
+  var real = Devices {}, expected = Devices {}
+  if @first_fault(targets, start, count, true, is_live: true) is some(fault) {
+    expect @space.write_live(address, values, (to, sent) => real.write(to, sent)) fails error
+      and error == fault
+  } else {
+    @space.write_live(address, values, (to, sent) => real.write(to, sent))
+    for i, value in values { @model.write(targets[start + i], value, edit expected) }
+  }
+
+  var buffer = List.filled(count, 0)
+  if @first_fault(targets, start, count, false, is_live: true) is some(fault) {
+    expect @space.read_live(address, count, from => real.read(from)) fails error and error == fault
+    expect @space.read_into_live(address, edit buffer, from => real.read(from)) fails error
+      and error == fault
+    expect buffer.all(value => value == 0)
+  } else {
+    found = @space.read_live(address, count, from => real.read(from))
+    @space.read_into_live(address, edit buffer, from => real.read(from))
+    expect found + buffer
+      == List.filled_by(2 * count, i => @model.read(targets[start + i % count], edit expected))
+  }
+
+  expect real == expected
+}
+
 fn Trial.compare(self, targets: [Target?]) {
   addresses = List.filled_by(@model.size, address => address)
   for at, target in targets {
@@ -519,6 +549,7 @@ fn run_trial(seed: u64, base: Int, size: Int, array_sizes: [Int], device_sizes: 
     trial.set(after)
     trial.access(after)
     trial.set_live(after)
+    trial.access_live(after)
     trial.compare(after)
     before = after
   }
