@@ -1,0 +1,147 @@
+// A console with RAM, a video chip, and a cartridge whose ROM sends its writes to a mapper.
+
+import mapspace { ArrayId, Cell, DeviceId, Register, Space, Window, WindowId }
+import ./helpers { bounds }
+
+type Call = read(DeviceId, Int) | wrote(DeviceId, Int, u8)
+
+// The user's code logs each call, and answers reads with 100, 101 and so on.
+data Chips { log: List<Call> = [], answer: u8 = 100 }
+
+fn Chips.read(edit self, register: Register) -> u8 {
+  @log.push(:read(register.device, register.index))
+  @answer += 1
+  @answer - 1
+}
+
+fn Chips.write(edit self, register: Register, value: u8) {
+  @log.push(:wrote(register.device, register.index, value))
+}
+
+data Machine {
+  space: Space<u8>,
+  ram: ArrayId,
+  rom: ArrayId,
+  video: DeviceId,
+  mapper: DeviceId,
+  video_window: WindowId,
+  rom_window: WindowId,
+  chips: Chips = Chips {},
+}
+
+fn Machine.new() -> Machine {
+  var space = Space<u8>.new(65536)
+  ram = space.add_array(List.filled(2048, u8(0)))
+  rom = space.add_array(List.filled_by(65536, i => u8(i / 16384)))
+  (video, mapper) = (space.add_device(8), space.add_device(16384))
+  writes_to = Register { device: mapper, index: 0 }
+  [_, video_window, rom_window] = space.map_all([
+    Window { array: ram, at: 0, size: 2048, repeats: 4 },
+    Window { device: video, at: 8192, size: 8, repeats: 1024 },
+    Window { array: rom, at: 32768, size: 16384, writes_to },
+  ]).windows else panic("three windows were mapped")
+
+  Machine { space, ram, rom, video, mapper, video_window, rom_window }
+}
+
+fn Machine.get_live(edit self, address: Int) -> u8? {
+  @space.get_live(address, register => @chips.read(register))
+}
+
+fn Machine.set_live(edit self, address: Int, value: u8) {
+  @space.set_live(address, value, (register, sent) => @chips.write(register, sent))
+}
+
+fn Machine.read_live(edit self, address: Int, count: Int) -> List<u8> {
+  @space.read_live(address, count, register => @chips.read(register))
+}
+
+fn Machine.write_live(edit self, address: Int, values: [u8]) {
+  @space.write_live(address, values, (register, sent) => @chips.write(register, sent))
+}
+
+fn Machine.is_ram_zero(self) -> Bool { @space.array(@ram).all(value => value == 0) }
+
+test "a write from RAM into a device is refused if it's plain, and divided if it's live" {
+  var m = Machine.new()
+  expect m.space.write(8190, [1, 2, 3, 4]) fails :device(8192)
+  expect m.is_ram_zero()
+  m.write_live(8190, [1, 2, 3, 4])
+  expect m.space.array(m.ram)[2046..] == [1, 2]
+  expect m.chips.log == [:wrote(m.video, 0, 3), :wrote(m.video, 1, 4)]
+}
+
+test "two mirrors of one register are two calls" {
+  var m = Machine.new()
+  expect m.read_live(8198, 10) == [100, 101, 102, 103, 104, 105, 106, 107, 108, 109]
+  expect m.space.get(8198) is none
+  expect m.chips.log == [6, 7, 0, 1, 2, 3, 4, 5, 6, 7].map(index => Call.read(m.video, index))
+}
+
+test "an access that runs off a device reaches none of it" {
+  var m = Machine.new()
+  expect m.read_live(16382, 3) fails :unmapped(16384)
+  expect m.write_live(16382, [1, 2, 3]) fails :unmapped(16384)
+  expect m.space.read(16382, 3) fails :device(16382)
+  expect m.chips.log.is_empty()
+}
+
+test "a ROM's writes go to its mapper, whichever bank it shows" {
+  var m = Machine.new()
+  m.set_live(40960, 2)
+  expect m.chips.log == [:wrote(m.mapper, 8192, 2)] and m.space.get(40960) == 0
+  expect bounds(m.space.switch_bank(m.rom_window, m.rom, 32768)) == [(32768, 49152)]
+  expect m.space.get(40960) == 2 and m.get_live(40960) == 2 and m.chips.log.size == 1
+  m.set_live(40960, 3)
+  expect m.space.set(40960, 1) fails :device(40960)
+  expect m.chips.log == [:wrote(m.mapper, 8192, 2), :wrote(m.mapper, 8192, 3)]
+}
+
+test "a read-only window refuses writes to its device, and allows reads" {
+  var m = Machine.new()
+  expect bounds(m.space.set_read_only(m.video_window, true)) == [(8192, 16384)]
+  expect m.write_live(8191, [1, 2]) fails :read_only(8192)
+  expect m.space.write(8191, [1, 2]) fails :read_only(8192)
+  expect m.chips.log.is_empty() and m.is_ram_zero()
+  expect m.get_live(8192) == 100
+}
+
+test "a patch hides one of a register's addresses" {
+  var m = Machine.new()
+  second = Register { device: m.video, index: 2 }
+  expect m.space.addresses_of_register(second).list() == List.filled_by(1024, i => 8194 + 8 * i)
+  expect m.space.addresses_of_register(Register { device: m.mapper, index: 5 }).list() == [32773]
+  expect m.space.addresses_of(Cell { array: m.rom, index: 5 }).list() == [32773]
+
+  m.space.map(Window { array: m.space.add_array([9]), at: 8202, size: 1, priority: 1 })
+  expect m.space.addresses_of_register(second).count() == 1023
+  expect m.read_live(8201, 3) == [100, 9, 101]
+  expect m.chips.log == [:read(m.video, 1), :read(m.video, 3)]
+}
+
+test "a window needs a register for each of its cells, but not for each repeat" {
+  var m = Machine.new()
+  writes_to = Register { device: m.video, index: 0 }
+  expect m.space.map(Window {
+    device: m.video,
+    at: 20000,
+    size: 4,
+    offset: 6,
+  }) fails :outside_device
+
+  expect m.space.map(Window { array: m.rom, at: 20000, size: 16, writes_to }) fails :outside_device
+  expect m.space.resolve(20000) is none
+
+  m.space.map(Window { array: m.rom, at: 20000, size: 8, repeats: 2, writes_to })
+  m.set_live(20011, 5)
+  expect m.chips.log == [:wrote(m.video, 3, 5)]
+}
+
+test "a device's window can be switched to RAM, and back" {
+  var m = Machine.new()
+  expect bounds(m.space.switch_bank(m.video_window, m.ram, 0)) == [(8192, 16384)]
+  m.space.set(8201, 7)
+  expect m.space.get(1) == 7
+  expect bounds(m.space.switch_bank(m.video_window, m.video, 0)) == [(8192, 16384)]
+  expect m.get_live(8201) == 100 and m.chips.log == [:read(m.video, 1)]
+}
