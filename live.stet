@@ -7,20 +7,42 @@ part of mapspace
 
 // Returns the value at an address, or none if it's unmapped.
 pub fn Space.get_live(edit self, address: Int, on_read: fn(Register) -> T) -> T? {
+  claim (result is none) == (@resolve(address) is none)
+  claim before read_device(at, register) { (old self).is_next_read(address, 1, at, register) }
+  claim if result is some(value) { @has_read(address, [value]) } else { read_device never called }
+  claim identical(self, old self)
+  claim FlatMap.find.calls.size <= 1
+  claim never panics
+
   layer = try @flat.layer_at(address)
   match layer.location(:reading, address) {
     :cell(cell) => @arrays[cell.array.index][cell.index]
-    :register(register) => on_read(register)
+    :register(register) => read_device(address, register, on_read)
   }
 }
 
 pub fn Space.set_live(edit self, address: Int, take value: T, on_write: fn(Register, T))
     fails AccessError {
+  claim succeeds == (old @flat).allows(:writing, :live, address)
+  claim if fails error { @flat.is_first_fault(error, :writing, :live, address) }
+  claim if fails { identical(self, old self) and write_device never called }
+  claim before write_device<T>(at, register, sent) {
+    (old self).is_next_write(address, [old value], at, register, sent)
+  }
+
+  claim if succeeds {
+    @has_stored(old self, address, [old value]) and @has_sent(address, 1)
+  }
+
+  claim identical(self, Space { ..old self, arrays: @arrays })
+  claim FlatMap.find.calls.size <= 1
+  claim never panics
+
   layer = @flat.layer_at(address) else fail :unmapped(address)
   if layer.is_read_only { fail :read_only(address) }
   match layer.location(:writing, address) {
     :cell(cell) => @arrays[cell.array.index][cell.index] = value
-    :register(register) => on_write(register, value)
+    :register(register) => write_device(address, register, value, on_write)
   }
 }
 
@@ -28,16 +50,37 @@ pub fn Space.set_live(edit self, address: Int, take value: T, on_write: fn(Regis
 pub fn Space.read_live(edit self, address: Int, count: Int, on_read: fn(Register) -> T) -> List<T>
     fails AccessError {
   require count >= 0
+  claim succeeds == every at in address..address + count { @flat.allows(:reading, :live, at) }
+  claim if fails error { @flat.is_first_fault(error, :reading, :live, address) }
+  claim if fails { read_device never called }
+  claim before read_device(at, register) { (old self).is_next_read(address, count, at, register) }
+  claim if succeeds { result.size == count and @has_read(address, result) }
+  claim identical(self, old self)
+  claim FlatMap.find.calls.size <= 1
+  claim never panics
 
   pieces = @flat.divide(address, count, :reading, :live)
   var values = List<T>()
   values.reserve(count)
   for piece in pieces {
+    invariant identical(_rest.flat, @flat) and _rest.end == address + count
+    invariant _rest.address == address + values.size
+    invariant @has_read(address, values)
+      and every read_device(at) returned _ { at < address + values.size }
+
+    spec before = values
+    proof piece_exists(self, :reading, address + values.size, piece)
     Piece { source, index, size } = piece
     match source {
       :array(array) => values.extend(@arrays[array.index][index..index + size])
       :device(device) => for n in 0..size {
-        values.push(on_read(Register { device, index: index + n }))
+        invariant values.size == before.size + n
+        invariant @has_read(address, values)
+          and every read_device(at) returned _ { at < address + values.size }
+
+        values.push(
+          read_device(address + values.size, Register { device, index: index + n }, on_read)
+        )
       }
     }
   }
@@ -48,14 +91,35 @@ pub fn Space.read_live(edit self, address: Int, count: Int, on_read: fn(Register
 // Fills a buffer with the values from an address on. If that fails, the buffer is left alone.
 pub fn Space.read_into_live(edit self, address: Int, edit buffer: [T], on_read: fn(Register) -> T)
     fails AccessError {
+  claim succeeds == every at in address..address + buffer.size { @flat.allows(:reading, :live, at) }
+  claim if fails error { @flat.is_first_fault(error, :reading, :live, address) }
+  claim if fails { identical(buffer, old buffer) and read_device never called }
+  claim before read_device(at, register) {
+    (old self).is_next_read(address, (old buffer).size, at, register)
+  }
+
+  claim if succeeds { @has_read(address, buffer) }
+  claim identical(self, old self)
+  claim FlatMap.find.calls.size <= 1
+  claim never panics
+
   var done = 0
   for piece in @flat.divide(address, buffer.size, :reading, :live) {
+    invariant _rest.address == address + done and 0 <= done <= buffer.size
+    invariant @has_read(address, buffer[..done])
+      and every read_device(at) returned _ { at < address + done }
+
+    proof piece_exists(self, :reading, address + done, piece)
     Piece { source, index, size } = piece
     match source {
       :array(array) =>
         copy_cells(@arrays[array.index][index..index + size], edit buffer[done..done + size])
       :device(device) => for n in 0..size {
-        buffer[done + n] = on_read(Register { device, index: index + n })
+        invariant @has_read(address, buffer[..done + n])
+          and every read_device(at) returned _ { at < address + done + n }
+
+        buffer[done + n] =
+          read_device(address + done + n, Register { device, index: index + n }, on_read)
       }
     }
 
@@ -66,17 +130,137 @@ pub fn Space.read_into_live(edit self, address: Int, edit buffer: [T], on_read: 
 // Writes values from an address on, either all of them or none.
 pub fn Space.write_live(edit self, address: Int, values: [T], on_write: fn(Register, T))
     fails AccessError {
+  claim succeeds
+    == every at in address..address + values.size { (old @flat).allows(:writing, :live, at) }
+  claim if fails error { @flat.is_first_fault(error, :writing, :live, address) }
+  claim if fails { identical(self, old self) and write_device never called }
+  claim before write_device<T>(at, register, sent) {
+    (old self).is_next_write(address, values, at, register, sent)
+  }
+
+  claim if succeeds {
+    @has_stored(old self, address, values) and @has_sent(address, values.size)
+  }
+
+  claim identical(self, Space { ..old self, arrays: @arrays })
+  claim FlatMap.find.calls.size <= 1
+  claim never panics
+
   var done = 0
   for piece in @flat.divide(address, values.size, :writing, :live) {
+    invariant _rest.address == address + done and 0 <= done <= values.size
+    invariant @arrays.size == old @arrays.size
+      and every i, cells in @arrays { cells.size == (old @arrays)[i].size }
+
+    invariant @has_stored(old self, address, values[..done])
+
+    invariant (old self).has_sent(address, done)
+      and every write_device(at) returned _ { at < address + done }
+
+    prove every cell: Cell {
+      identical(
+        (old self).stored_after(address, values[..done + piece.size], cell),
+        if piece.source == :array(cell.array)
+            and piece.index <= cell.index < piece.index + piece.size {
+          some(values[done + cell.index - piece.index])
+        } else {
+          (old self).stored_after(address, values[..done], cell)
+        },
+      )
+    } by {
+      write_piece(old self, address, values, done, piece, piece.size, cell)
+    }
+
+    proof piece_exists(old self, :writing, address + done, piece)
     Piece { source, index, size } = piece
     match source {
       :array(array) =>
         copy_cells(values[done..done + size], edit @arrays[array.index][index..index + size])
       :device(device) => for n in 0..size {
-        on_write(Register { device, index: index + n }, values[done + n])
+        invariant (old self).has_sent(address, done + n)
+          and every write_device(at) returned _ { at < address + done + n }
+
+        write_device(
+          address + done + n,
+          Register { device, index: index + n },
+          values[done + n],
+          on_write,
+        )
       }
     }
 
     done += size
+  }
+}
+
+// A claim can't name the calls of a closure, so the user's code is only ever called through these.
+// The address is there for the claims to read.
+
+fn read_device<T: Copy + Owned>(
+  _address: Int,
+  register: Register,
+  on_read: fn(Register) -> T,
+) -> T {
+  on_read(register)
+}
+
+fn write_device<T: Copy + Owned>(
+  _address: Int,
+  register: Register,
+  value: T,
+  on_write: fn(Register, T),
+) {
+  on_write(register, value)
+}
+
+// The claims above are written in terms of these definitions, which are never compiled.
+
+// Whether an address is the next that a read of `count` addresses may hand to a device. It has to
+// go to that register, and be higher than every address that was handed over before.
+spec fn Space.is_next_read(self, start: Int, count: Int, at: Int, register: Register) -> Bool {
+  start <= at < start + count
+    and @flat.location_at(:reading, at) == some(:register(register))
+    and every read_device(earlier) returned _ { earlier < at }
+}
+
+// The same for a write, which also has to hand over that address's value.
+spec fn Space.is_next_write(
+  self,
+  start: Int,
+  values: [T],
+  at: Int,
+  register: Register,
+  value: T,
+) -> Bool {
+  start <= at < start + values.size
+    and @flat.location_at(:writing, at) == some(:register(register))
+    and identical(value, values[at - start])
+    and every write_device(earlier) returned _ { earlier < at }
+}
+
+// Whether each value came from its address's cell, or else from the user's code.
+spec fn Space.has_read(self, start: Int, values: [T]) -> Bool {
+  every at in start..start + values.size {
+    if @flat.cell_at(:reading, at) is some(cell) {
+      identical(@stored(cell), some(values[at - start]))
+    } else {
+      any read_device<T>(asked) returned answer {
+        asked == at and identical(answer, values[at - start])
+      }
+    }
+  }
+}
+
+// Whether each of `count` addresses goes to a cell, or has been handed to the user's code.
+spec fn Space.has_sent(self, start: Int, count: Int) -> Bool {
+  every at in start..start + count {
+    @flat.cell_at(:writing, at) is not none or write_device(at) called
+  }
+}
+
+// Whether the cells are as if the values had been written one at a time.
+spec fn Space.has_stored(self, before: Space<T>, start: Int, values: [T]) -> Bool {
+  every cell: Cell {
+    identical(@stored(cell), before.stored_after(start, values, cell))
   }
 }
