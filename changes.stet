@@ -78,6 +78,14 @@ fn resolve_alike(before: Layer?, after: Layer?) -> Bool {
 
   a = before else return after is none
   b = after else return false
+
+  // Without this step, the proof takes a longer search than an importer's `stet prove` makes.
+  prove every address: Int {
+    if a.period == b.period and (a.span.start - b.span.start) % a.period == 0 {
+      a.position_at(address) == b.position_at(address)
+    }
+  }
+
   a.window == b.window
     and a.is_read_only == b.is_read_only
     and a.writes_to == b.writes_to

@@ -1,18 +1,27 @@
 // The live accesses, which call the user's code once for each address that goes to a device, in
 // ascending order. One that's refused calls nothing and changes nothing.
 //
-// Even the reads take `edit self`, so that the compiler refuses code that would use the space.
+// Even the reads take `edit self`, so that the compiler refuses code that would use the space. The
+// claims leave out what that code does, since it may well access another space. It may panic too,
+// so the claim that these don't is in proved.stet.
 
 part of mapspace
 
 // Returns the value at an address, or none if it's unmapped.
 pub fn Space.get_live(edit self, address: Int, on_read: fn(Register) -> T) -> T? {
   claim (result is none) == (@resolve(address) is none)
-  claim before read_device(at, register) { (old self).is_next_read(address, 1, at, register) }
-  claim if result is some(value) { @has_read(address, [value]) } else { read_device never called }
+  claim before read_device(at, register) {
+    (old self).is_next_read(address, 1, at, register)
+  } except [on_read]
+
+  claim if result is some(value) {
+    @has_read(address, [value])
+  } else {
+    read_device never called
+  } except [on_read]
+
   claim identical(self, old self)
-  claim FlatMap.find.calls.size <= 1
-  claim never panics
+  claim FlatMap.find.calls.size <= 1 except [on_read]
 
   layer = try @flat.layer_at(address)
   match layer.location(:reading, address) {
@@ -25,18 +34,17 @@ pub fn Space.set_live(edit self, address: Int, take value: T, on_write: fn(Regis
     fails AccessError {
   claim succeeds == (old @flat).allows(:writing, :live, address)
   claim if fails error { @flat.is_first_fault(error, :writing, :live, address) }
-  claim if fails { identical(self, old self) and write_device never called }
+  claim if fails { identical(self, old self) and write_device never called } except [on_write]
   claim before write_device<T>(at, register, sent) {
     (old self).is_next_write(address, [old value], at, register, sent)
-  }
+  } except [on_write]
 
   claim if succeeds {
     @has_stored(old self, address, [old value]) and @has_sent(address, 1)
-  }
+  } except [on_write]
 
   claim identical(self, Space { ..old self, arrays: @arrays })
-  claim FlatMap.find.calls.size <= 1
-  claim never panics
+  claim FlatMap.find.calls.size <= 1 except [on_write]
 
   layer = @flat.layer_at(address) else fail :unmapped(address)
   if layer.is_read_only { fail :read_only(address) }
@@ -52,12 +60,14 @@ pub fn Space.read_live(edit self, address: Int, count: Int, on_read: fn(Register
   require count >= 0
   claim succeeds == every at in address..address + count { @flat.allows(:reading, :live, at) }
   claim if fails error { @flat.is_first_fault(error, :reading, :live, address) }
-  claim if fails { read_device never called }
-  claim before read_device(at, register) { (old self).is_next_read(address, count, at, register) }
-  claim if succeeds { result.size == count and @has_read(address, result) }
+  claim if fails { read_device never called } except [on_read]
+  claim before read_device(at, register) {
+    (old self).is_next_read(address, count, at, register)
+  } except [on_read]
+
+  claim if succeeds { result.size == count and @has_read(address, result) } except [on_read]
   claim identical(self, old self)
-  claim FlatMap.find.calls.size <= 1
-  claim never panics
+  claim FlatMap.find.calls.size <= 1 except [on_read]
 
   pieces = @flat.divide(address, count, :reading, :live)
   var values = List<T>()
@@ -93,15 +103,14 @@ pub fn Space.read_into_live(edit self, address: Int, edit buffer: [T], on_read: 
     fails AccessError {
   claim succeeds == every at in address..address + buffer.size { @flat.allows(:reading, :live, at) }
   claim if fails error { @flat.is_first_fault(error, :reading, :live, address) }
-  claim if fails { identical(buffer, old buffer) and read_device never called }
+  claim if fails { identical(buffer, old buffer) and read_device never called } except [on_read]
   claim before read_device(at, register) {
     (old self).is_next_read(address, (old buffer).size, at, register)
-  }
+  } except [on_read]
 
-  claim if succeeds { @has_read(address, buffer) }
+  claim if succeeds { @has_read(address, buffer) } except [on_read]
   claim identical(self, old self)
-  claim FlatMap.find.calls.size <= 1
-  claim never panics
+  claim FlatMap.find.calls.size <= 1 except [on_read]
 
   var done = 0
   for piece in @flat.divide(address, buffer.size, :reading, :live) {
@@ -133,18 +142,17 @@ pub fn Space.write_live(edit self, address: Int, values: [T], on_write: fn(Regis
   claim succeeds
     == every at in address..address + values.size { (old @flat).allows(:writing, :live, at) }
   claim if fails error { @flat.is_first_fault(error, :writing, :live, address) }
-  claim if fails { identical(self, old self) and write_device never called }
+  claim if fails { identical(self, old self) and write_device never called } except [on_write]
   claim before write_device<T>(at, register, sent) {
     (old self).is_next_write(address, values, at, register, sent)
-  }
+  } except [on_write]
 
   claim if succeeds {
     @has_stored(old self, address, values) and @has_sent(address, values.size)
-  }
+  } except [on_write]
 
   claim identical(self, Space { ..old self, arrays: @arrays })
-  claim FlatMap.find.calls.size <= 1
-  claim never panics
+  claim FlatMap.find.calls.size <= 1 except [on_write]
 
   var done = 0
   for piece in @flat.divide(address, values.size, :writing, :live) {

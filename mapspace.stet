@@ -397,8 +397,9 @@ pub fn Space.switch_bank(
   claim if succeeds { @is_remapping_of(old self, result) } else { identical(self, old self) }
 
   window = @layout.window(id) else fail :removed
-  @check_items(bank.source(), offset, window.period)
-  @layout.switch_bank(id, bank.source(), offset)
+  source = bank.source()
+  @check_items(source, offset, window.period)
+  @layout.switch_bank(id, source, offset)
   proof stale_only_at(old @layout, @layout, :window(id), @flat.segments)
   proof groups_stay(old @layout, @layout, id.group)
   refresh(edit @flat, @layout, @layout.span_of(:window(id)))

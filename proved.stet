@@ -134,11 +134,119 @@ pub fn mapped_window_has_no_holes(edit space: Space<Int>, window: Window, addres
   require window.is_enabled, 0 <= address - window.at < window.size * window.repeats
   claim if succeeds { result }
 
-  mapped = space.map(window)
-  space.resolve(address) is not none
-    and (window.array is none
-      or space.resolve(address)?.window != mapped.window
-      or space.get(address) is not none)
+  space.map(window)
+  space.get(address) is not none or space.resolve(address)?.reads is some(:register(_))
+}
+
+// A live write that goes to a device, as to a cartridge's mapper, leaves every address as it was.
+pub fn sent_write_spares_cells(
+  edit space: Space<Int>,
+  address: Int,
+  value: Int,
+  other: Int,
+) -> Bool {
+  require space.resolve(address)?.writes is some(:register(_))
+  claim if succeeds { result }
+
+  before = space.get(other)
+  space.set_live(address, value, (_, _) => {})
+  space.get(other) == before
+}
+
+// A bank switch can't make a cartridge's ROM writable, or cut it off from its mapper.
+pub fn switched_window_still_sends(
+  edit space: Space<Int>,
+  window: Window,
+  array: ArrayId,
+  offset: Int,
+  address: Int,
+) -> Bool {
+  claim if succeeds { result }
+
+  first = window.writes_to else return true
+  id = space.map(window).window
+  space.switch_bank(id, array, offset)
+  target = space.resolve(address) else return true
+  target.window != id or (target.writes is :register(register) and register.device == first.device)
+}
+
+// A refused live access never runs the user's code. This watches the code itself, and not the
+// helpers that the accesses' own claims are about.
+pub fn refused_access_is_silent(
+  edit space: Space<Int>,
+  address: Int,
+  edit values: [Int],
+  kind: Int,
+) -> Bool {
+  claim result
+
+  var was_called = false
+  {
+    match kind {
+      0 => space.set_live(address, 0, (_, _) => was_called = true)
+      1 => space.write_live(address, values, (_, _) => was_called = true)
+      2 => _ = space.read_live(address, values.size, _ => {
+        was_called = true
+        0
+      })
+      else => space.read_into_live(address, edit values, _ => {
+        was_called = true
+        0
+      })
+    }
+  } catch _ {
+    return not was_called
+  }
+
+  true
+}
+
+// A single live read runs the user's code once for a device, and never for another address.
+pub fn calls_in_one_read(edit space: Space<Int>, address: Int) -> Int {
+  claim result == if (old space).resolve(address)?.reads is some(:register(_)) { 1 } else { 0 }
+
+  var calls = 0
+  _ = space.get_live(address, _ => {
+    calls += 1
+    0
+  })
+
+  calls
+}
+
+// No live access panics, unless the user's code does. Their other claims are checked for the code
+// that this file passes, so here it may give any answers at all.
+pub fn access_live_every_way(
+  edit space: Space<Int>,
+  address: Int,
+  count: Int,
+  value: Int,
+  edit values: [Int],
+  edit answers: List<Int>,
+) {
+  require count >= 0
+  claim never panics
+
+  // A refusal is caught, so that each access is covered whether or not the one before succeeds.
+  _ = space.get_live(address, _ => answers.pop() else 0)
+  space.set_live(address, value, (_, _) => {}) catch _ {}
+  _ = space.read_live(address, count, _ => answers.pop() else 0) catch _ {}
+  space.read_into_live(address, edit values, _ => answers.pop() else 0) catch _ {}
+  space.write_live(address, values, (_, _) => {}) catch _ {}
+}
+
+// A device may have a space of its own, as a video chip does. This would be refused if the live
+// accesses' claims reached into the user's code.
+pub fn access_through_device(edit outer: Space<Int>, edit inner: Space<Int>, edit values: [Int]) {
+  _ = outer.get_live(0, from => inner.get_live(from.index, _ => 0) else 0)
+  _ = outer.read_live(0, 2, from => inner.get_live(from.index, _ => 0) else 0)
+  outer.read_into_live(0, edit values, from => inner.get_live(from.index, _ => 0) else 0)
+  outer.set_live(0, 0, (to, value) => inner.set_live(to.index, value, (_, _) => {}) catch _ {})
+  outer.write_live(
+    0,
+    values,
+    (to, value) => inner.set_live(to.index, value, (_, _) => {}) catch _ {},
+  )
 }
 
 // The claims of a generic function are checked only if something calls it.
