@@ -58,6 +58,29 @@ fn small_machine() {
   })
 }
 
+// Half of its addresses are a device's, so a random access often mispredicts which half it's in.
+fn machine_with_device() {
+  var space = Space<u8>.new(0x10000), rng = random.new(1), latches = [u8(2); 8]
+  ram = space.add_array(List.filled(0x800, u8(1)))
+  space.map(Window { array: ram, at: 0, size: 0x800, repeats: 0x10 })
+  space.map(Window { device: space.add_device(8), at: 0x8000, size: 8, repeats: 0x1000 })
+  addresses = List.filled_by(10_000_000, _ => u16(rng.below(0x10000)))
+
+  time("device: get_live, at random", addresses.size, () => {
+    addresses.sum(address => {
+      Int(space.get_live(address, from => latches[from.index]) else panic("it's all mapped"))
+    })
+  })
+
+  time("device: set_live, at random", addresses.size, () => {
+    for address in addresses {
+      space.set_live(address, 7, (to, value) => latches[to.index] = value)
+    }
+
+    latches[0]
+  })
+}
+
 fn patched_image(patch_count: Int) {
   size = 1 << 28
   var space = Space<u8>.new(size), rng = random.new(1)
@@ -103,5 +126,6 @@ fn patched_image(patch_count: Int) {
 
 fn main() {
   small_machine()
+  machine_with_device()
   for count in [1000, 100_000, 1_000_000] { patched_image(count) }
 }
