@@ -58,7 +58,7 @@ pub fn Space.set_live(edit self, address: Int, take value: T, on_write: fn(Regis
 pub fn Space.read_live(edit self, address: Int, count: Int, on_read: fn(Register) -> T) -> List<T>
     fails AccessError {
   require count >= 0
-  claim succeeds == every at in address..address + count { @flat.allows(:reading, :live, at) }
+  claim succeeds == every at in address..address + count { @is_mapped(at) }
   claim if fails error { @flat.is_first_fault(error, :reading, :live, address) }
   claim if fails { read_device never called } except [on_read]
   claim before read_device(at, register) {
@@ -101,7 +101,7 @@ pub fn Space.read_live(edit self, address: Int, count: Int, on_read: fn(Register
 // Fills a buffer with the values from an address on. If that fails, the buffer is left alone.
 pub fn Space.read_into_live(edit self, address: Int, edit buffer: [T], on_read: fn(Register) -> T)
     fails AccessError {
-  claim succeeds == every at in address..address + buffer.size { @flat.allows(:reading, :live, at) }
+  claim succeeds == every at in address..address + buffer.size { @is_mapped(at) }
   claim if fails error { @flat.is_first_fault(error, :reading, :live, address) }
   claim if fails { identical(buffer, old buffer) and read_device never called } except [on_read]
   claim before read_device(at, register) {

@@ -489,6 +489,9 @@ fn Space.check_items(self, source: Source, offset: Int, count: Int) fails MapErr
 
 // The claims above are written in terms of these definitions, which are never compiled.
 
+pub spec fn Space.is_mapped(self, address: Int) -> Bool { @flat.allows(:reading, :live, address) }
+
+// These two are about plain accesses.
 pub spec fn Space.is_readable(self, address: Int) -> Bool {
   @flat.allows(:reading, :plain, address)
 }
