@@ -1,5 +1,5 @@
 # mapspace
-One range of addresses, assembled from windows onto several arrays, with mirrors, priorities, switchable banks and nested groups. It's for machine simulators and patched data images. The windows are flattened whenever they change, so an access takes one binary search, however they overlap.
+One range of addresses, assembled from windows onto several arrays and devices, with mirrors, priorities, switchable banks and nested groups. It's for machine simulators and patched data images. The windows are flattened whenever they change, so an access takes one binary search, however they overlap.
 
 Add it to a Stet program with `stet add PATH/TO/THIS/FOLDER local/mapspace`.
 
@@ -37,40 +37,88 @@ A `Window` shows `size` cells of an `array`, from `offset` on, at the address `a
 
 A `Group` has an `at` and a `size`, and holds windows and other groups, which have to fit inside it. Their addresses count from the group's, and its `priority` is added to theirs. If it's read-only or disabled, so is all that it holds. It hides nothing where it has no window. For a bank of several windows, give each bank a group, and enable one of them at a time.
 
+## Devices
+A device has registers, counted from 0, and stores nothing: a *live* access calls your code for each address that goes to one. A `Window` may name a `device` in place of an `array`, with all the same rules. Any window may also send its writes to a device, with `writes_to`. A write to its nth cell, in any repeat, then goes to that register plus n, and leaves what's shown alone.
+
+This cartridge switches its bank when it's written to.
+
+```stet
+import local/mapspace { Register, Space, Window }
+
+fn main() {
+  var space = Space<u8>.new(0x10000)
+
+  // A window shows one of the ROM's four banks, and sends its writes to the cartridge's mapper.
+  rom = space.add_array(List.filled_by(0x10000, i => u8(i / 0x4000)))
+  mapper = space.add_device(0x4000)
+  writes_to = Register { device: mapper, index: 0 }
+  bank = space.map(Window { array: rom, at: 0x8000, size: 0x4000, writes_to }).window
+
+  // A timer with one register, which counts each time that it's read.
+  var ticks = u8(0)
+  space.map(Window { device: space.add_device(1), at: 0x2000, size: 1, repeats: 2 })
+  times = space.read_live(0x2000, 2, _ => {
+    ticks +%= 1
+    ticks
+  })
+
+  Console.print("{times[0]} and then {times[1]}")  // 1 and then 2
+
+  // A device's code can't use the space, so it notes the bank, and the switch comes afterward.
+  var chosen: Int? = none
+  space.set_live(0xa000, 2, (register, value) => {
+    if register.device == mapper { chosen = value % 4 }
+  })
+
+  if chosen is some(number) { space.switch_bank(bank, rom, number * 0x4000) }
+  Console.print("bank {space.read(0xa000, 1)[0]}")  // bank 2
+
+  // A plain access never reaches a device.
+  space.set(0xa000, 1) catch e { Console.print("{e}") }  // address 40960 is a device's
+}
+```
+
+Your code is given a `Register`, which has the `device` and the `index`, and for a write, the value. It's called once for each address, in ascending order, so two mirrors of a register are two calls. A refused access doesn't call it at all. The compiler doesn't let it fail or use the space, which is why even a live read needs a space that you can edit.
+
+A window that names both an array and a device, or neither, is the caller's mistake. The compiler refuses it where it can tell, and otherwise it panics.
+
 ## Calls
 | Reading and writing | What it does |
 |-|-|
 | `add_array(cells)`, `array(id)` | Adds a backing array, and gives direct access to its cells, as for loading a ROM. |
-| `get(address)`, `set(address, value)` | Reads or writes one cell. `get` returns none for an unmapped address. |
+| `add_device(register_count)` | Adds a device. Its size costs no memory. |
+| `get(address)`, `set(address, value)` | Reads or writes one cell. `get` returns none for an address that's unmapped or a device's. |
 | `read(address, count)`, `read_into(address, edit buffer)` | Reads across borders, into a new list or your own buffer. |
 | `write(address, values)` | Writes across borders, either all of the values or none. |
-| `resolve(address)` | Returns the window, the cell and whether it's read-only, or none. |
+| `get_live`, `set_live`, `read_live`, `read_into_live`, `write_live` | The same five, with your code for the devices as a last argument. `get_live` returns none for an unmapped address. |
+| `resolve(address)` | Returns the window, where its `reads` and its `writes` go, and whether it's read-only, or none. Each goes to a `:cell(cell)` or a `:register(register)`. |
 | `addresses_of(cell)` | Yields each address that reaches a cell, in order. Add `.list()` for a list. |
+| `addresses_of_register(register)` | The same, for each address whose reads or writes are directed to a register, read-only or not. |
 | `regions()` | Returns the flattened map. |
 
-`set`, `write` and the bulk reads fail with an `AccessError`, which is `:unmapped(address)` or `:read_only(address)` for the first address at fault.
+The writes and the bulk reads fail with an `AccessError` for the first address at fault. It's `:unmapped(address)`, `:read_only(address)` or, in a plain access that would reach a device, `:device(address)`. Read-only comes before device.
 
 | Remapping | What it does |
 |-|-|
 | `map(window)`, `map_all(windows)`, `add_group(group)` | Adds to the space, or with `into: group_id`, to a group. |
-| `switch_bank(window_id, array, offset)` | Points a window at other cells. |
+| `switch_bank(window_id, array_or_device, offset)` | Points a window at other cells or registers. Its `writes_to` stays as it was. |
 | `enable(id)`, `disable(id)`, `move(id, at)`, `set_priority(id, n)`, `set_read_only(id, flag)`, `unmap(id)` | Changes a window or a group. |
 
 A remapping returns the affected `Span`s, each from `start` up to but not including `end`. They hold just the addresses for which `resolve` now gives a different answer, so they're what a cache has to forget. `map` and `map_all` return them as `changed`, beside the new ids, and `add_group` affects none. A remapping that's refused fails with a `MapError`.
 
-Use an id only with the space that it came from, or with a later copy of that space. Any other space may take it for one of its own, and use the wrong array, window or group with no error. So when you restore a saved copy, forget the ids that you got after saving it.
+Use an id only with the space that it came from, or with a later copy of that space. Any other space may take it for one of its own, and use the wrong array, device, window or group with no error. So when you restore a saved copy, forget the ids that you got after saving it.
 
 ## Speed
 bench/main.stet gave these times on one core of a server.
 
 | Windows | `get` at a random address | Remapping one small window | `map_all` of them all |
 |-|-|-|-|
-| 14 | 7 ns | 130 ns | |
+| 14 | 7 ns | 145 ns | |
 | 1,000 | 45 ns | 3 µs | 0.6 ms |
 | 100,000 | 140 ns | 0.7 ms | 60 ms |
-| 1,000,000 | 250 ns | 9 ms | 0.9 s |
+| 1,000,000 | 270 ns | 10 ms | 0.9 s |
 
-A bulk access searches once, and then copies whole runs. `addresses_of` looks through the whole flattened map.
+A bulk access searches once, and then copies whole runs of cells. A single live access takes 12 ns in a small machine where half of them go to a device. Listing addresses looks through the whole flattened map.
 
 A remapping looks through all the windows, and then flattens those that overlap the window or group that changed. For one that spans the whole space, even a group that's nearly empty, that takes about as long as `map_all` of them all.
 
@@ -80,25 +128,28 @@ So load many patches with `map_all`, in as few batches as you can. To load many 
 The proofs are checked for cells of Int. They cover every space that the package's calls can build.
 
 **Addresses**
-- Each address resolves to the right cell of the highest-priority enabled window that covers it, or is unmapped if none does. That's proved from the windows and groups as you placed them, with exact sums of their addresses and priorities, and with a tie going to the later window. priority_rule.stet has the rule.
-- Every window's cells are inside its array, and every window or group is inside its group.
-- `addresses_of` yields exactly the addresses that resolve to a cell, once each.
+- Each address resolves to the highest-priority enabled window that covers it, with the right cell or register for its reads and for its writes, or is unmapped if none does. That's proved from the windows and groups as you placed them, with exact sums of their addresses and priorities, and with a tie going to the later window. priority_rule.stet has the rule.
+- Every cell or register that a window shows or writes to exists, and every window or group is inside its group.
+- `addresses_of` yields exactly the addresses that resolve to a cell, once each. So does `addresses_of_register`, for those whose reads or writes go to a register.
 
 **Reading and writing**
-- A write through one mirror is visible through all the others, and changes no other cell.
-- A write is refused exactly if it meets a read-only or unmapped address, and then changes nothing. A read is refused exactly if it meets an unmapped one. The error names the first address at fault.
+- A write that goes to a cell is visible through all its mirrors, and changes no other cell. One that goes to a device changes no cell.
+- A live write is refused exactly if it meets a read-only or unmapped address, and a live read exactly if it meets an unmapped one. A plain access is also refused where it would go to a device. The error names the first address at fault, and why.
+- A refused access changes nothing, and doesn't call your code. A plain access has none to call.
+- An accepted live access calls your code exactly once for each address that goes to a device, in ascending order, with that address's register and value. A read returns your answers in their places. live.stet makes every call through two helpers, and it's their calls that are counted. That no other call is made is only tested, apart from refused accesses and `get_live`.
 - A bulk read or write does what single ones would, in ascending order of address.
-- `resolve`, `get`, `set`, `read`, `read_into` and `write` never panic, so a write can't stop halfway. That doesn't cover running out of memory, as a `read` of a huge mapped range would.
-- Each of those six calls the flattened map's search at most once. That the search is fast is only tested.
+- `resolve`, `get`, `set`, `read`, `read_into` and `write` never panic, so a write can't stop halfway. That doesn't cover running out of memory, as a `read` of a huge mapped range would. Nor do the five live accesses panic, unless your code does.
+- Each of those eleven calls the flattened map's search at most once. That the search is fast is only tested.
 
 **Remapping**
-- A remapping makes the change that it's asked for, and leaves every other window and group, and every array, as it was. `unmap` also removes all that a group holds.
-- It's refused exactly if an id that it needs isn't in the space, a size or a number of repeats is negative, or something wouldn't fit its group or its array. It then changes nothing.
+- A remapping makes the change that it's asked for, and leaves every other window and group, and every array and device, as it was. `unmap` also removes all that a group holds.
+- It's refused exactly if an id that it needs isn't in the space, a size or a number of repeats is negative, or something wouldn't fit its group, its array or its device. It then changes nothing.
 - It lists every address that now resolves differently and no others, in ascending spans that don't touch.
 
-**Where the proofs stop.** Apart from the six accesses, they're about calls that return: it isn't proved that a remapping or `addresses_of` never panics, and their unproved indexes and sums are checked at run time. No call is proved to end. A negative size for `Space.new`, a negative count for `read` and an unknown id for `array` are the caller's mistakes, and panic.
+**Where the proofs stop.** The live accesses are checked with the device code in proved.stet, which may give any answers. Apart from the eleven accesses, the proofs are about calls that return: it isn't proved that a remapping or a listing of addresses never panics, and their unproved indexes and sums are checked at run time. No call is proved to end. A negative size for `Space.new` or `add_device`, a negative count for `read` or `read_live`, and an unknown id for `array` are the caller's mistakes, and panic.
 
 ## What's only tested
-- That remappings return, which `MapError` a refused one gives, and `regions` and `array`. tests/model.tests compares every call with a plain model that searches every window, in spaces of up to 47 addresses and at the top of huge ones, with arrays of several sizes and priorities at both ends of an i32.
-- That an access doesn't scan the map. test/one_search.py counts the work of each kind of access, which may at most double between 64 windows and 16,384. `stet test --scripts` runs it and the next.
+- That remappings return, which `MapError` a refused one gives, and `regions` and `array`. tests/model.tests compares every call with a plain model that searches every window, in spaces of up to 47 addresses and at the top of huge ones, with arrays and devices of several sizes and priorities at both ends of an i32.
+- That an access doesn't scan the map. test/one_search.py counts the work of each kind of access, which may at most double between 64 windows and 16,384. `stet test --scripts` runs it and the next two.
 - That `map_all` and `move` don't do needless work. Among 8,192 windows, test/remap_work.py allows a batch at most three times the work of mapping its windows one at a time, or of building the space again.
+- That a device's code can't fail or use the space. test/misuse.py has the compiler refuse both.
