@@ -1,0 +1,38 @@
+"""Proves, releases and runs a new program that has done nothing but add this package."""
+
+import os
+import pathlib
+import re
+import subprocess
+import tempfile
+
+PACKAGE = pathlib.Path(__file__).resolve().parent.parent
+
+
+def problems(name, source, expected, cache):
+    """Returns what's wrong with a program, which should print the expected lines.
+
+    The cache is a folder that started empty, since a user has none of this machine's proofs.
+    """
+    with tempfile.TemporaryDirectory() as folder:
+        program = pathlib.Path(folder)
+        steps = [
+            ["stet", "new", ".", "tool", "empty", "--name", "importer"],
+            ["stet", "add", str(PACKAGE), "local/mapspace"],
+            ["stet", "prove"],
+            ["stet", "release"],
+            ["out/main"],
+        ]
+
+        for step in steps:
+            if step == ["stet", "prove"]:
+                text = re.sub("(?m)^import mapspace", "import local/mapspace", source)
+                (program / "src/main.stet").write_text(text)
+
+            environment = {**os.environ, "STET_CACHE": cache}
+            run = subprocess.run(step, cwd=program, env=environment, capture_output=True, text=True)
+            if run.returncode != 0:
+                return [f"{name}: `{' '.join(step)}` failed:\n{run.stdout}{run.stderr}"]
+
+    printed = run.stdout.splitlines()
+    return [] if printed == expected else [f"{name} printed {printed}, and not {expected}"]
