@@ -20,6 +20,9 @@ None.
    switch leaves alone where a window was told to send its writes.
 10. Every cell or register that a window shows or writes to exists, so no access panics halfway.
 11. An access, plain or live, takes one binary search, however many windows there are.
+12. A program that adds the package and uses it as the README says passes the ordinary proof and is
+    released, whichever calls it makes. No claim of the package's stops it, and its author copies,
+    changes and trusts nothing.
 
 ## Other rules
 - An address is an Int from 0 up, so a space has at most 2^63 - 1 addresses, and a simulator of a

@@ -34,5 +34,9 @@ def problems(name, source, expected, cache):
             if run.returncode != 0:
                 return [f"{name}: `{' '.join(step)}` failed:\n{run.stdout}{run.stderr}"]
 
+        # Stet saves a proof that took a long search, and a slightly different program may miss it.
+        if saved := sorted(file.name for file in program.glob("proofs/found/*")):
+            return [f"{name} only just passed, as these proofs need more steps: {saved}"]
+
     printed = run.stdout.splitlines()
     return [] if printed == expected else [f"{name} printed {printed}, and not {expected}"]
