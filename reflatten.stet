@@ -92,6 +92,9 @@ fn plan_passes(take stale: List<Span>) -> List<Span> {
   }
 
   if passes.size <= max_passes { return passes }
+
+  // Without this step, a program that adds the package can't find the proof.
+  proof between_ends(passes)
   [passes[0].hull(passes[passes.size - 1])]
 }
 
@@ -123,4 +126,15 @@ proof fn join_lists(lower: [Span], higher: [Span], gap: Int) {
 
   prove if lower.last() is some(last) { is_listed(lower, last.end - 1) }
   prove if higher.first() is some(first) { is_listed(higher, first.start) }
+}
+
+// Spans that are in order all lie between the start of the first and the end of the last.
+proof fn between_ends(spans: [Span]) {
+  require are_apart(spans), spans.size > 0
+  claim every address: Int {
+    if is_listed(spans, address) { spans[0].start <= address < spans[spans.size - 1].end }
+  }
+
+  // The induction is written out, so that the prover doesn't have to search for it.
+  if spans.size > 1 { between_ends(spans[..spans.size - 1]) }
 }
