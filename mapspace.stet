@@ -10,8 +10,8 @@ part live, proofs/mapspace
 import ./changes { is_listed, lists_exactly }
 import ./flat_map { FlatMap, Piece }
 import ./layout {
-  Layout, Member, PlacedWindow, Placement, empty_group, groups_stay, stale_only_at, top,
-  winner_resolves,
+  Layout, Member, PlacedWindow, Placement, batch_grows, empty_group, groups_stay, stale_only_at,
+  top, winner_resolves,
 }
 import ./reflatten { is_flattening, refresh, refresh_all }
 import ./segments { Access, Source, layer_at, target_at }
@@ -312,9 +312,17 @@ pub fn Space.map_all(edit self, windows: [Window], into: GroupId? = none) -> ign
   }
 
   group = into else top
-  placed = windows.map(window => @place(window, group))
-  prove placed.size == windows.size and every i, window in placed {
-    window.is_made_from(windows[i]) and @layout.fits(window.placement, group)
+  var placed = List<PlacedWindow>()
+  placed.reserve(windows.size)
+  for done, given in windows {
+    // With `windows.map`, the prover would have to guess this, which takes a long search.
+    invariant placed.size == done and every i, window in placed {
+      @can_map(windows[i], group)
+        and window.is_made_from(windows[i])
+        and @layout.fits(window.placement, group)
+    }
+
+    placed.push(@place(given, group))
   }
 
   var ids = List<WindowId>(), stale = List<Span>()
@@ -329,6 +337,9 @@ pub fn Space.map_all(edit self, windows: [Window], into: GroupId? = none) -> ign
     spec before = @layout
     id = @layout.add_window(window, group)
     proof stale_only_at(before, @layout, :window(id), @flat.segments)
+
+    // Without this step, the proof takes a long search.
+    proof batch_grows(old @layout, before, @layout, ids, id)
     ids.push(id)
     stale.push(@layout.span_of(:window(id)))
   }

@@ -134,6 +134,20 @@ proof fn group_stays(before: Layout, after: Layout, member: Member, id: GroupId,
   }
 }
 
+// Adding one more window to a batch leaves the earlier ones, and every group's room, as they were.
+pub proof fn batch_grows(
+  first: Layout,
+  before: Layout,
+  after: Layout,
+  ids: [WindowId],
+  id: WindowId,
+) {
+  require before.adds_only_windows(first, ids), after.adds_only(before, :window(id))
+  claim after.adds_only_windows(first, ids + [id])
+  claim every earlier in ids { after.window_of(earlier) == before.window_of(earlier) }
+  claim every group: GroupId { after.room(group) == before.room(group) }
+}
+
 // A new group holds nothing, so it leaves every winner as it was.
 pub proof fn empty_group(before: Layout, after: Layout, group: GroupId, segments: [Segment]) {
   require after.adds_only(before, :group(group))

@@ -71,6 +71,11 @@ proof fn join(low: [Segment], high: [Segment], start: Int, middle: Int, end: Int
   claim every address: Int {
     layer_at(low + high, address) == layer_at(if address < middle { low } else { high }, address)
   }
+
+  // The induction is written out, so that the prover doesn't have to search for it.
+  if high.last() is some(last) {
+    join(low, high[..high.size - 1], start, middle, last.span.start)
+  }
 }
 
 // Within one repeat's length of an address, the cells follow each other, and wrap around once.
