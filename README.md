@@ -1,7 +1,7 @@
 # mapspace
 One range of addresses, assembled from windows onto several arrays and devices, with mirrors, priorities, switchable banks and nested groups. It's for machine simulators and patched data images. The windows are flattened whenever they change, so an access takes one binary search, however they overlap.
 
-Add it to a Stet program with `stet add PATH/TO/THIS/FOLDER local/mapspace`.
+Add it to a Stet program with `stet add PATH/TO/THIS/FOLDER local/mapspace`. That's all that it needs to pass `stet prove` and be released.
 
 ```stet
 import local/mapspace { Cell, Space, Window }
@@ -150,6 +150,7 @@ The proofs are checked for cells of Int. They cover every space that the package
 
 ## What's only tested
 - That remappings return, which `MapError` a refused one gives, and `regions` and `array`. tests/model.tests compares every call with a plain model that searches every window, in spaces of up to 47 addresses and at the top of huge ones, with arrays and devices of several sizes and priorities at both ends of an i32.
-- That an access doesn't scan the map. test/one_search.py counts the work of each kind of access, which may at most double between 64 windows and 16,384. `stet test --scripts` runs it and the next two.
+- That an access doesn't scan the map. test/one_search.py counts the work of each kind of access, which may at most double between 64 windows and 16,384. `stet test --scripts` runs it and the other scripts in test/.
 - That `map_all` and `move` don't do needless work. Among 8,192 windows, test/remap_work.py allows a batch at most three times the work of mapping its windows one at a time, or of building the space again.
 - That a device's code can't fail or use the space. test/misuse.py has the compiler refuse both.
+- That a program which adds the package is proved and released. It proves again the claims that its calls rest on, for its own cells. test/release_examples.py releases the demo and five small programs, and test/release_every_call.py one that makes every call on bytes and on texts, with and without claims of its own. slow/release_any_program.py, which you run by hand, draws others, with twelve types of cell.
