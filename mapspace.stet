@@ -329,6 +329,8 @@ pub fn Space.map_all(edit self, windows: [Window], into: GroupId? = none) -> ign
   for done, window in placed {
     invariant ids.size == done and @layout.adds_only_windows(old @layout, ids)
     invariant @layout.room(group) == (old @layout).room(group) and @layout.room(top) == @flat.size
+
+    // The prover can guess this, but only by a long search.
     invariant every i, id in ids { id.group == group and @layout.window_of(id) == placed[i] }
     invariant every address: Int {
       is_listed(stale, address) or @layout.is_winner(layer_at(@flat.segments, address), address)

@@ -77,6 +77,7 @@ fn plan_passes(take stale: List<Span>) -> List<Span> {
   stale.sort_by_int(span => span.start)
   var passes = List<Span>()
   for done, span in stale {
+    // The passes are in order, and cover all the spans so far.
     invariant are_apart(passes)
     invariant if passes.last() is some(last) { done > 0 and last.start <= stale[done - 1].start }
     invariant every address: Int {
