@@ -260,6 +260,15 @@ pub fn Space.write(edit self, address: Int, values: [T]) fails AccessError {
   }
 }
 
+// Reads `count` values from the source on, and then writes them from the destination on, so the two
+// ranges may overlap. If either is refused, it changes nothing.
+pub fn Space.copy(edit self, source: Int, destination: Int, count: Int) fails AccessError {
+  require count >= 0
+
+  values = @read(source, count)
+  @write(destination, values)
+}
+
 fn array_of(piece: Piece) -> ArrayId {
   :array(array) = piece.source else panic("divide refuses a plain access to a device")
   array

@@ -40,6 +40,7 @@ CALLS = {
     "read": "space.read(9, 2) == [b, a]",
     "read_into": "space.read_into(9, edit buffer); buffer == [b, a]",
     "write": "space.write(9, [a, b]); space.array(array) == [b, a]",
+    "copy": "space.copy(8, 9, 2); space.array(array) == [b, a]",
     "get_live": f"space.get_live(13, {ON_READ}) == some(b) and log == [(1, b)]",
     "set_live": f"space.set_live(13, a, {ON_WRITE}); log == [(1, a)]",
     "read_live": f"space.read_live(10, 3, {ON_READ}) == [a, b, b] and log == [(0, b)]",
@@ -84,6 +85,7 @@ fn access_every_way<T: Copy + Owned>(edit space: Space<T>, at: Int, edit values:
   space.read_into(at, edit values) catch _ {}
   space.set(at, value) catch _ {}
   space.write(at, values) catch _ {}
+  space.copy(at, 9, 2) catch _ {}
   _ = space.get_live(at, _ => value)
   _ = space.read_live(at, 2, _ => value) catch _ {}
   space.read_into_live(at, edit values, _ => value) catch _ {}

@@ -24,6 +24,7 @@ PLAIN = [
     "space.read({at}, 2)",
     "var buffer = [u8(0); 2]; space.read_into({at}, edit buffer)",
     "space.write({at}, [0, 0])",
+    "space.copy({at}, {at}, 2)",
 ]
 
 LIVE = [

@@ -435,6 +435,19 @@ fn Trial.access(edit self, targets: [Target?]) {
   }
 }
 
+fn Trial.copy(edit self, targets: [Target?]) {
+  (from, to, count) =
+    (@rng.below(@model.size + 2) - 1, @rng.below(@model.size + 2) - 1, @rng.below(10))
+  refusal = @first_fault(targets, from, count, false) else @first_fault(targets, to, count, true)
+  if refusal is some(fault) {
+    expect @space.copy(@base + from, @base + to, count) fails error and error == fault
+  } else {
+    @space.copy(@base + from, @base + to, count)
+    values = List.filled_by(count, i => @model.values[cell_of(targets[from + i]?.reads)])
+    for i, value in values { @model.values[cell_of(targets[to + i]?.writes)] = value }
+  }
+}
+
 // The user's code for the devices. It logs each call, and answers each read with a new value.
 data Devices { calls: List<(Register, Int?)> = [] }
 
@@ -548,6 +561,7 @@ fn run_trial(seed: u64, base: Int, size: Int, array_sizes: [Int], device_sizes: 
     expect changed == trial.differing(before, after)
     trial.set(after)
     trial.access(after)
+    trial.copy(after)
     trial.set_live(after)
     trial.access_live(after)
     trial.compare(after)
