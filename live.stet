@@ -40,7 +40,7 @@ pub fn Space.set_live(edit self, address: Int, take value: T, on_write: fn(Regis
   } except [on_write]
 
   claim if succeeds {
-    @has_stored(old self, address, [old value]) and @has_sent(address, 1)
+    has_stored(@arrays, old self, address, [old value]) and @has_sent(address, 1)
   } except [on_write]
 
   claim identical(self, Space { ..old self, arrays: @arrays })
@@ -70,9 +70,28 @@ pub fn Space.read_live(edit self, address: Int, count: Int, on_read: fn(Register
   claim FlatMap.find.calls.size <= 1 except [on_read]
 
   pieces = @flat.divide(address, count, :reading, :live)
+  @read_pieces(pieces, address, count, on_read)
+}
+
+// Does a live read that `divide` has accepted.
+fn Space.read_pieces(
+  self,
+  pieces: Pieces,
+  address: Int,
+  count: Int,
+  on_read: fn(Register) -> T,
+) -> List<T> {
+  require pieces.address == address and pieces.end == address + count
+  proved require identical(pieces.flat, @flat) and pieces.access == :reading
+  claim before read_device(at, register) { @is_next_read(address, count, at, register) } except [
+    on_read,
+  ]
+
+  claim result.size == count and @has_read(address, result) except [on_read]
+
   var values = List<T>()
   values.reserve(count)
-  for piece in pieces {
+  for piece in copy pieces {
     invariant identical(_rest.flat, @flat) and _rest.end == address + count
     invariant _rest.address == address + values.size
     invariant @has_read(address, values)
@@ -148,44 +167,72 @@ pub fn Space.write_live(edit self, address: Int, values: [T], on_write: fn(Regis
   } except [on_write]
 
   claim if succeeds {
-    @has_stored(old self, address, values) and @has_sent(address, values.size)
+    has_stored(@arrays, old self, address, values) and @has_sent(address, values.size)
   } except [on_write]
 
   claim identical(self, Space { ..old self, arrays: @arrays })
   claim FlatMap.find.calls.size <= 1 except [on_write]
 
+  pieces = @flat.divide(address, values.size, :writing, :live)
+  write_pieces(edit @arrays, pieces, address, values, on_write, proof_only(self))
+}
+
+// Does a live write that `divide` has accepted. The pieces borrow the space's flat map, so this
+// takes just its arrays. The space as it was is there for the claims to read.
+fn write_pieces<T: Copy + Owned>(
+  edit arrays: List<List<T>>,
+  pieces: Pieces,
+  address: Int,
+  values: [T],
+  on_write: fn(Register, T),
+  space: ProofOnly<Space<T>>,
+) {
+  require pieces.address == address and pieces.end == address + values.size
+  proved require identical(pieces.flat, space.flat) and pieces.access == :writing
+  proved require identical(arrays, space.arrays)
+  claim before write_device<T>(at, register, sent) {
+    space.is_next_write(address, values, at, register, sent)
+  } except [on_write]
+
+  claim has_stored(arrays, space, address, values) and space.has_sent(address, values.size) except [
+    on_write,
+  ]
+
+  claim arrays.size == old arrays.size
+    and every i, cells in arrays { cells.size == (old arrays)[i].size }
+
   var done = 0
-  for piece in @flat.divide(address, values.size, :writing, :live) {
+  for piece in copy pieces {
     invariant _rest.address == address + done and 0 <= done <= values.size
-    invariant @arrays.size == old @arrays.size
-      and every i, cells in @arrays { cells.size == (old @arrays)[i].size }
+    invariant arrays.size == old arrays.size
+      and every i, cells in arrays { cells.size == (old arrays)[i].size }
 
-    invariant @has_stored(old self, address, values[..done])
+    invariant has_stored(arrays, space, address, values[..done])
 
-    invariant (old self).has_sent(address, done)
+    invariant space.has_sent(address, done)
       and every write_device(at) returned _ { at < address + done }
 
     prove every cell: Cell {
       identical(
-        (old self).stored_after(address, values[..done + piece.size], cell),
+        space.stored_after(address, values[..done + piece.size], cell),
         if piece.source == :array(cell.array)
             and piece.index <= cell.index < piece.index + piece.size {
           some(values[done + cell.index - piece.index])
         } else {
-          (old self).stored_after(address, values[..done], cell)
+          space.stored_after(address, values[..done], cell)
         },
       )
     } by {
-      write_piece(old self, address, values, done, piece, piece.size, cell)
+      write_piece(space, address, values, done, piece, piece.size, cell)
     }
 
-    proof piece_exists(old self, :writing, address + done, piece)
+    proof piece_exists(space, :writing, address + done, piece)
     Piece { source, index, size } = piece
     match source {
       :array(array) =>
-        copy_cells(values[done..done + size], edit @arrays[array.index][index..index + size])
+        copy_cells(values[done..done + size], edit arrays[array.index][index..index + size])
       :device(device) => for n in 0..size {
-        invariant (old self).has_sent(address, done + n)
+        invariant space.has_sent(address, done + n)
           and every write_device(at) returned _ { at < address + done + n }
 
         write_device(
@@ -267,8 +314,13 @@ spec fn Space.has_sent(self, start: Int, count: Int) -> Bool {
 }
 
 // Whether the cells are as if the values had been written one at a time.
-spec fn Space.has_stored(self, before: Space<T>, start: Int, values: [T]) -> Bool {
+spec fn has_stored<T: Copy + Owned>(
+  arrays: [List<T>],
+  before: Space<T>,
+  start: Int,
+  values: [T],
+) -> Bool {
   every cell: Cell {
-    identical(@stored(cell), before.stored_after(start, values, cell))
+    identical(stored_in(arrays, cell), before.stored_after(start, values, cell))
   }
 }

@@ -8,7 +8,7 @@ pub module
 part live, proofs/mapspace
 
 import ./changes { is_listed, lists_exactly }
-import ./flat_map { FlatMap, Piece }
+import ./flat_map { FlatMap, Piece, Pieces }
 import ./layout {
   Layout, Member, PlacedWindow, Placement, batch_grows, empty_group, groups_stay, stale_only_at,
   top, winner_resolves,
@@ -571,8 +571,10 @@ pub spec fn Space.is_remapping_of(self, before: Space<T>, changed: [Span]) -> Bo
     and lists_exactly(changed, before.flat.segments, @flat.segments)
 }
 
-pub spec fn Space.stored(self, cell: Cell) -> T? {
-  cells = try @arrays.get(cell.array.index)
+pub spec fn Space.stored(self, cell: Cell) -> T? { stored_in(@arrays, cell) }
+
+spec fn stored_in<T: Copy + Owned>(arrays: [List<T>], cell: Cell) -> T? {
+  cells = try arrays.get(cell.array.index)
   try cells.get(cell.index)
 }
 
