@@ -1,5 +1,6 @@
 // The live accesses, which call the user's code once for each address that goes to a device, in
-// ascending order. One that's refused calls nothing and changes nothing.
+// ascending order. A copy does so for its reads, and then for its writes. An access that's refused
+// calls nothing and changes nothing.
 //
 // Even the reads take `edit self`, so that the compiler refuses code that would use the space. The
 // claims leave out what that code does, since it may well access another space. It may panic too,
@@ -246,6 +247,33 @@ fn write_pieces<T: Copy + Owned>(
 
     done += size
   }
+}
+
+// Reads `count` values from the source on, and then writes them from the destination on. Two
+// closures can't both edit one variable, so `devices` is lent to each in turn.
+pub fn Space.copy_live<T: Copy + Owned, D: Any>(
+  edit self,
+  source: Int,
+  destination: Int,
+  count: Int,
+  edit devices: D,
+  on_read: fn(edit D, Register) -> T,
+  on_write: fn(edit D, Register, T),
+) fails AccessError {
+  require count >= 0
+
+  // Reading a device can change it, so both ranges are checked before anything is read.
+  reads = @flat.divide(source, count, :reading, :live)
+  writes = @flat.divide(destination, count, :writing, :live)
+  values = @read_pieces(reads, source, count, from => on_read(edit devices, from))
+  write_pieces(
+    edit @arrays,
+    writes,
+    destination,
+    values,
+    (to, value) => on_write(edit devices, to, value),
+    proof_only(self),
+  )
 }
 
 // A claim can't name the calls of a closure, so the user's code is only ever called through these.

@@ -19,6 +19,10 @@ VARIABLES = {"buffer": "[a, a]", "log": "List<(Int, T)>()"}
 ON_READ = "from => { log.push((from.index, b)); b }"
 ON_WRITE = "(to, value) => log.push((to.index, value))"
 
+# A live copy lends the log to its two closures.
+LENT_ON_READ = "(edit lent, from) => { lent.push((from.index, a)); a }"
+LENT_ON_WRITE = "(edit lent, to, value) => lent.push((to.index, value))"
+
 
 def spans(*pairs):
     return "[%s]" % ", ".join(f"Span {{ start: {start}, end: {end} }}" for start, end in pairs)
@@ -47,6 +51,9 @@ CALLS = {
     "read_into_live":
         f"space.read_into_live(11, edit buffer, {ON_READ}); buffer == [b, b] and log == [(0, b)]",
     "write_live": f"space.write_live(11, [b, a, b], {ON_WRITE}); log == [(0, a), (1, b)]",
+    "copy_live":
+        f"space.copy_live(11, 12, 2, edit log, {LENT_ON_READ}, {LENT_ON_WRITE}); "
+        "log == [(0, a), (0, b), (1, a)]",
     "map": f"space.map(Window {{ array, at: 0, size: 2 }}).changed == {spans((0, 2))}",
     "map_all": f"space.map_all([Window {{ array, at: 0, size: 2 }}]).changed == {spans((0, 2))}",
     "map_all_into":
@@ -91,6 +98,8 @@ fn access_every_way<T: Copy + Owned>(edit space: Space<T>, at: Int, edit values:
   space.read_into_live(at, edit values, _ => value) catch _ {}
   space.set_live(at, value, (_, _) => {}) catch _ {}
   space.write_live(at, values, (_, _) => {}) catch _ {}
+  var unused = false
+  space.copy_live(at, 9, 2, edit unused, (_, _) => value, (_, _, _) => {}) catch _ {}
 }
 
 fn is_protected<T: Copy + Owned>(edit space: Space<T>, window: Window, at: Int, value: T) -> Bool {

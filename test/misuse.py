@@ -15,6 +15,8 @@ fn main() {
 }
 """
 
+COPY = "var n = 0; space.copy_live(0, 1, 1, edit n, (_, _) => %s, (_, _, _) => %s)"
+
 # Each line, and the code of the error that it gets. The first shows that the rest of it compiles.
 CASES = [
     ("_ = space.get_live(0, _ => 0)", None),
@@ -24,6 +26,13 @@ CASES = [
     ("space.set_live(0, 0, (_, _) => _ = space.add_device(1))", "edit-overlap"),
     ("space.write_live(0, [0], (_, _) => _ = space.add_device(1))", "edit-overlap"),
     ("space.set_live(0, 0, (_, _) => fail mapspace.MapError.removed)", "undeclared-error"),
+    (COPY % ("0", "{}"), None),
+    (COPY % ("u8(space.size())", "{}"), "edit-overlap"),
+    (COPY % ("0", "_ = space.size()"), "edit-overlap"),
+    (COPY % ("0", "fail mapspace.MapError.removed"), "undeclared-error"),
+    ("space.copy_live(0, 1, 1, edit space, (_, _) => 0, (_, _, _) => {})", "edit-overlap"),
+    ("space.copy(0, 1, -1)", "unproved"),
+    ("var n = 0; space.copy_live(0, 1, -1, edit n, (_, _) => 0, (_, _, _) => {})", "unproved"),
     ("space.map(Window { at: 0, size: 1 })", "unproved"),
     ("space.map(Window { array: space.add_array([0]), device, at: 0, size: 1 })", "unproved"),
     ("_ = space.add_device(-1)", "unproved"),

@@ -33,6 +33,7 @@ LIVE = [
     "space.read_live({at}, 2, _ => 0)",
     "var buffer = [u8(0); 2]; space.read_into_live({at}, edit buffer, _ => 0)",
     "space.write_live({at}, [0, 0], (_, _) => {{}})",
+    "var unused = 0; space.copy_live({at}, {at}, 2, edit unused, (_, _) => 0, (_, _, _) => {{}})",
 ]
 
 

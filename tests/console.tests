@@ -1,22 +1,7 @@
 // A console with RAM, a video chip, and a cartridge whose ROM sends its writes to a mapper.
 
 import mapspace { ArrayId, Cell, DeviceId, Register, Space, Window, WindowId }
-import ./helpers { bounds }
-
-type Call = read(DeviceId, Int) | wrote(DeviceId, Int, u8)
-
-// The user's code logs each call, and answers reads with 100, 101 and so on.
-data Chips { log: List<Call> = [], answer: u8 = 100 }
-
-fn Chips.read(edit self, register: Register) -> u8 {
-  @log.push(:read(register.device, register.index))
-  @answer += 1
-  @answer - 1
-}
-
-fn Chips.write(edit self, register: Register, value: u8) {
-  @log.push(:wrote(register.device, register.index, value))
-}
+import ./helpers { Call, Chips, bounds }
 
 data Machine {
   space: Space<u8>,

@@ -1,9 +1,16 @@
 // Copies on a machine with mirrored RAM, a video chip, a disk, a cartridge and a ROM.
 
 import mapspace { ArrayId, DeviceId, Register, Space, Window }
-import ./helpers { add_text, picture }
+import ./helpers { Chips, add_text, picture }
 
-data Machine { space: Space<u8>, ram: ArrayId, video: DeviceId, disk: DeviceId, mapper: DeviceId }
+data Machine {
+  space: Space<u8>,
+  ram: ArrayId,
+  video: DeviceId,
+  disk: DeviceId,
+  mapper: DeviceId,
+  chips: Chips = Chips {},
+}
 
 const fresh_ram: List<u8> = List.filled_by(2048, n => u8(n % 256))
 
@@ -29,7 +36,11 @@ fn Machine.new() -> Machine {
   Machine { space, ram, video, disk, mapper }
 }
 
-fn Machine.is_untouched(self) -> Bool { @space.array(@ram) == fresh_ram }
+fn Machine.copy_live(edit self, source: Int, destination: Int, count: Int) {
+  @space.copy_live(source, destination, count, edit @chips, Chips.read, Chips.write)
+}
+
+fn Machine.is_untouched(self) -> Bool { @space.array(@ram) == fresh_ram and @chips.log.is_empty() }
 
 test "a copy crosses a border in its source and a repeat in its destination" {
   var m = Machine.new()
@@ -73,6 +84,56 @@ test "a copy fails with its read's error, or else with its write's" {
 
 test "a copy of no cells succeeds at any addresses" {
   var m = Machine.new()
-  m.space.copy(each(-1, 20480, Int.min_value()), each(70000, 49152, Int.max_value()), 0)
+  (source, destination) = (each(-1, 20480, Int.min_value()), each(70000, 49152, Int.max_value()))
+  m.space.copy(source, destination, 0)
+  m.copy_live(source, destination, 0)
+  expect m.is_untouched()
+}
+
+test "a live copy loads a disk's answers into RAM" {
+  var m = Machine.new()
+  m.copy_live(20480, 16, 3)
+  expect m.chips.log == [:read(m.disk, 0), :read(m.disk, 0), :read(m.disk, 0)]
+  expect m.space.array(m.ram) == fresh_ram[..16] + [100, 101, 102] + fresh_ram[19..]
+}
+
+test "a live copy is divided between RAM and a device" {
+  var m = Machine.new()
+  m.copy_live(10, 8190, 4)
+  expect m.space.array(m.ram) == fresh_ram[..2046] + [10, 11]
+  expect m.chips.log == [:wrote(m.video, 0, 12), :wrote(m.video, 1, 13)]
+}
+
+test "a live copy between devices makes all of its reads before its writes" {
+  var m = Machine.new()
+  m.copy_live(20480, 8199, 2)
+  expect m.chips.log
+    == [:read(m.disk, 0), :read(m.disk, 0), :wrote(m.video, 7, 100), :wrote(m.video, 0, 101)]
+}
+
+test "a live copy to a cartridge goes to its mapper" {
+  var m = Machine.new()
+  m.copy_live(5, 40960, 1)
+  expect m.chips.log == [:wrote(m.mapper, 8192, 5)] and m.space.get(40960) == 7
+}
+
+test "a live copy of a range onto itself still reaches its device" {
+  var m = Machine.new()
+  m.copy_live(8192, 8192, 1)
+  expect m.chips.log == [:read(m.video, 0), :wrote(m.video, 0, 100)]
+}
+
+test "a live copy whose destination is refused doesn't read its source" {
+  var m = Machine.new()
+  expect m.copy_live(20480, 49151, 2) fails :read_only(49152)
+  expect m.copy_live(20480, 16383, 2) fails :unmapped(16384)
+  expect m.copy_live(20480, Int.max_value(), 2) fails :unmapped(Int.max_value())
+  expect m.is_untouched()
+}
+
+test "a live copy with faults in both ranges fails with its read's" {
+  var m = Machine.new()
+  expect m.copy_live(20991, 49152, 2) fails :unmapped(20992)
+  expect m.copy_live(20480, 0, Int.max_value()) fails :unmapped(20992)
   expect m.is_untouched()
 }

@@ -1,4 +1,4 @@
-import mapspace { ArrayId, Space, Span }
+import mapspace { ArrayId, DeviceId, Register, Space, Span }
 
 // Adds an array whose cells are the letters of a text.
 pub fn add_text(edit space: Space<u8>, text: Str) -> ArrayId { space.add_array(copy text.bytes) }
@@ -9,3 +9,18 @@ pub fn picture(space: Space<u8>) -> Text {
 }
 
 pub fn bounds(spans: [Span]) -> List<(Int, Int)> { spans.map(span => (span.start, span.end)) }
+
+pub type Call = read(DeviceId, Int) | wrote(DeviceId, Int, u8)
+
+// The user's code logs each call, and answers reads with 100, 101 and so on.
+pub data Chips { log: List<Call> = [], answer: u8 = 100 }
+
+pub fn Chips.read(edit self, register: Register) -> u8 {
+  @log.push(:read(register.device, register.index))
+  @answer += 1
+  @answer - 1
+}
+
+pub fn Chips.write(edit self, register: Register, value: u8) {
+  @log.push(:wrote(register.device, register.index, value))
+}

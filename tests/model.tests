@@ -524,6 +524,31 @@ fn Trial.access_live(edit self, targets: [Target?]) {
   expect real == expected
 }
 
+fn Trial.copy_live(edit self, targets: [Target?]) {
+  (from, to, count) =
+    (@rng.below(@model.size + 2) - 1, @rng.below(@model.size + 2) - 1, @rng.below(10))
+  (source, destination) = (@base + from, @base + to)
+  var real = Devices {}, expected = Devices {}
+  refusal = @first_fault(targets, from, count, false, is_live: true)
+    else @first_fault(targets, to, count, true, is_live: true)
+  if refusal is some(fault) {
+    expect @space.copy_live(
+      source,
+      destination,
+      count,
+      edit real,
+      Devices.read,
+      Devices.write,
+    ) fails error and error == fault
+  } else {
+    @space.copy_live(source, destination, count, edit real, Devices.read, Devices.write)
+    values = List.filled_by(count, i => @model.read(targets[from + i], edit expected))
+    for i, value in values { @model.write(targets[to + i], value, edit expected) }
+  }
+
+  expect real == expected
+}
+
 fn Trial.compare(self, targets: [Target?]) {
   addresses = List.filled_by(@model.size, address => address)
   for at, target in targets {
@@ -564,6 +589,7 @@ fn run_trial(seed: u64, base: Int, size: Int, array_sizes: [Int], device_sizes: 
     trial.copy(after)
     trial.set_live(after)
     trial.access_live(after)
+    trial.copy_live(after)
     trial.compare(after)
     before = after
   }
