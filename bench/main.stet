@@ -81,6 +81,50 @@ fn machine_with_device() {
   })
 }
 
+// Each copy is timed beside the two steps that it stands for.
+fn block_moves(count: Int) {
+  var space = Space<u8>.new(0x10000), rng = random.new(1), latches = [u8(2); 8]
+  ram = space.add_array(List.filled(0x800, u8(1)))
+  space.map(Window { array: ram, at: 0, size: 0x800, repeats: 0x10 })
+  space.map(Window { device: space.add_device(8), at: 0x8000, size: 8, repeats: 0x1000 })
+  moves = List.filled_by(500_000, _ => (rng.below(0x7000), rng.below(0x7000)))
+
+  time("{count} cells: read and write", moves.size, () => {
+    for (source, destination) in moves { space.write(destination, space.read(source, count)) }
+    space.array(ram)[0]
+  })
+
+  time("{count} cells: copy", moves.size, () => {
+    for (source, destination) in moves { space.copy(source, destination, count) }
+    space.array(ram)[0]
+  })
+
+  // Doubling the addresses puts nearly half of the live ranges in the device.
+  time("{count} cells: live read and write", moves.size, () => {
+    for (source, destination) in moves {
+      values = space.read_live(2 * source, count, from => latches[from.index])
+      space.write_live(2 * destination, values, (to, value) => latches[to.index] = value)
+    }
+
+    latches[0]
+  })
+
+  time("{count} cells: copy_live", moves.size, () => {
+    for (source, destination) in moves {
+      space.copy_live(
+        2 * source,
+        2 * destination,
+        count,
+        edit latches,
+        (edit chip, from) => chip[from.index],
+        (edit chip, to, value) => chip[to.index] = value,
+      )
+    }
+
+    latches[0]
+  })
+}
+
 fn patched_image(patch_count: Int) {
   size = 1 << 28
   var space = Space<u8>.new(size), rng = random.new(1)
@@ -127,5 +171,6 @@ fn patched_image(patch_count: Int) {
 fn main() {
   small_machine()
   machine_with_device()
+  for count in [2, 256] { block_moves(count) }
   for count in [1000, 100_000, 1_000_000] { patched_image(count) }
 }
