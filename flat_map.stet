@@ -291,3 +291,30 @@ pub spec fn FlatMap.is_first_fault(
     and (error is :read_only(_))
       == (access == :writing and layer_at(@segments, fault)?.is_read_only == true)
 }
+
+pub spec fn FlatMap.allows_copy(
+  self,
+  mode: Mode,
+  source: Int,
+  destination: Int,
+  count: Int,
+) -> Bool {
+  (every at in source..source + count { @allows(:reading, mode, at) })
+    and every at in destination..destination + count { @allows(:writing, mode, at) }
+}
+
+// Whether an error is the one that a copy's read would give, or if there's none, its write.
+pub spec fn FlatMap.is_copy_fault(
+  self,
+  error: AccessError,
+  mode: Mode,
+  source: Int,
+  destination: Int,
+  count: Int,
+) -> Bool {
+  if (every at in source..source + count { @allows(:reading, mode, at) }) {
+    @is_first_fault(error, :writing, mode, destination)
+  } else {
+    @is_first_fault(error, :reading, mode, source)
+  }
+}

@@ -261,6 +261,37 @@ pub fn Space.copy_live<T: Copy + Owned, D: Any>(
   on_write: fn(edit D, Register, T),
 ) fails AccessError {
   require count >= 0
+  claim succeeds == (old @flat).allows_copy(:live, source, destination, count)
+  claim if fails error {
+    @flat.is_copy_fault(error, :live, source, destination, count)
+  }
+
+  claim if fails {
+    identical(self, old self) and read_device never called and write_device never called
+  } except [on_read, on_write]
+
+  claim before read_device(at, register) {
+    (old self).is_next_read(source, count, at, register) and write_device never called
+  } except [on_read, on_write]
+
+  claim before write_device<T>(at, register, sent) {
+    any earlier: List<T> {
+      earlier.size == count
+        and (old self).has_read(source, earlier)
+        and (old self).is_next_write(destination, earlier, at, register, sent)
+    }
+  } except [on_read, on_write]
+
+  claim if succeeds {
+    @has_sent(destination, count) and any earlier: List<T> {
+      earlier.size == count
+        and (old self).has_read(source, earlier)
+        and has_stored(@arrays, old self, destination, earlier)
+    }
+  } except [on_read, on_write]
+
+  claim identical(self, Space { ..old self, arrays: @arrays })
+  claim FlatMap.find.calls.size <= 2 except [on_read, on_write]
 
   // Reading a device can change it, so both ranges are checked before anything is read.
   reads = @flat.divide(source, count, :reading, :live)

@@ -264,6 +264,22 @@ pub fn Space.write(edit self, address: Int, values: [T]) fails AccessError {
 // ranges may overlap. If either is refused, it changes nothing.
 pub fn Space.copy(edit self, source: Int, destination: Int, count: Int) fails AccessError {
   require count >= 0
+  claim succeeds == (old @flat).allows_copy(:plain, source, destination, count)
+  claim if fails error {
+    @flat.is_copy_fault(error, :plain, source, destination, count)
+  }
+
+  claim FlatMap.find.calls.size <= 2
+  claim never panics
+  claim if fails { identical(self, old self) }
+  claim identical(self, Space { ..old self, arrays: @arrays })
+  claim if succeeds {
+    any earlier: List<T> {
+      earlier.size == count
+        and (old self).holds(source, earlier)
+        and has_stored(@arrays, old self, destination, earlier)
+    }
+  }
 
   values = @read(source, count)
   @write(destination, values)

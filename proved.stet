@@ -41,6 +41,23 @@ pub fn read_both_ways(space: Space<Int>, address: Int, edit buffer: [Int], i: In
   space.get(address + i) == values[i] and buffer[i] == values[i]
 }
 
+// A copy leaves every address as a bulk read and then a bulk write would.
+pub fn copy_both_ways(
+  edit space: Space<Int>,
+  source: Int,
+  destination: Int,
+  count: Int,
+  other: Int,
+) -> Bool {
+  require count >= 0
+  claim if succeeds { result }
+
+  var twin = copy space
+  twin.write(destination, space.read(source, count))
+  space.copy(source, destination, count) catch _ { return false }
+  space.get(other) == twin.get(other)
+}
+
 // An address is listed for a cell exactly if it resolves to that cell, and then only once.
 pub fn times_listed(space: Space<Int>, cell: Cell, address: Int) -> Int {
   claim result == if space.resolve(address)?.reads == some(:cell(cell)) { 1 } else { 0 }
@@ -201,6 +218,85 @@ pub fn refused_access_is_silent(
   true
 }
 
+// A refused copy can't use up a disk's data, or tell any device anything.
+pub fn refused_copy_is_silent(
+  edit space: Space<Int>,
+  source: Int,
+  destination: Int,
+  count: Int,
+) -> Bool {
+  require count >= 0
+  claim result
+
+  var was_called = false
+  space.copy_live(
+    source,
+    destination,
+    count,
+    edit was_called,
+    (edit is_called, _) => {
+      is_called = true
+      0
+    },
+    (edit is_called, _, _) => is_called = true,
+  ) catch _ {
+    return not was_called
+  }
+
+  true
+}
+
+// A copy doesn't smear. However its ranges overlap, an address of the destination gets its source's
+// earlier value, unless a later one is a mirror of it.
+pub fn copy_does_not_smear(
+  edit space: Space<Int>,
+  source: Int,
+  destination: Int,
+  count: Int,
+  i: Int,
+) -> Bool {
+  require 0 <= i < count
+  claim if succeeds { result }
+
+  some(:cell(cell)) = space.resolve(destination + i)?.writes else return true
+  for later in destination + i + 1..destination + count {
+    invariant is_spared(space, cell, destination + i + 1, later)
+
+    if space.resolve(later)?.writes == some(:cell(cell)) { return true }
+  }
+
+  before = space.get(source + i)
+  space.copy(source, destination, count)
+  prove every values: List<Int> {
+    if values.size == count {
+      (old space).stored_after(destination, values, cell) == values[i]
+    }
+  } by {
+    last_write_stays(old space, destination, values, i, cell)
+  }
+
+  space.get(destination + i) == before
+}
+
+// Whether no write from `start` up to `end` goes to a cell.
+spec fn is_spared(space: Space<Int>, cell: Cell, start: Int, end: Int) -> Bool {
+  every at in max(start, 0)..min(end, space.size()) {
+    space.resolve(at)?.writes != some(:cell(cell))
+  }
+}
+
+proof fn last_write_stays(space: Space<Int>, start: Int, values: [Int], i: Int, cell: Cell) {
+  require 0 <= start, start + values.size <= space.size()
+  require 0 <= i < values.size, space.resolve(start + i)?.writes == some(:cell(cell))
+  require is_spared(space, cell, start + i + 1, start + values.size)
+  claim space.stored_after(start, values, cell) == values[i]
+
+  if i < values.size - 1 {
+    prove space.resolve(start + values.size - 1)?.writes != some(:cell(cell))
+    last_write_stays(space, start, values[..values.size - 1], i, cell)
+  }
+}
+
 // A single live read runs the user's code once for a device, and never for another address.
 pub fn calls_in_one_read(edit space: Space<Int>, address: Int) -> Int {
   claim result == if (old space).resolve(address)?.reads is some(:register(_)) { 1 } else { 0 }
@@ -219,6 +315,7 @@ pub fn calls_in_one_read(edit space: Space<Int>, address: Int) -> Int {
 pub fn access_live_every_way(
   edit space: Space<Int>,
   address: Int,
+  destination: Int,
   count: Int,
   value: Int,
   edit values: [Int],
@@ -233,6 +330,14 @@ pub fn access_live_every_way(
   _ = space.read_live(address, count, _ => answers.pop() else 0) catch _ {}
   space.read_into_live(address, edit values, _ => answers.pop() else 0) catch _ {}
   space.write_live(address, values, (_, _) => {}) catch _ {}
+  space.copy_live(
+    address,
+    destination,
+    count,
+    edit answers,
+    (edit left, _) => left.pop() else 0,
+    (_, _, _) => {},
+  ) catch _ {}
 }
 
 // A device may have a space of its own, as a video chip does. This would be refused if the live
@@ -246,6 +351,15 @@ pub fn access_through_device(edit outer: Space<Int>, edit inner: Space<Int>, edi
     0,
     values,
     (to, value) => inner.set_live(to.index, value, (_, _) => {}) catch _ {},
+  )
+
+  outer.copy_live(
+    0,
+    1,
+    2,
+    edit inner,
+    (edit chip, from) => chip.get_live(from.index, _ => 0) else 0,
+    (edit chip, to, value) => chip.set_live(to.index, value, (_, _) => {}) catch _ {},
   )
 }
 
