@@ -93,8 +93,9 @@ fn Space.read_pieces(
   var values = List<T>()
   values.reserve(count)
   for piece in copy pieces {
-    invariant identical(_rest.flat, @flat) and _rest.end == address + count
     invariant _rest.address == address + values.size
+
+    // The values so far are right, and no later address has been handed to the user's code.
     invariant @has_read(address, values)
       and every read_device(at) returned _ { at < address + values.size }
 
@@ -205,9 +206,12 @@ fn write_pieces<T: Copy + Owned>(
   var done = 0
   for piece in copy pieces {
     invariant _rest.address == address + done and 0 <= done <= values.size
+
+    // No array changes its size, so the later pieces still exist.
     invariant arrays.size == old arrays.size
       and every i, cells in arrays { cells.size == (old arrays)[i].size }
 
+    // The cells are as if the values so far had been written one at a time.
     invariant has_stored(arrays, space, address, values[..done])
 
     invariant space.has_sent(address, done)

@@ -260,8 +260,6 @@ pub fn copy_does_not_smear(
 
   some(:cell(cell)) = space.resolve(destination + i)?.writes else return true
   for later in destination + i + 1..destination + count {
-    invariant is_spared(space, cell, destination + i + 1, later)
-
     if space.resolve(later)?.writes == some(:cell(cell)) { return true }
   }
 
@@ -271,30 +269,9 @@ pub fn copy_does_not_smear(
     if values.size == count {
       (old space).stored_after(destination, values, cell) == values[i]
     }
-  } by {
-    last_write_stays(old space, destination, values, i, cell)
   }
 
   space.get(destination + i) == before
-}
-
-// Whether no write from `start` up to `end` goes to a cell.
-spec fn is_spared(space: Space<Int>, cell: Cell, start: Int, end: Int) -> Bool {
-  every at in max(start, 0)..min(end, space.size()) {
-    space.resolve(at)?.writes != some(:cell(cell))
-  }
-}
-
-proof fn last_write_stays(space: Space<Int>, start: Int, values: [Int], i: Int, cell: Cell) {
-  require 0 <= start, start + values.size <= space.size()
-  require 0 <= i < values.size, space.resolve(start + i)?.writes == some(:cell(cell))
-  require is_spared(space, cell, start + i + 1, start + values.size)
-  claim space.stored_after(start, values, cell) == values[i]
-
-  if i < values.size - 1 {
-    prove space.resolve(start + values.size - 1)?.writes != some(:cell(cell))
-    last_write_stays(space, start, values[..values.size - 1], i, cell)
-  }
 }
 
 // A single live read runs the user's code once for a device, and never for another address.
