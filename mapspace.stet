@@ -182,6 +182,12 @@ pub fn Space.read(self, address: Int, count: Int) -> List<T> fails AccessError {
     invariant _rest.address == address + values.size and @holds(address, values)
 
     proof piece_exists(self, :reading, address + values.size, piece)
+
+    // Without this step, an importer can't always prove that `array_of` doesn't panic.
+    prove piece.source is :array(_) by {
+      piece_is_plain(@flat, :reading, address + values.size, piece)
+    }
+
     values.extend(@arrays[array_of(piece).index][piece.index..piece.index + piece.size])
   }
 
@@ -203,6 +209,9 @@ pub fn Space.read_into(self, address: Int, edit buffer: [T]) fails AccessError {
       and @holds(address, buffer[..done])
 
     proof piece_exists(self, :reading, address + done, piece)
+
+    // As in `read`, importers need this step.
+    prove piece.source is :array(_) by { piece_is_plain(@flat, :reading, address + done, piece) }
     copy_cells(
       @arrays[array_of(piece).index][piece.index..piece.index + piece.size],
       edit buffer[done..done + piece.size],
@@ -252,6 +261,9 @@ pub fn Space.write(edit self, address: Int, values: [T]) fails AccessError {
     }
 
     proof piece_exists(old self, :writing, address + done, piece)
+
+    // As in `read`, importers need this step.
+    prove piece.source is :array(_) by { piece_is_plain(@flat, :writing, address + done, piece) }
     copy_cells(
       values[done..done + piece.size],
       edit @arrays[array_of(piece).index][piece.index..piece.index + piece.size],

@@ -28,6 +28,16 @@ proof fn piece_exists<T: Copy + Owned>(
     and last.is_at(piece.source, piece.index + piece.size - 1)
 }
 
+// A piece is an array's if a plain access is allowed at its first address.
+proof fn piece_is_plain(flat: FlatMap, access: Access, address: Int, piece: Piece) {
+  require piece.size > 0 and flat.has_piece(access, address, piece)
+  require flat.allows(access, :plain, address)
+  claim piece.source is :array(_)
+
+  // This names the one address that settles it, which keeps the search short.
+  prove flat.location_at(access, address) is some(first) and first.is_at(piece.source, piece.index)
+}
+
 // Writing the first `count` values of a piece one at a time is the same as copying them.
 proof fn write_piece<T: Copy + Owned>(
   space: Space<T>,
