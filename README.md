@@ -80,6 +80,32 @@ fn main() {
 
 Your code is given a `Register`, which has the `device` and the `index`, and for a write, the value. It's called once for each address, in ascending order, so two mirrors of a register are two calls. A refused access doesn't call it at all. The compiler doesn't let it fail or use the space, which is why even a live read needs a space that you can edit.
 
+A live copy takes code for both reading and writing. Two closures can't edit the same variable, so it also takes your devices' state, which may be of any type, and lends that to each. This one loads three bytes from a disk into RAM.
+
+```stet
+import local/mapspace { Register, Space, Window }
+
+data Disk { head: u8 = 0 }
+
+fn Disk.read(edit self, _register: Register) -> u8 {
+  @head +%= 1
+  @head
+}
+
+fn Disk.seek(edit self, _register: Register, position: u8) { @head = position }
+
+fn main() {
+  var space = Space<u8>.new(0x10000), disk = Disk {}
+  space.map(Window { array: space.add_array(List.filled(0x800, u8(0))), at: 0, size: 0x800 })
+  space.map(Window { device: space.add_device(1), at: 0x5000, size: 1, repeats: 512 })
+
+  space.copy_live(0x5000, 16, 3, edit disk, Disk.read, Disk.seek)
+  Console.print("{space.read(16, 3).map(byte => Int(byte))}")  // [1, 2, 3]
+}
+```
+
+Your code gets all of the source's reads, and then the destination's writes. Both ranges are checked first, so a copy that's refused at its destination doesn't read its source.
+
 A window that names both an array and a device, or neither, is the caller's mistake. The compiler refuses it where it can tell, and otherwise it panics.
 
 ## Calls
@@ -91,12 +117,14 @@ A window that names both an array and a device, or neither, is the caller's mist
 | `read(address, count)`, `read_into(address, edit buffer)` | Reads across borders, into a new list or your own buffer. |
 | `write(address, values)` | Writes across borders, either all of the values or none. |
 | `get_live`, `set_live`, `read_live`, `read_into_live`, `write_live` | The same five, with your code for the devices as a last argument. `get_live` returns none for an unmapped address. |
+| `copy(source, destination, count)` | Reads `count` values and then writes them, so the ranges may overlap, even through mirrors. A cell that's twice in the destination keeps the later value. |
+| `copy_live(source, destination, count, edit devices, on_read, on_write)` | The same, with your code for the devices. It calls `on_read(edit devices, register)` and `on_write(edit devices, register, value)`. |
 | `resolve(address)` | Returns the window, where its `reads` and its `writes` go, and whether it's read-only, or none. Each goes to a `:cell(cell)` or a `:register(register)`. |
 | `addresses_of(cell)` | Yields each address that reaches a cell, in order. Add `.list()` for a list. |
 | `addresses_of_register(register)` | The same, for each address whose reads or writes are directed to a register, read-only or not. |
 | `regions()` | Returns the flattened map. |
 
-The writes and the bulk reads fail with an `AccessError` for the first address at fault. It's `:unmapped(address)`, `:read_only(address)` or, in a plain access that would reach a device, `:device(address)`. Read-only comes before device.
+The writes and the bulk reads fail with an `AccessError` for the first address at fault. It's `:unmapped(address)`, `:read_only(address)` or, in a plain access that would reach a device, `:device(address)`. Read-only comes before device. A copy fails with its read's error, or if there's none, with its write's.
 
 | Remapping | What it does |
 |-|-|
@@ -118,7 +146,7 @@ bench/main.stet gave these times on one core of a server.
 | 100,000 | 140 ns | 0.7 ms | 60 ms |
 | 1,000,000 | 270 ns | 10 ms | 0.9 s |
 
-A bulk access searches once, and then copies whole runs of cells. A single live access takes 12 ns in a small machine where half of them go to a device. Listing addresses looks through the whole flattened map.
+A bulk access searches once, and then copies whole runs of cells. A copy searches once for each range, and takes about as long as a bulk read and a bulk write. Like a read, it needs memory for all of its values, and a plain one does even if its destination is then refused. A single live access takes 12 ns in a small machine where half of them go to a device. Listing addresses looks through the whole flattened map.
 
 A remapping looks through all the windows, and then flattens those that overlap the window or group that changed. For one that spans the whole space, even a group that's nearly empty, that takes about as long as `map_all` of them all.
 
@@ -136,17 +164,18 @@ The proofs are checked for cells of Int. They cover every space that the package
 - A write that goes to a cell is visible through all its mirrors, and changes no other cell. One that goes to a device changes no cell.
 - A live write is refused exactly if it meets a read-only or unmapped address, and a live read exactly if it meets an unmapped one. A plain access is also refused where it would go to a device. The error names the first address at fault, and why.
 - A refused access changes nothing, and doesn't call your code. A plain access has none to call.
-- An accepted live access calls your code exactly once for each address that goes to a device, in ascending order, with that address's register and value. A read returns your answers in their places. live.stet makes every call through two helpers, and it's their calls that are counted. That no other call is made is only tested, apart from refused accesses and `get_live`.
+- An accepted live access calls your code exactly once for each address that goes to a device, in ascending order, with that address's register and value. For a copy, that holds of each range. A read returns your answers in their places. live.stet makes every call through two helpers, and it's their calls that are counted. That no other call is made is only tested, apart from refused accesses and `get_live`.
 - A bulk read or write does what single ones would, in ascending order of address.
-- `resolve`, `get`, `set`, `read`, `read_into` and `write` never panic, so a write can't stop halfway. That doesn't cover running out of memory, as a `read` of a huge mapped range would. Nor do the five live accesses panic, unless your code does.
-- Each of those eleven calls the flattened map's search at most once. That the search is fast is only tested.
+- After a copy, the arrays hold what a bulk write of the source's earlier values would have left. It's refused exactly if its read or its write would be, with the read's error if both would. A live copy makes the calls of its read, and then those of its write, or none at all if it's refused.
+- `resolve`, `get`, `set`, `read`, `read_into`, `write` and `copy` never panic, so a write can't stop halfway. That doesn't cover running out of memory, as a `read` or a copy of a huge mapped range would. Nor do the six live accesses panic, unless your code does.
+- Each of those thirteen calls the flattened map's search at most once, or for a copy, twice. That the search is fast is only tested.
 
 **Remapping**
 - A remapping makes the change that it's asked for, and leaves every other window and group, and every array and device, as it was. `unmap` also removes all that a group holds.
 - It's refused exactly if an id that it needs isn't in the space, a size or a number of repeats is negative, or something wouldn't fit its group, its array or its device. It then changes nothing.
 - It lists every address that now resolves differently and no others, in ascending spans that don't touch.
 
-**Where the proofs stop.** The live accesses are checked with the device code in proved.stet, which may give any answers. Apart from the eleven accesses, the proofs are about calls that return: it isn't proved that a remapping or a listing of addresses never panics, and their unproved indexes and sums are checked at run time. No call is proved to end. A negative size for `Space.new` or `add_device`, a negative count for `read` or `read_live`, and an unknown id for `array` are the caller's mistakes, and panic.
+**Where the proofs stop.** The live accesses are checked with the device code in proved.stet, which may give any answers. Apart from the thirteen accesses, the proofs are about calls that return: it isn't proved that a remapping or a listing of addresses never panics, and their unproved indexes and sums are checked at run time. No call is proved to end. A negative size for `Space.new` or `add_device`, a negative count for `read`, `read_live` or a copy, and an unknown id for `array` are the caller's mistakes, and panic.
 
 ## What's only tested
 - That remappings return, which `MapError` a refused one gives, and `regions` and `array`. tests/model.tests compares every call with a plain model that searches every window, in spaces of up to 47 addresses and at the top of huge ones, with arrays and devices of several sizes and priorities at both ends of an i32.
