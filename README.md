@@ -164,18 +164,22 @@ The proofs are checked for cells of Int. They cover every space that the package
 - A write that goes to a cell is visible through all its mirrors, and changes no other cell. One that goes to a device changes no cell.
 - A live write is refused exactly if it meets a read-only or unmapped address, and a live read exactly if it meets an unmapped one. A plain access is also refused where it would go to a device. The error names the first address at fault, and why.
 - A refused access changes nothing, and doesn't call your code. A plain access has none to call.
-- An accepted live access calls your code exactly once for each address that goes to a device, in ascending order, with that address's register and value. For a copy, that holds of each range. A read returns your answers in their places. live.stet makes every call through two helpers, and it's their calls that are counted. That no other call is made is only tested, apart from refused accesses and `get_live`.
+- An accepted live access calls your code exactly once for each address that goes to a device, in ascending order, with that address's register and value. A read returns your answers in their places, and a copy makes its read's calls before its write's. This is proved as far as the few lines that hand each call to your code. That they pass it on unchanged, and that nothing else calls your code, is only tested.
 - A bulk read or write does what single ones would, in ascending order of address.
-- After a copy, the arrays hold what a bulk write of the source's earlier values would have left. It's refused exactly if its read or its write would be, with the read's error if both would. A live copy makes the calls of its read, and then those of its write, or none at all if it's refused.
-- `resolve`, `get`, `set`, `read`, `read_into`, `write` and `copy` never panic, so a write can't stop halfway. That doesn't cover running out of memory, as a `read` or a copy of a huge mapped range would. Nor do the six live accesses panic, unless your code does.
-- Each of those thirteen calls the flattened map's search at most once, or for a copy, twice. That the search is fast is only tested.
+- After a copy, the arrays hold what a bulk write of the source's earlier values would have left. It's refused exactly if its read or its write would be, with the read's error if both would.
+- `resolve` and the reads, writes and copies never panic, unless your device code does, so a write can't stop halfway. They can still run out of memory, as a `read` or a copy of a huge mapped range would.
+- Each of them searches the flattened map at most once, or for a copy, twice. That the search is fast is only tested.
 
 **Remapping**
 - A remapping makes the change that it's asked for, and leaves every other window and group, and every array and device, as it was. `unmap` also removes all that a group holds.
 - It's refused exactly if an id that it needs isn't in the space, a size or a number of repeats is negative, or something wouldn't fit its group, its array or its device. It then changes nothing.
 - It lists every address that now resolves differently and no others, in ascending spans that don't touch.
 
-**Where the proofs stop.** The live accesses are checked with the device code in proved.stet, which may give any answers. Apart from the thirteen accesses, the proofs are about calls that return: it isn't proved that a remapping or a listing of addresses never panics, and their unproved indexes and sums are checked at run time. No call is proved to end. A negative size for `Space.new` or `add_device`, a negative count for `read`, `read_live` or a copy, and an unknown id for `array` are the caller's mistakes, and panic.
+**Where the proofs stop**
+- The live accesses are proved with stand-in device code, in proved.stet, which may give any answers.
+- An id from another space isn't always refused. If it matches one of this space's, the call acts on that one.
+- It isn't proved that a remapping or a listing of addresses never panics, or that any call ends. Their rules hold whenever they return.
+- A negative size for `Space.new` or `add_device`, a negative count for `read`, `read_live` or a copy, and an unknown id for `array` are the caller's mistakes, and panic.
 
 ## What's only tested
 - That remappings return, which `MapError` a refused one gives, and `regions` and `array`. tests/model.tests compares every call with a plain model that searches every window, in spaces of up to 47 addresses and at the top of huge ones, with arrays and devices of several sizes and priorities at both ends of an i32.
