@@ -9,6 +9,12 @@ import tempfile
 PACKAGE = pathlib.Path(__file__).resolve().parent.parent
 
 
+def methods():
+    """Returns the name of each of a Space's public methods."""
+    sources = "".join(file.read_text() for file in PACKAGE.glob("*.stet"))
+    return re.findall(r"(?m)^pub fn Space\.(\w+)", sources)
+
+
 def problems(name, source, expected, cache):
     """Returns what's wrong with a program, which should print the expected lines.
 

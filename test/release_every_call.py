@@ -4,7 +4,6 @@
 slow/release_any_program.py draws many more such programs.
 """
 
-import re
 import sys
 import tempfile
 
@@ -18,10 +17,9 @@ with tempfile.TemporaryDirectory() as cache:
         name = f"every call, {'with' if has_claims else 'without'} claims"
         problems += importer.problems(name, source, expected, cache)
 
-for file in importer.PACKAGE.glob("*.stet"):
-    for method in re.findall(r"(?m)^pub fn Space\.(\w+)", file.read_text()):
-        if f".{method}(" not in source:
-            problems.append(f"test/calls.py never calls Space.{method}")
+for method in importer.methods():
+    if f".{method}(" not in source:
+        problems.append(f"test/calls.py never calls Space.{method}")
 
 if problems:
     sys.exit("\n".join(problems))
