@@ -25,7 +25,7 @@ None.
     one for each of its two ranges.
 12. A program that adds the package and uses it as the README says passes the ordinary proof and is
     released, whichever calls it makes. No claim of the package's stops it, and its author copies,
-    changes and trusts nothing.
+    changes and trusts nothing. Its own claims may be about calls that it never makes.
 13. After a copy, the arrays hold what a bulk write of the source's earlier values would have left,
     however the two ranges overlap.
 14. A copy fails with the error that its read would give, or if there's none, with the one that its

@@ -5,34 +5,40 @@ import ./segments { Layer, Segment, Span, has_at, layer_at, layer_throughout, ta
 // Compares two divisions of the same span, and returns where they resolve differently. The spans
 // are in order, and no two of them touch.
 pub fn differences(before: [Segment], after: [Segment], span: Span) -> List<Span> {
-  proved require tiles(before, span) and tiles(after, span)
-  claim every address in span.start..span.end {
-    target_at(before, address) == target_at(after, address) or is_listed(result, address)
+  spec are_tiled = tiles(before, span) and tiles(after, span)
+
+  claim if are_tiled {
+    are_apart(result) and every address in span.start..span.end {
+      target_at(before, address) == target_at(after, address) or is_listed(result, address)
+    }
   }
 
-  claim are_apart(result)
   claim every address: Int {
-    if is_listed(result, address) {
+    if are_tiled and is_listed(result, address) {
       span.has(address) and may_list(layer_at(before, address), layer_at(after, address), address)
     }
   }
 
   var changed = List<Span>(), start = span.start, i = 0, j = 0
   while start < span.end {
-    decreases span.end - start
-    invariant start == span.end or (has_at(before, i, start) and has_at(after, j, start))
-    invariant every address in span.start..start {
-      target_at(before, address) == target_at(after, address) or is_listed(changed, address)
+    decreases before.size - i + after.size - j
+    invariant if are_tiled {
+      (start == span.end or (has_at(before, i, start) and has_at(after, j, start)))
+        and are_apart(changed)
+        and (every listed in changed { listed.end <= start })
+        and every address in span.start..start {
+          target_at(before, address) == target_at(after, address) or is_listed(changed, address)
+        }
     }
 
     // So far every change has been listed, as above, and nothing else has.
     invariant every address: Int {
-      if is_listed(changed, address) {
+      if are_tiled and is_listed(changed, address) {
         span.has(address) and may_list(layer_at(before, address), layer_at(after, address), address)
       }
     }
 
-    proof layer_throughout(before, span, i)
+    proof if are_tiled { layer_throughout(before, span, i) }
     end = min(before[i].span.end, after[j].span.end)
     if not resolve_alike(before[i].layer, after[j].layer) {
       list(edit changed, Span { start, end })
@@ -48,11 +54,18 @@ pub fn differences(before: [Segment], after: [Segment], span: Span) -> List<Span
 
 // Adds a span that comes after all the others, and joins it to the last one if they touch.
 fn list(edit spans: List<Span>, span: Span) {
-  proved require span.start < span.end and are_apart(spans)
-  proved require every listed in spans { listed.end <= span.start }
-  claim are_apart(spans) and every listed in spans { listed.end <= span.end }
-  claim every address: Int {
-    is_listed(spans, address) == (is_listed(old spans, address) or span.has(address))
+  spec is_next = span.start < span.end
+    and are_apart(old spans)
+    and every listed in old spans { listed.end <= span.start }
+
+  claim if is_next {
+    are_apart(spans) and every listed in spans { listed.end <= span.end }
+  }
+
+  claim if is_next {
+    every address: Int {
+      is_listed(spans, address) == (is_listed(old spans, address) or span.has(address))
+    }
   }
 
   if edit spans.last() is some(last) and last.end == span.start {

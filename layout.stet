@@ -172,7 +172,7 @@ pub type Layout { groups: Map<GroupId, PlacedGroup>, next_serial: Int }
   }
 
 pub fn Layout.new(size: Int) -> Layout {
-  proved require size >= 0
+  require size >= 0
   claim result.room(top) == size
   claim every id: WindowId { result.window_of(id) is none }
 
@@ -259,15 +259,20 @@ pub fn Layout.place(self, window: Window, into: GroupId) -> PlacedWindow fails M
   PlacedWindow { placement, source: window.source(), offset, period: size, writes_to }
 }
 
-// Adds a window that `place` returned for the same group.
-pub fn Layout.add_window(edit self, window: PlacedWindow, into: GroupId) -> WindowId {
-  proved require @fits(window.placement, into)
-  claim result.group == into and @window_of(result) == window
-  claim @adds_only(old self, :window(result))
+// Adds a window. It doesn't fail for one that `place` returned for the same group.
+pub fn Layout.add_window(edit self, window: PlacedWindow, into: GroupId) -> WindowId
+    fails MapError {
+  claim succeeds == (old self).fits(window.placement, into)
+  claim if succeeds {
+    result.group == into and @window_of(result) == window and @adds_only(old self, :window(result))
+  }
 
   id = WindowId { serial: @next_serial, group: into }
+  edit group = @groups.get(into) else fail :removed
+  span = window.placement.span
+  if not 0 <= span.start <= span.end <= group.placement.span.size() { fail :does_not_fit }
+  group.windows[id] = window
   @next_serial += 1
-  @group(into).windows[id] = window
   id
 }
 
@@ -289,7 +294,6 @@ pub fn Layout.add_group(edit self, group: Group, into: GroupId) -> GroupId fails
 }
 
 pub fn Layout.remove(edit self, member: Member) {
-  proved require @has(member)
   claim @removes(old self, member)
 
   parent = @parent(member)
@@ -297,6 +301,9 @@ pub fn Layout.remove(edit self, member: Member) {
     :window(id) => _ = @group(parent).windows.swap_remove(id)
     :group(id) => {
       _ = @group(parent).groups.swap_remove(id)
+
+      // Without this step, the proof takes a long search.
+      prove links_back(@groups)
       remove_tree(edit @groups, id)
     }
   }
@@ -304,42 +311,46 @@ pub fn Layout.remove(edit self, member: Member) {
 
 // Removes a group, and the groups inside it at any depth.
 fn remove_tree(edit groups: Map<GroupId, PlacedGroup>, root: GroupId) {
-  proved require links_back(groups)
-  claim not groups.has(root) and is_pruned(groups, old groups, root, [])
+  claim not groups.has(root)
+  claim if links_back(old groups) { is_pruned(groups, old groups, root, []) }
 
   var pending: List<GroupId> = [root]
   while pending.pop() is some(next) {
     invariant not groups.has(root) or pending.has(root)
-    invariant is_pruned(groups, old groups, root, pending)
+    invariant if links_back(old groups) { is_pruned(groups, old groups, root, pending) }
 
     group = groups.swap_remove(next) else panic("only one link leads to each group")
     pending.append(group.groups.keys())
   }
 }
 
-// Returns the placement that a member would have at another address, if it fits there.
-pub fn Layout.moved(self, member: Member, at: Int) -> Placement fails MapError {
-  claim succeeds == @can_move(member, at)
-  claim if succeeds {
-    @can_replace(member, result) and @placement_of(member) is some(was) and result.is_moved(was, at)
-  }
+// Moves a member to another address, if it fits there.
+pub fn Layout.move(edit self, member: Member, at: Int) fails MapError {
+  claim succeeds == (old self).can_move(member, at)
+  claim if succeeds { @moves(old self, member, at) } else { identical(self, old self) }
 
-  placement = @placement(member)
-  Placement { ..placement, span: @fit(at, placement.span.size(), @parent(member)) }
+  span = @fit(at, @placement(member).span.size(), @parent(member))
+  @held_placement(member).span = span
 }
 
+// Gives a member another placement's priority and flags. It keeps its own span.
 pub fn Layout.replace(edit self, member: Member, placement: Placement) {
-  proved require @can_replace(member, placement)
-  claim @replaces(old self, member, placement)
+  claim (old self).placement_of(member) is some(was)
+    and @replaces(old self, member, Placement { ..placement, span: was.span })
 
+  edit held = @held_placement(member)
+  held = Placement { ..placement, span: held.span }
+}
+
+// For a member that has been checked.
+fn Layout.held_placement(self, member: Member) -> edit Placement {
   match member {
-    :window(id) => @group(id.group).windows[id].placement = placement
-    :group(id) => @group(id).placement = placement
+    :window(id) => @group(id.group).windows[id].placement
+    :group(id) => @group(id).placement
   }
 }
 
 pub fn Layout.switch_bank(edit self, id: WindowId, source: Source, offset: Int) {
-  proved require @has(:window(id))
   claim @switches(old self, id, source, offset)
 
   edit window = @group(id.group).windows[id]
@@ -383,6 +394,9 @@ pub fn Layout.layers_in(self, span: Span) -> List<Layer> {
   ]
   spec var visited = SpecSet<GroupId>()
   while pending.pop() is some(visit) {
+    invariant (every waiting in pending { @is_right(waiting) })
+      and every layer in layers { @has_layer(layer) }
+
     // Nothing that shows in the span has been left out of a group that was visited.
     invariant visited.has(top) or has_group(pending, top)
     invariant every id: GroupId {
@@ -415,20 +429,29 @@ pub fn Layout.layers_in(self, span: Span) -> List<Layer> {
 data Visit { group: GroupId, frame: Frame }
 
 fn Layout.push_layers(self, visit: Visit, span: Span, edit layers: List<Layer>) {
-  proved require @is_right(visit) and every layer in layers { @has_layer(layer) }
-  claim every layer in layers { @has_layer(layer) }
+  spec is_sound = @is_right(visit) and every layer in old layers { @has_layer(layer) }
+
+  claim if is_sound {
+    every layer in layers { @has_layer(layer) }
+  }
+
   claim every id: WindowId {
-    if has_window(old layers, id) or (id.group == visit.group and @shows_in(:window(id), span)) {
+    if has_window(old layers, id)
+        or (is_sound and id.group == visit.group and @shows_in(:window(id), span)) {
       has_window(layers, id)
     }
   }
 
   group = @group(visit.group)
   for id, window in group.windows {
-    invariant every layer in layers { @has_layer(layer) }
+    invariant if is_sound {
+      every layer in layers { @has_layer(layer) }
+    }
+
     invariant every done: WindowId {
       if has_window(old layers, done)
-          or (done.group == visit.group
+          or (is_sound
+            and done.group == visit.group
             and @shows_in(:window(done), span)
             and not _rest.has(done)) {
         has_window(layers, done)
@@ -441,21 +464,31 @@ fn Layout.push_layers(self, visit: Visit, span: Span, edit layers: List<Layer>) 
 }
 
 fn Layout.push_visits(self, visit: Visit, span: Span, edit pending: List<Visit>) {
-  proved require @is_right(visit) and every waiting in pending { @is_right(waiting) }
-  claim every waiting in pending { @is_right(waiting) }
+  spec is_sound = @is_right(visit) and every waiting in old pending { @is_right(waiting) }
+
+  claim if is_sound {
+    every waiting in pending { @is_right(waiting) }
+  }
+
   claim every id: GroupId {
     if has_group(old pending, id)
-        or (@parent_of(:group(id)) == visit.group and @shows_in(:group(id), span)) {
+        or (is_sound and @parent_of(:group(id)) == visit.group and @shows_in(:group(id), span)) {
       has_group(pending, id)
     }
   }
 
   group = @group(visit.group)
   for id in group.groups {
-    invariant every waiting in pending { @is_right(waiting) }
+    invariant if is_sound {
+      every waiting in pending { @is_right(waiting) }
+    }
+
     invariant every done: GroupId {
       if has_group(old pending, done)
-          or (group.groups.has(done) and @shows_in(:group(done), span) and not _rest.has(done)) {
+          or (is_sound
+            and group.groups.has(done)
+            and @shows_in(:group(done), span)
+            and not _rest.has(done)) {
         has_group(pending, done)
       }
     }

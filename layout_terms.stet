@@ -53,12 +53,6 @@ pub spec fn Layout.can_move(self, member: Member, at: Int) -> Bool {
     and @has_room(parent, at, placement.extent())
 }
 
-pub spec fn Layout.can_replace(self, member: Member, placement: Placement) -> Bool {
-  @placement_of(member) is some(was)
-    and placement.extent() == was.extent()
-    and (placement.span == was.span or @can_move(member, placement.span.start))
-}
-
 // What each change does. In these, self is the layout after the change.
 
 pub spec fn PlacedWindow.is_made_from(self, window: Window) -> Bool {

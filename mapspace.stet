@@ -373,12 +373,16 @@ pub fn Space.map_all(edit self, windows: [Window], into: GroupId? = none) -> ign
       is_listed(stale, address) or @layout.is_winner(layer_at(@flat.segments, address), address)
     }
 
+    // So adding it can't fail, which the prover would need a long search to see.
+    prove @layout.fits(window.placement, group)
+
     spec before = @layout
     id = @layout.add_window(window, group)
     proof stale_only_at(before, @layout, :window(id), @flat.segments)
 
-    // Without this step, the proof takes a long search.
+    // Without these steps, the proof takes a long search.
     proof batch_grows(old @layout, before, @layout, ids, id)
+    prove @layout.has(:window(id))
     ids.push(id)
     stale.push(@layout.span_of(:window(id)))
   }
@@ -461,7 +465,10 @@ pub fn Space.move(edit self, id: any Mapping, at: Int) -> ignorable List<Span> f
   claim if succeeds { @layout.moves(old @layout, id.member(), at) }
   claim if succeeds { @is_remapping_of(old self, result) } else { identical(self, old self) }
 
-  @replace(id.member(), @layout.moved(id.member(), at))
+  before = @layout.span_of(id.member())
+  @layout.move(id.member(), at)
+  proof stale_only_at(old @layout, @layout, id.member(), @flat.segments)
+  refresh_all(edit @flat, @layout, [before, @layout.span_of(id.member())])
 }
 
 pub fn Space.enable(edit self, id: any Mapping) -> ignorable List<Span> fails MapError {
@@ -510,12 +517,13 @@ pub fn Space.set_read_only(edit self, id: any Mapping, is_read_only: Bool) -> ig
   @replace(id.member(), Placement { ..@layout.placement(id.member()), is_read_only })
 }
 
-// Gives a member another placement of the same size.
+// Gives a member another placement's priority and flags.
 fn Space.replace(edit self, member: Member, placement: Placement) -> List<Span> fails MapError {
-  proved require @layout.can_replace(member, placement)
-  claim succeeds
-    and @layout.replaces(old @layout, member, placement)
-    and @is_remapping_of(old self, result)
+  claim if (old @layout).placement_of(member) is some(was) {
+    succeeds
+      and @layout.replaces(old @layout, member, Placement { ..placement, span: was.span })
+      and @is_remapping_of(old self, result)
+  }
 
   before = @layout.span_of(member)
   @layout.replace(member, placement)

@@ -7,8 +7,7 @@ import ./segments { Span, layer_at }
 
 // Flattens a span again, and returns what changed.
 pub fn refresh(edit flat: FlatMap, placed: Layout, span: Span) -> List<Span> {
-  proved require is_recent(flat, placed)
-  claim is_recent(flat, placed) and flat.size == old flat.size
+  claim flat.size == old flat.size
   claim every address: Int {
     if span.has(address) {
       placed.is_winner(layer_at(flat.segments, address), address)
@@ -17,7 +16,9 @@ pub fn refresh(edit flat: FlatMap, placed: Layout, span: Span) -> List<Span> {
     }
   }
 
-  claim lists_exactly(result, old flat.segments, flat.segments)
+  claim if is_recent(old flat, placed) {
+    is_recent(flat, placed) and lists_exactly(result, old flat.segments, flat.segments)
+  }
 
   if span.start >= span.end { return [] }
   layers = placed.layers_in(span)
@@ -37,26 +38,28 @@ pub fn refresh(edit flat: FlatMap, placed: Layout, span: Span) -> List<Span> {
 
 // Flattens several spans again, when the rest of the map is up to date.
 pub fn refresh_all(edit flat: FlatMap, placed: Layout, take spans: List<Span>) -> List<Span> {
-  proved require is_recent(flat, placed)
-  proved require every address: Int {
-    is_listed(spans, address) or placed.is_winner(layer_at(flat.segments, address), address)
-  }
+  spec is_rest_fresh = is_fresh_outside(old flat, placed, old spans)
 
-  claim is_flattening(flat, placed) and flat.size == old flat.size
-  claim lists_exactly(result, old flat.segments, flat.segments)
+  claim flat.size == old flat.size
+  claim if is_rest_fresh {
+    is_flattening(flat, placed) and lists_exactly(result, old flat.segments, flat.segments)
+  }
 
   passes = plan_passes(spans)
   var changed = List<Span>()
   for done, span in passes {
     // Every change so far is listed, and only the passes still to come are out of date.
-    invariant lists_exactly(changed, old flat.segments, flat.segments)
-    invariant every address: Int {
-      is_listed(passes[done..], address)
-        or placed.is_winner(layer_at(flat.segments, address), address)
+    invariant if is_rest_fresh {
+      is_recent(flat, placed)
+        and lists_exactly(changed, old flat.segments, flat.segments)
+        and every address: Int {
+          is_listed(passes[done..], address)
+            or placed.is_winner(layer_at(flat.segments, address), address)
+        }
     }
 
     more = refresh(edit flat, placed, span)
-    proof join_lists(changed, more, span.start - 1)
+    proof if is_rest_fresh { join_lists(changed, more, span.start - 1) }
     changed.append(more)
   }
 
@@ -107,6 +110,13 @@ pub spec fn is_flattening(flat: FlatMap, placed: Layout) -> Bool {
 // Whether the flat map is close enough to the layout for their differences to be found exactly.
 pub spec fn is_recent(flat: FlatMap, placed: Layout) -> Bool {
   every address: Int { placed.follows(layer_at(flat.segments, address)) }
+}
+
+// Whether flattening some spans again is enough to bring the flat map up to date.
+spec fn is_fresh_outside(flat: FlatMap, placed: Layout, spans: [Span]) -> Bool {
+  is_recent(flat, placed) and every address: Int {
+    is_listed(spans, address) or placed.is_winner(layer_at(flat.segments, address), address)
+  }
 }
 
 proof fn join_lists(lower: [Span], higher: [Span], gap: Int) {

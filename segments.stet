@@ -84,16 +84,14 @@ pub fn Layer.origin(self, access: Access) -> (Source, Int) {
 
 // Returns how far an address is into its repeat.
 pub fn Layer.position(self, address: Int) -> Int {
-  proved require @span.has(address)
-  claim result == @position_at(address)
+  claim if @span.has(address) { result == @position_at(address) }
 
   (address - @span.start) % @period
 }
 
 // Returns where one kind of access goes. It's much quicker than building a whole target.
 pub fn Layer.location(self, access: Access, address: Int) -> Location {
-  proved require @span.has(address)
-  claim result == @target_at(address).location(access)
+  claim if @span.has(address) { result == @target_at(address).location(access) }
 
   (source, first) = @origin(access)
   index = first + @position(address)
@@ -104,8 +102,7 @@ pub fn Layer.location(self, access: Access, address: Int) -> Location {
 }
 
 pub fn Layer.target(self, address: Int) -> Target {
-  proved require @span.has(address)
-  claim result == @target_at(address)
+  claim if @span.has(address) { result == @target_at(address) }
 
   reads = @location(:reading, address)
   writes = if @writes_to is none { reads } else { @location(:writing, address) }
@@ -114,7 +111,7 @@ pub fn Layer.target(self, address: Int) -> Target {
 
 // Returns the first address in a part of the layer's span whose reads or writes go to a location.
 pub fn Layer.first_address(self, location: Location, span: Span) -> Int? {
-  proved require @span.start <= span.start < span.end <= @span.end
+  require @span.start <= span.start < span.end <= @span.end
   claim if result is some(found) { span.has(found) and @target_at(found).reaches(location) }
   claim every address in span.start..(result else span.end) {
     not @target_at(address).reaches(location)
@@ -128,7 +125,7 @@ pub fn Layer.first_address(self, location: Location, span: Span) -> Int? {
 
 // The same, for one kind of access.
 fn Layer.first_access(self, access: Access, location: Location, span: Span) -> Int? {
-  proved require @span.start <= span.start < span.end <= @span.end
+  require @span.start <= span.start < span.end <= @span.end
   claim if result is some(found) {
     span.has(found) and @target_at(found).location(access) == location
   }
@@ -171,7 +168,7 @@ pub fn flatten(layers: [Layer], span: Span) -> List<Segment> {
 }
 
 fn flatten_one(layer: Layer, span: Span) -> List<Segment> {
-  proved require span.start < span.end
+  require span.start < span.end
   claim tiles(result, span)
   claim every address in span.start..span.end {
     layer_at(result, address) == if layer.span.has(address) { some(layer) } else { none }
@@ -193,24 +190,30 @@ fn flatten_one(layer: Layer, span: Span) -> List<Segment> {
 
 // Merges two divisions of the same span, keeping the higher layer at each address.
 fn overlay(left: [Segment], right: [Segment], span: Span) -> List<Segment> {
-  proved require tiles(left, span) and tiles(right, span)
-  claim tiles(result, span)
-  claim every address in span.start..span.end {
-    layer_at(result, address) == higher(layer_at(left, address), layer_at(right, address))
+  spec are_tiled = tiles(left, span) and tiles(right, span)
+
+  claim if are_tiled { tiles(result, span) }
+  claim if are_tiled {
+    every address in span.start..span.end {
+      layer_at(result, address) == higher(layer_at(left, address), layer_at(right, address))
+    }
   }
 
   var segments = List<Segment>(), start = span.start, i = 0, j = 0
   while start < span.end {
-    decreases span.end - start
+    decreases left.size - i + right.size - j
 
     // The span is merged up to start, and i and j are the segments that have that address.
-    invariant tiles(segments, Span { start: span.start, end: start }) and start <= span.end
-    invariant start == span.end or (has_at(left, i, start) and has_at(right, j, start))
-    invariant every address in span.start..start {
-      layer_at(segments, address) == higher(layer_at(left, address), layer_at(right, address))
+    invariant if are_tiled {
+      tiles(segments, Span { start: span.start, end: start })
+        and start <= span.end
+        and (start == span.end or (has_at(left, i, start) and has_at(right, j, start)))
+        and every address in span.start..start {
+          layer_at(segments, address) == higher(layer_at(left, address), layer_at(right, address))
+        }
     }
 
-    proof layer_throughout(left, span, i)
+    proof if are_tiled { layer_throughout(left, span, i) }
     end = min(left[i].span.end, right[j].span.end)
     add(edit segments, Span { start, end }, higher(left[i].layer, right[j].layer))
     if left[i].span.end == end { i += 1 }
@@ -231,12 +234,15 @@ fn higher(left: Layer?, right: Layer?) -> Layer? {
 // windows which are hidden or gone leave no borders behind.
 pub fn add(edit segments: List<Segment>, span: Span, layer: Layer?) {
   spec first = (old segments).first()?.span.start else span.start
+  spec is_next =
+    span.start < span.end and tiles(old segments, Span { start: first, end: span.start })
 
-  proved require span.start < span.end and tiles(segments, Span { start: first, end: span.start })
-  claim tiles(segments, Span { start: first, end: span.end })
-  claim every address: Int {
-    layer_at(segments, address)
-      == if span.has(address) { layer } else { layer_at(old segments, address) }
+  claim if is_next { tiles(segments, Span { start: first, end: span.end }) }
+  claim if is_next {
+    every address: Int {
+      layer_at(segments, address)
+        == if span.has(address) { layer } else { layer_at(old segments, address) }
+    }
   }
 
   if edit segments.last() is some(last) and last.layer == layer {
