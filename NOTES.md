@@ -30,6 +30,7 @@ None.
     however the two ranges overlap.
 14. A copy fails with the error that its read would give, or if there's none, with the one that its
     write would give.
+15. A remapping inside a disabled group, at any depth, isn't slowed by the windows outside it.
 
 ## Other rules
 - An address is an Int from 0 up, so a space has at most 2^63 - 1 addresses, and a simulator of a

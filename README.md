@@ -148,9 +148,9 @@ bench/main.stet gave these times on one core of a server.
 
 A bulk access searches once, and then copies whole runs of cells. A copy searches once for each range, and takes about as long as a bulk read and a bulk write. Like a read, it needs memory for all of its values, and a plain one does even if its destination is then refused. A single live access takes 12 ns in a small machine where half of them go to a device. Listing addresses looks through the whole flattened map.
 
-A remapping looks through all the windows, and then flattens those that overlap the window or group that changed. For one that spans the whole space, even a group that's nearly empty, that takes about as long as `map_all` of them all.
+A remapping looks through all the windows, and then flattens those that overlap the window or group that changed. For one that spans the whole space, even a group that's nearly empty, that takes about as long as `map_all` of them all. But a change to what stays disabled, such as anything inside a disabled group, does neither. It only takes a step for each group that it's nested in.
 
-So load many patches with `map_all`, in as few batches as you can. To load many groups, add them inside a disabled group, and enable that last.
+So load many patches with `map_all`, in as few batches as you can. To load many groups, add them inside a disabled group, and enable that last. That takes at most about as long as loading them, and all that the space already holds, into an empty space. bench/loads.stet loads 2,000 groups of 100 patches in 0.4 s, into a space that has as many again.
 
 ## What's proved
 The proofs are checked for cells of Int. They cover every space that the package's calls can build.
@@ -185,5 +185,6 @@ The proofs are checked for cells of Int. They cover every space that the package
 - That remappings return, which `MapError` a refused one gives, and `regions` and `array`. tests/model.tests compares every call with a plain model that searches every window, in spaces of up to 47 addresses and at the top of huge ones, with arrays and devices of several sizes and priorities at both ends of an i32.
 - That an access doesn't scan the map. test/one_search.py counts the work of each kind of access, which may at most double between 64 windows and 16,384. `stet test --scripts` runs it and the other scripts in test/.
 - That `map_all` and `move` don't do needless work. Among 8,192 windows, test/remap_work.py allows a batch at most three times the work of mapping its windows one at a time, or of building the space again.
+- That a change to what's disabled isn't slowed by other windows. test/hidden_work.py counts the work of each remapping among 16 windows and among 4,096, and test/second_load.py allows a second load twice the time of one load of everything.
 - That a device's code can't fail or use the space. test/misuse.py has the compiler refuse both.
 - That a program which adds the package is proved and released. It proves again the claims that its calls rest on, for its own cells. test/release_examples.py releases the demo and five small programs, and test/release_every_call.py one that makes every call on bytes and on texts, with and without claims of its own. slow/release_any_program.py, which you run by hand, draws others, with twelve types of cell.

@@ -208,27 +208,32 @@ fn Layout.parent(self, member: Member) -> GroupId {
   }
 }
 
-// Returns the addresses that a member takes up in the whole space.
+const no_span = Span { start: 0, end: 0 }
+
+// Returns the addresses that a member takes up in the whole space. It has none if it's disabled, or
+// a group around it is, so a change to it then leaves nothing to flatten.
 pub fn Layout.span_of(self, member: Member) -> Span fails MapError {
+  spec setting = @setting(member)
+
   claim succeeds == @has(member)
   claim if succeeds {
-    @setting(member).is_at(result) and 0 <= result.start <= result.end <= @room(top)
+    0 <= result.start <= result.end <= @room(top)
+      and if setting.is_enabled { setting.is_at(result) } else { result == no_span }
   }
 
   placement = @placement(member)
-  var span = placement.span, enclosing: GroupId? = @parent(member)
-  while enclosing is some(id) {
+  var span = placement.span, enclosing = @parent(member)
+  if not placement.is_enabled { return no_span }
+  while enclosing != top {
     invariant span.end - span.start == placement.extent() and span.start >= 0
-    invariant if enclosing is some(outer) {
-      span.end <= @room(outer)
-        and @group_setting(outer).start + span.start == @setting(member).start
-    } else {
-      span.end <= @room(top) and span.start == @setting(member).start
-    }
+    invariant span.end <= @room(enclosing)
+      and @group_setting(enclosing).start + span.start == setting.start
+      and @group_setting(enclosing).is_enabled == setting.is_enabled
 
-    group = @group(id)
+    group = @group(enclosing)
+    if not group.placement.is_enabled { return no_span }
     span = span.shifted(group.placement.span.start)
-    enclosing = group.parent
+    enclosing = group.parent else panic("only the top group has no parent")
   }
 
   span

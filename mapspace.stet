@@ -384,7 +384,16 @@ pub fn Space.map_all(edit self, windows: [Window], into: GroupId? = none) -> ign
     proof batch_grows(old @layout, before, @layout, ids, id)
     prove @layout.has(:window(id))
     ids.push(id)
-    stale.push(@layout.span_of(:window(id)))
+    span = @layout.span_of(:window(id))
+
+    // The search is long without this one too.
+    prove every address: Int {
+      is_listed(stale, address)
+        or span.has(address)
+        or @layout.is_winner(layer_at(@flat.segments, address), address)
+    }
+
+    stale.push(span)
   }
 
   prove every address: Int { @layout.follows(layer_at(@flat.segments, address)) } by {

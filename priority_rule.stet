@@ -87,6 +87,8 @@ spec fn nowhere() -> Setting {
 
 pub spec fn Setting.has(self, address: Int) -> Bool { @start <= address < @end }
 
+pub spec fn Setting.shows(self, address: Int) -> Bool { @is_enabled and @has(address) }
+
 pub spec fn Setting.is_at(self, span: Span) -> Bool { @start == span.start and @end == span.end }
 
 // The same rule, for the layers that the flat map keeps.

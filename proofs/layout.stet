@@ -64,15 +64,15 @@ pub proof fn winner_resolves(layout: Layout, winner: Layer?, address: Int) {
   claim if winner is some(layer) { layout.has_layer(layer) }
 }
 
-// After one member changes, the segments are out of date only where it was, and where it is now.
+// After one member changes, the segments are out of date only where it showed or now shows.
 pub proof fn stale_only_at(before: Layout, after: Layout, member: Member, segments: [Segment]) {
   require after.is_one_change(before, member)
   claim every address: Int {
     winner = layer_at(segments, address)
     if before.is_winner(winner, address) {
       after.follows(winner)
-        and (before.setting(member).has(address)
-          or after.setting(member).has(address)
+        and (before.setting(member).shows(address)
+          or after.setting(member).shows(address)
           or after.is_winner(winner, address))
     }
   } by {
@@ -94,7 +94,7 @@ pub spec fn Layout.is_one_change(self, before: Layout, member: Member) -> Bool {
 
 proof fn winner_stays(before: Layout, after: Layout, member: Member, winner: Layer?, address: Int) {
   spec is_outside =
-    not before.setting(member).has(address) and not after.setting(member).has(address)
+    not before.setting(member).shows(address) and not after.setting(member).shows(address)
 
   require after.is_one_change(before, member), before.is_winner(winner, address)
 
@@ -125,8 +125,8 @@ proof fn group_stays(before: Layout, after: Layout, member: Member, id: GroupId,
   require after.differs_only_within(before, member)
   decreases max(id.serial, 0)
 
-  claim if not before.setting(member).has(address) and not after.setting(member).has(address) {
-    now == was or not (was.has(address) or now.has(address))
+  claim if not before.setting(member).shows(address) and not after.setting(member).shows(address) {
+    now == was or not (was.shows(address) or now.shows(address))
   }
 
   if before.parent_of(:group(id)) is some(parent) {
