@@ -29,7 +29,7 @@ None.
 13. After a copy, the arrays hold what a bulk write of the source's earlier values would have left,
     however the two ranges overlap.
 14. A copy fails with the error that its read would give, or if there's none, with the one that its
-    write would give.
+    write would give. It does so at once, whatever its count.
 15. A remapping inside a disabled group, at any depth, isn't slowed by the windows outside it.
 
 ## Other rules

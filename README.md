@@ -146,7 +146,7 @@ bench/main.stet gave these times on one core of a server.
 | 100,000 | 140 ns | 0.7 ms | 60 ms |
 | 1,000,000 | 270 ns | 10 ms | 0.9 s |
 
-A bulk access searches once, and then copies whole runs of cells. A copy searches once for each range, and takes about as long as a bulk read and a bulk write. Like a read, it needs memory for all of its values, and a plain one does even if its destination is then refused. A single live access takes 12 ns in a small machine where half of them go to a device. Listing addresses looks through the whole flattened map.
+A bulk access searches once, and then copies whole runs of cells. A copy searches once for each range, and takes about as long as a bulk read and a bulk write. Like a read, it needs memory for all of its values, but only once it's accepted. One that's refused gives its error at once, whatever its count. A single live access takes 12 ns in a small machine where half of them go to a device. Listing addresses looks through the whole flattened map.
 
 A remapping looks through all the windows, and then flattens those that overlap the window or group that changed. For one that spans the whole space, even a group that's nearly empty, that takes about as long as `map_all` of them all. But a change to what stays disabled, such as anything inside a disabled group, does neither. It only takes a step for each group that it's nested in.
 
@@ -167,7 +167,7 @@ The proofs are checked for cells of Int. They cover every space that the package
 - An accepted live access calls your code exactly once for each address that goes to a device, in ascending order, with that address's register and value. A read returns your answers in their places, and a copy makes its read's calls before its write's. This is proved as far as the few lines that hand each call to your code. That they pass it on unchanged, and that nothing else calls your code, is only tested.
 - A bulk read or write does what single ones would, in ascending order of address.
 - After a copy, the arrays hold what a bulk write of the source's earlier values would have left. It's refused exactly if its read or its write would be, with the read's error if both would.
-- `resolve` and the reads, writes and copies never panic, unless your device code does, so a write can't stop halfway. They can still run out of memory, as a `read` or a copy of a huge mapped range would.
+- `resolve` and the reads, writes and copies never panic, unless your device code does, so a write can't stop halfway. They can still run out of memory, as a `read` or a copy of a huge range would if it's accepted.
 - Each of them searches the flattened map at most once, or for a copy, twice. That the search is fast is only tested.
 
 **Remapping**
@@ -184,6 +184,7 @@ The proofs are checked for cells of Int. They cover every space that the package
 ## What's only tested
 - That remappings return, which `MapError` a refused one gives, and `regions` and `array`. tests/model.tests compares every call with a plain model that searches every window, in spaces of up to 47 addresses and at the top of huge ones, with arrays and devices of several sizes and priorities at both ends of an i32.
 - That an access doesn't scan the map. test/one_search.py counts the work of each kind of access, which may at most double between 64 windows and 16,384. `stet test --scripts` runs it and the other scripts in test/.
+- That a refused read or copy needs no memory for its values. tests/huge.tests tries counts from 2^39 up.
 - That `map_all` and `move` don't do needless work. Among 8,192 windows, test/remap_work.py allows a batch at most three times the work of mapping its windows one at a time, or of building the space again.
 - That a change to what's disabled isn't slowed by other windows. test/hidden_work.py counts the work of each remapping among 16 windows and among 4,096, and test/second_load.py allows a second load twice the time of one load of everything.
 - That a device's code can't fail or use the space. test/misuse.py has the compiler refuse both.

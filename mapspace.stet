@@ -175,9 +175,20 @@ pub fn Space.read(self, address: Int, count: Int) -> List<T> fails AccessError {
   claim never panics
 
   pieces = @flat.divide(address, count, :reading, :plain)
+  @read_cells(pieces, address, count)
+}
+
+// Does a plain read that `divide` has accepted.
+fn Space.read_cells(self, pieces: Pieces, address: Int, count: Int) -> List<T> {
+  require pieces.address == address and pieces.end == address + count
+  proved require identical(pieces.flat, @flat) and pieces.access == :reading
+  proved require every at in address..address + count { @is_readable(at) }
+  claim result.size == count and @holds(address, result)
+  claim never panics
+
   var values = List<T>()
   values.reserve(count)
-  for piece in pieces {
+  for piece in copy pieces {
     invariant identical(_rest.flat, @flat) and _rest.end == address + count
     invariant _rest.address == address + values.size and @holds(address, values)
 
@@ -210,7 +221,7 @@ pub fn Space.read_into(self, address: Int, edit buffer: [T]) fails AccessError {
 
     proof piece_exists(self, :reading, address + done, piece)
 
-    // As in `read`, importers need this step.
+    // As in `read_cells`, importers need this step.
     prove piece.source is :array(_) by { piece_is_plain(@flat, :reading, address + done, piece) }
     copy_cells(
       @arrays[array_of(piece).index][piece.index..piece.index + piece.size],
@@ -235,38 +246,63 @@ pub fn Space.write(edit self, address: Int, values: [T]) fails AccessError {
     }
   }
 
+  pieces = @flat.divide(address, values.size, :writing, :plain)
+  write_cells(edit @arrays, pieces, address, values, proof_only(self))
+}
+
+// Does a plain write that `divide` has accepted. The pieces borrow the space's flat map, so this
+// takes just its arrays. The space as it was is there for the claims to read.
+fn write_cells<T: Copy + Owned>(
+  edit arrays: List<List<T>>,
+  pieces: Pieces,
+  address: Int,
+  values: [T],
+  space: ProofOnly<Space<T>>,
+) {
+  require pieces.address == address and pieces.end == address + values.size
+  proved require identical(pieces.flat, space.flat) and pieces.access == :writing
+  proved require identical(arrays, space.arrays)
+  proved require every at in address..address + values.size { space.is_writable(at) }
+  claim has_stored(arrays, space, address, values)
+  claim arrays.size == old arrays.size
+    and every i, cells in arrays { cells.size == (old arrays)[i].size }
+  claim never panics
+
   var done = 0
-  for piece in @flat.divide(address, values.size, :writing, :plain) {
+  for piece in copy pieces {
     invariant _rest.address == address + done and 0 <= done <= values.size
-    invariant @arrays.size == old @arrays.size
-      and every i, cells in @arrays { cells.size == (old @arrays)[i].size }
+    invariant arrays.size == old arrays.size
+      and every i, cells in arrays { cells.size == (old arrays)[i].size }
 
     // The cells are as if the values so far had been written one at a time.
     invariant every cell: Cell {
-      identical(@stored(cell), (old self).stored_after(address, values[..done], cell))
+      identical(stored_in(arrays, cell), space.stored_after(address, values[..done], cell))
     }
 
     prove every cell: Cell {
       identical(
-        (old self).stored_after(address, values[..done + piece.size], cell),
+        space.stored_after(address, values[..done + piece.size], cell),
         if piece.source == :array(cell.array)
             and piece.index <= cell.index < piece.index + piece.size {
           some(values[done + cell.index - piece.index])
         } else {
-          (old self).stored_after(address, values[..done], cell)
+          space.stored_after(address, values[..done], cell)
         },
       )
     } by {
-      write_piece(old self, address, values, done, piece, piece.size, cell)
+      write_piece(space, address, values, done, piece, piece.size, cell)
     }
 
-    proof piece_exists(old self, :writing, address + done, piece)
+    proof piece_exists(space, :writing, address + done, piece)
 
-    // As in `read`, importers need this step.
-    prove piece.source is :array(_) by { piece_is_plain(@flat, :writing, address + done, piece) }
+    // As in `read_cells`, importers need this step.
+    prove piece.source is :array(_) by {
+      piece_is_plain(space.flat, :writing, address + done, piece)
+    }
+
     copy_cells(
       values[done..done + piece.size],
-      edit @arrays[array_of(piece).index][piece.index..piece.index + piece.size],
+      edit arrays[array_of(piece).index][piece.index..piece.index + piece.size],
     )
     done += piece.size
   }
@@ -293,8 +329,11 @@ pub fn Space.copy(edit self, source: Int, destination: Int, count: Int) fails Ac
     }
   }
 
-  values = @read(source, count)
-  @write(destination, values)
+  // The count may be more than memory holds, so both ranges are checked before anything is read.
+  reads = @flat.divide(source, count, :reading, :plain)
+  writes = @flat.divide(destination, count, :writing, :plain)
+  values = @read_cells(reads, source, count)
+  write_cells(edit @arrays, writes, destination, values, proof_only(self))
 }
 
 fn array_of(piece: Piece) -> ArrayId {
