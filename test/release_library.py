@@ -1,7 +1,11 @@
 #!/usr/bin/env python3
-"""Checks that a library built on the package can pass its errors on to other languages."""
+"""Checks that a library built on the package can pass its errors on to other languages.
+
+The same goes for each of its other types that could be exported if it were the library's own.
+"""
 
 import pathlib
+import re
 import subprocess
 import sys
 import tempfile
@@ -42,6 +46,21 @@ EXPECTED = [
     "MapError: it doesn't fit inside its group or the space",
 ]
 
+LANGUAGES = "c,python,js,wasm,rust,go,swift,kotlin"
+
+# These have private fields, or hold an id, which does. No language can take such a type from
+# another package.
+NOT_DATA = {
+    "Addresses", "ArrayId", "Cell", "DeviceId", "GroupId", "Location", "Mapped", "MappedAll",
+    "Region", "Register", "Space", "Target", "Window", "WindowId",
+}
+
+
+def public_types():
+    sources = [file.read_text() for file in importer.PACKAGE.glob("*.stet")]
+    public = [text for text in sources if re.search("(?m)^(pub module|part of mapspace)", text)]
+    return set(re.findall(r"(?m)^pub (?:type|data) (\w+)", "".join(public)))
+
 
 def run(*command, cwd):
     done = subprocess.run(command, cwd=cwd, capture_output=True, text=True)
@@ -60,3 +79,9 @@ with tempfile.TemporaryDirectory() as folder:
     printed = run(sys.executable, "-c", HOST, cwd=library / "dist").splitlines()
     if printed != EXPECTED:
         sys.exit(f"Python printed {printed}, and not {EXPECTED}")
+
+    (library / "bus.stet").write_text(LIBRARY + "".join(
+        f"\nexport fn echo_{n}(value: mapspace.{name}) -> mapspace.{name} {{ value }}\n"
+        for n, name in enumerate(sorted(public_types() - NOT_DATA))
+    ))
+    run("stet", "check", "--lib", LANGUAGES, cwd=library)
