@@ -31,6 +31,7 @@ None.
 14. A copy fails with the error that its read would give, or if there's none, with the one that its
     write would give. It does so at once, whatever its count.
 15. A remapping inside a disabled group, at any depth, isn't slowed by the windows outside it.
+16. A user's library can export `AccessError` and `MapError` wherever it could its own error.
 
 ## Other rules
 - An address is an Int from 0 up, so a space has at most 2^63 - 1 addresses, and a simulator of a

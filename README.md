@@ -136,6 +136,8 @@ A remapping returns the affected `Span`s, each from `start` up to but not includ
 
 Use an id only with the space that it came from, or with a later copy of that space. Any other space may take it for one of its own, and use the wrong array, device, window or group with no error. So when you restore a saved copy, forget the ids that you got after saving it.
 
+A library built on this package can pass `AccessError`, `MapError`, `Span` and `Group` on to callers in other languages, as it would its own types. A space, an id or anything that holds one has to go in a private field of your own type.
+
 ## Speed
 bench/main.stet gave these times on one core of a server.
 
@@ -189,3 +191,4 @@ The proofs are checked for cells of Int. They cover every space that the package
 - That a change to what's disabled isn't slowed by other windows. test/hidden_work.py counts the work of each remapping among 16 windows and among 4,096, and test/second_load.py allows a second load twice the time of one load of everything.
 - That a device's code can't fail or use the space. test/misuse.py has the compiler refuse both.
 - That a program which adds the package is proved and released. It proves again the claims that its calls rest on, for its own cells. test/release_examples.py releases the demo and five small programs, and test/release_every_call.py one that makes every call on bytes and on texts, with and without claims of its own. slow/release_any_program.py, which you run by hand, draws others, with twelve types of cell.
+- That a library can pass on the errors, `Span` and `Group`. test/release_library.py releases one and calls it from Python, and checks it for the seven other languages.

@@ -1,6 +1,7 @@
 // Finds the addresses that a remapping affected.
 
-import ./segments { Layer, Segment, Span, has_at, layer_at, layer_throughout, target_at, tiles }
+import ./mapspace { Span }
+import ./segments { Layer, Segment, has_at, layer_at, layer_throughout, target_at, tiles }
 
 // Compares two divisions of the same span, and returns where they resolve differently. The spans
 // are in order, and no two of them touch.

@@ -1,22 +1,10 @@
 // The whole space as a sorted list of segments, which is all that an access has to search.
 
 import ./changes { are_apart, differences, is_listed, lists_changes, may_list }
+import ./mapspace { AccessError, Span }
 import ./segments {
-  Access, Cell, Layer, Location, Segment, Source, Span, add, advance, excerpt, flatten, has_at,
-  layer_at, layer_throughout, splice, target_at, tiles, wins,
-}
-
-// Why an access was refused, and the first address that was at fault.
-pub type AccessError = unmapped(Int) | read_only(Int) | device(Int)
-
-pub AccessError is Shown {
-  fn text(self) -> Text {
-    match self {
-      :unmapped(address) => "address {address} is unmapped"
-      :read_only(address) => "address {address} is read-only"
-      :device(address) => "address {address} is a device's"
-    }
-  }
+  Access, Cell, Layer, Location, Segment, Source, add, advance, excerpt, flatten, has_at, layer_at,
+  layer_throughout, splice, target_at, tiles, wins,
 }
 
 // Only a live access may reach a device.

@@ -2,9 +2,9 @@
 
 part layout_terms, priority_rule, proofs/layout
 
+import ./mapspace { Group, MapError, Span }
 import ./segments {
-  ArrayId, DeviceId, GroupId, Layer, Register, Segment, Source, Span, Target, WindowId, layer_at,
-  wins,
+  ArrayId, DeviceId, GroupId, Layer, Register, Segment, Source, Target, WindowId, layer_at, wins,
 }
 
 // Shows `size` cells of an array, or registers of a device, starting with the one at `offset`, at
@@ -32,17 +32,6 @@ pub data Window {
 fn Window.source(self) -> Source {
   if @array is some(array) { return :array(array) }
   :device(@device else panic("a window with no array has a device"))
-}
-
-// A range that holds windows and other groups, so that they can be changed together. Their
-// addresses count from the group's, and its priority is added to theirs. If it's read-only or
-// disabled, so is all that it holds. It hides nothing where it has no window.
-pub data Group {
-  at: Int,
-  size: Int,
-  priority: i32 = 0,
-  is_read_only: Bool = false,
-  is_enabled: Bool = true,
 }
 
 pub type Member = window(WindowId) | group(GroupId)
@@ -84,30 +73,6 @@ pub DeviceId is Bank {
     claim result == :device(self)
 
     :device(self)
-  }
-}
-
-// Why a remapping was refused.
-pub type MapError =
-  | negative_size
-  | outside_array
-  | does_not_fit
-  | unknown_array
-  | removed
-  | outside_device
-  | unknown_device
-
-pub MapError is Shown {
-  fn text(self) -> Text {
-    match self {
-      :negative_size => "a size or a number of repeats is negative"
-      :outside_array => "the window shows cells that its array doesn't have"
-      :does_not_fit => "it doesn't fit inside its group or the space"
-      :unknown_array => "the array isn't in this space"
-      :removed => "the window or the group has been removed"
-      :outside_device => "the window needs registers that the device doesn't have"
-      :unknown_device => "the device isn't in this space"
-    }
   }
 }
 

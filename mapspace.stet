@@ -5,7 +5,7 @@
 
 pub module
 
-part live, proofs/mapspace
+part exportable, live, proofs/mapspace
 
 import ./changes { is_listed, lists_exactly }
 import ./flat_map { FlatMap, Piece, Pieces }
@@ -16,19 +16,15 @@ import ./layout {
 import ./reflatten { is_flattening, refresh, refresh_all }
 import ./segments { Access, Source, layer_at, target_at }
 
-pub type AccessError = flat_map.AccessError
 pub type Addresses = flat_map.Addresses
 pub type ArrayId = segments.ArrayId
 pub trait Bank = layout.Bank
 pub type Cell = segments.Cell
 pub type DeviceId = segments.DeviceId
-pub type Group = layout.Group
 pub type GroupId = segments.GroupId
 pub type Location = segments.Location
-pub type MapError = layout.MapError
 pub trait Mapping = layout.Mapping
 pub type Register = segments.Register
-pub type Span = segments.Span
 pub type Target = segments.Target
 pub type Window = layout.Window
 pub type WindowId = segments.WindowId

@@ -3,7 +3,8 @@
 import ./changes { are_apart, is_listed, lists_exactly }
 import ./flat_map { FlatMap }
 import ./layout { Layout, wins_overall }
-import ./segments { Span, layer_at }
+import ./mapspace { Span }
+import ./segments { layer_at }
 
 // Flattens a span again, and returns what changed.
 pub fn refresh(edit flat: FlatMap, placed: Layout, span: Span) -> List<Span> {

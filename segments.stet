@@ -2,23 +2,7 @@
 
 part proofs/segments
 
-// The addresses from start up to end, which is left out.
-pub data Span { start: Int, end: Int }
-
-pub fn Span.size(self) -> Int { @end - @start }
-
-pub fn Span.has(self, address: Int) -> Bool { @start <= address < @end }
-
-pub fn Span.overlaps(self, other: Span) -> Bool { max(@start, other.start) < min(@end, other.end) }
-
-internal fn Span.shifted(self, distance: Int) -> Span {
-  Span { start: @start + distance, end: @end + distance }
-}
-
-// The smallest span that has both.
-internal fn Span.hull(self, other: Span) -> Span {
-  Span { start: min(@start, other.start), end: max(@end, other.end) }
-}
+import ./mapspace { Span }
 
 pub type ArrayId { internal index: Size }
 pub type DeviceId { internal index: Size }

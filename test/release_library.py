@@ -9,6 +9,7 @@ import re
 import subprocess
 import sys
 import tempfile
+import zipfile
 
 import importer
 
@@ -76,6 +77,7 @@ with tempfile.TemporaryDirectory() as folder:
     run("stet", "add", str(importer.PACKAGE), "local/mapspace", cwd=library)
     (library / "bus.stet").write_text(LIBRARY)
     run("stet", "release", "--lib", "python", "bus.stet", "-o", "dist", cwd=library)
+    zipfile.ZipFile(next(library.glob("dist/*.whl"))).extractall(library / "dist")
     printed = run(sys.executable, "-c", HOST, cwd=library / "dist").splitlines()
     if printed != EXPECTED:
         sys.exit(f"Python printed {printed}, and not {EXPECTED}")
