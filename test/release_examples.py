@@ -77,6 +77,10 @@ demo = importer.PACKAGE / "demo/main.stet"
 inside = subprocess.run(["stet", "run", demo], capture_output=True, text=True, check=True)
 programs.append(("the demo", demo.read_text(), inside.stdout.splitlines()))
 
+# A release runs the program's own tests, and these generate ids.
+id_tests = (importer.PACKAGE / "tests/ids.tests").read_text()
+programs.append(("generated ids", id_tests + "\nfn main() {}\n", []))
+
 with tempfile.TemporaryDirectory() as cache:
     problems = [problem for program in programs for problem in importer.problems(*program, cache)]
 
