@@ -140,6 +140,7 @@ pub fn Layout.new(size: Int) -> Layout {
   require size >= 0
   claim result.room(top) == size
   claim every id: WindowId { result.window_of(id) is none }
+  claim every id: GroupId { id == top or not result.has(:group(id)) }
 
   span = Span { start: 0, end: size }
   placement = Placement { span, priority: 0, is_read_only: false, is_enabled: true }

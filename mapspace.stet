@@ -54,6 +54,7 @@ pub type Space<T: Copy + Owned> {
 pub fn Space.new(size: Int) -> Space<T> {
   require size >= 0
   claim result.size() == size and every id: WindowId { result.layout.window_of(id) is none }
+  claim every id: segments.GroupId { id == top or not result.layout.has(:group(id)) }
 
   Space { arrays: [], devices: [], layout: Layout.new(size), flat: FlatMap.new(size) }
 }

@@ -130,6 +130,32 @@ pub fn removed_window_stays_gone(
   mapped.window != id and space.resolve(address)?.window != id
 }
 
+// A space that has handed out one group id takes no other, whatever it's asked to do with it.
+pub fn takes_unknown_group(size: Int, group: Group, window: Window, id: GroupId, kind: Int) -> Bool {
+  require size >= 0
+  claim if succeeds { not result }
+
+  var space = Space<Int>.new(size)
+  if space.add_group(group) == id { return false }
+  {
+    match kind {
+      0 => space.map(window, into: id)
+      1 => space.map_all([window], into: id)
+      2 => _ = space.add_group(group, into: id)
+      3 => space.move(id, 0)
+      4 => space.enable(id)
+      5 => space.disable(id)
+      6 => space.set_priority(id, 1)
+      7 => space.set_read_only(id, true)
+      else => space.unmap(id)
+    }
+  } catch _ {
+    return false
+  }
+
+  true
+}
+
 // After a bank switch, no address reaches the old bank through that window.
 pub fn switched_window_is_fresh(
   edit space: Space<Int>,
