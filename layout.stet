@@ -4,7 +4,7 @@ part layout_terms, priority_rule, proofs/layout
 
 import ./mapspace { Group, MapError, Span }
 import ./segments {
-  ArrayId, DeviceId, GroupId, Layer, Register, Segment, Source, Target, WindowId, layer_at, wins,
+  ArrayId, DeviceId, GroupKey, Layer, Register, Segment, Source, Target, WindowId, layer_at, wins,
 }
 
 // Shows `size` cells of an array, or registers of a device, starting with the one at `offset`, at
@@ -34,7 +34,7 @@ fn Window.source(self) -> Source {
   :device(@device else panic("a window with no array has a device"))
 }
 
-pub type Member = window(WindowId) | group(GroupId)
+pub type Member = window(WindowId) | group(GroupKey)
 
 // The id of a window or of a group. The remappings' claims call `member` just as their code does,
 // so it needs claims of its own.
@@ -48,7 +48,7 @@ pub WindowId is Mapping {
   }
 }
 
-pub GroupId is Mapping {
+pub GroupKey is Mapping {
   fn member(self) -> Member {
     claim result == :group(self)
 
@@ -89,25 +89,25 @@ pub data PlacedWindow {
 
 type PlacedGroup {
   placement: Placement,
-  parent: GroupId?,
+  parent: GroupKey?,
   windows: Map<WindowId, PlacedWindow> = Map(),
-  groups: Set<GroupId> = Set(),
+  groups: Set<GroupKey> = Set(),
 }
 
 // The group that is the whole space. It's the only one with no parent.
-pub const top = GroupId { serial: 0 }
+pub const top = GroupKey { serial: 0 }
 
-pub type Layout { groups: Map<GroupId, PlacedGroup>, next_serial: Int }
+pub type Layout { groups: Map<GroupKey, PlacedGroup>, next_serial: Int }
   claim @groups.get(top) is some(whole) and whole.parent is none and whole.placement.span.start == 0
 
   // The groups form a tree. Every member fits inside its group, so adding up nested addresses can't
   // overflow.
-  claim every id: GroupId {
+  claim every id: GroupKey {
     if @groups.get(id) is some(group) {
       0 <= id.serial < @next_serial and 0 <= group.placement.span.start <= group.placement.span.end
     }
   }
-  claim every id: GroupId {
+  claim every id: GroupKey {
     if id != top and @groups.get(id) is some(group) {
       group.parent is some(parent)
         and parent.serial < id.serial
@@ -117,7 +117,7 @@ pub type Layout { groups: Map<GroupId, PlacedGroup>, next_serial: Int }
     }
   }
   claim links_back(@groups)
-  claim every id: GroupId {
+  claim every id: GroupKey {
     every inner: WindowId {
       if @groups.get(id) is some(group) and group.windows.get(inner) is some(window) {
         inner.group == id
@@ -140,7 +140,7 @@ pub fn Layout.new(size: Int) -> Layout {
   require size >= 0
   claim result.room(top) == size
   claim every id: WindowId { result.window_of(id) is none }
-  claim every id: GroupId { id == top or not result.has(:group(id)) }
+  claim every id: GroupKey { id == top or not result.has(:group(id)) }
 
   span = Span { start: 0, end: size }
   placement = Placement { span, priority: 0, is_read_only: false, is_enabled: true }
@@ -148,7 +148,7 @@ pub fn Layout.new(size: Int) -> Layout {
 }
 
 // For an id that the layout itself holds, or that has been checked.
-fn Layout.group(self, id: GroupId) -> edit PlacedGroup {
+fn Layout.group(self, id: GroupKey) -> edit PlacedGroup {
   @groups.get(id) else panic("a group is removed together with every link to it")
 }
 
@@ -167,7 +167,7 @@ pub fn Layout.placement(self, member: Member) -> Placement fails MapError {
   }
 }
 
-fn Layout.parent(self, member: Member) -> GroupId {
+fn Layout.parent(self, member: Member) -> GroupKey {
   match member {
     :window(id) => id.group
     :group(id) => @group(id).parent else panic("the top group's id is never handed out")
@@ -206,7 +206,7 @@ pub fn Layout.span_of(self, member: Member) -> Span fails MapError {
 }
 
 // Returns the span that something would take up in a group, if it fits.
-fn Layout.fit(self, at: Int, size: Int, into: GroupId) -> Span fails MapError {
+fn Layout.fit(self, at: Int, size: Int, into: GroupKey) -> Span fails MapError {
   claim succeeds == @has_room(into, at, size)
   claim if succeeds { result.start == at and result.end == at + size }
 
@@ -217,7 +217,7 @@ fn Layout.fit(self, at: Int, size: Int, into: GroupId) -> Span fails MapError {
 }
 
 // Checks that a window fits, without adding it.
-pub fn Layout.place(self, window: Window, into: GroupId) -> PlacedWindow fails MapError {
+pub fn Layout.place(self, window: Window, into: GroupKey) -> PlacedWindow fails MapError {
   claim succeeds == @can_hold(window, into)
   claim if succeeds {
     result.is_made_from(window) and @fits(result.placement, into)
@@ -231,7 +231,7 @@ pub fn Layout.place(self, window: Window, into: GroupId) -> PlacedWindow fails M
 }
 
 // Adds a window. It doesn't fail for one that `place` returned for the same group.
-pub fn Layout.add_window(edit self, window: PlacedWindow, into: GroupId) -> WindowId
+pub fn Layout.add_window(edit self, window: PlacedWindow, into: GroupKey) -> WindowId
     fails MapError {
   claim succeeds == (old self).fits(window.placement, into)
   claim if succeeds {
@@ -247,7 +247,7 @@ pub fn Layout.add_window(edit self, window: PlacedWindow, into: GroupId) -> Wind
   id
 }
 
-pub fn Layout.add_group(edit self, group: Group, into: GroupId) -> GroupId fails MapError {
+pub fn Layout.add_group(edit self, group: Group, into: GroupKey) -> GroupKey fails MapError {
   claim succeeds == (old self).has_room(into, group.at, group.size)
   claim if succeeds {
     @adds_group(old self, result, group, into)
@@ -257,7 +257,7 @@ pub fn Layout.add_group(edit self, group: Group, into: GroupId) -> GroupId fails
 
   Group { at, size, priority, is_read_only, is_enabled } = group
   placement = Placement { span: @fit(at, size, into), priority, is_read_only, is_enabled }
-  id = GroupId { serial: @next_serial }
+  id = GroupKey { serial: @next_serial }
   @group(into).groups.add(id)
   @groups[id] = PlacedGroup { placement, parent: into }
   @next_serial += 1
@@ -281,11 +281,11 @@ pub fn Layout.remove(edit self, member: Member) {
 }
 
 // Removes a group, and the groups inside it at any depth.
-fn remove_tree(edit groups: Map<GroupId, PlacedGroup>, root: GroupId) {
+fn remove_tree(edit groups: Map<GroupKey, PlacedGroup>, root: GroupKey) {
   claim not groups.has(root)
   claim if links_back(old groups) { is_pruned(groups, old groups, root, []) }
 
-  var pending: List<GroupId> = [root]
+  var pending: List<GroupKey> = [root]
   while pending.pop() is some(next) {
     invariant not groups.has(root) or pending.has(root)
     invariant if links_back(old groups) { is_pruned(groups, old groups, root, pending) }
@@ -363,14 +363,14 @@ pub fn Layout.layers_in(self, span: Span) -> List<Layer> {
   var pending: List<Visit> = [
     Visit { group: top, frame: Frame { start: 0, priority: 0, is_read_only: false } },
   ]
-  spec var visited = SpecSet<GroupId>()
+  spec var visited = SpecSet<GroupKey>()
   while pending.pop() is some(visit) {
     invariant (every waiting in pending { @is_right(waiting) })
       and every layer in layers { @has_layer(layer) }
 
     // Nothing that shows in the span has been left out of a group that was visited.
     invariant visited.has(top) or has_group(pending, top)
-    invariant every id: GroupId {
+    invariant every id: GroupKey {
       if @parent_of(:group(id)) is some(parent)
           and visited.has(parent)
           and @shows_in(:group(id), span) {
@@ -397,7 +397,7 @@ pub fn Layout.layers_in(self, span: Span) -> List<Layer> {
 }
 
 // A group that's still to be looked through, and what its members inherit.
-data Visit { group: GroupId, frame: Frame }
+data Visit { group: GroupKey, frame: Frame }
 
 fn Layout.push_layers(self, visit: Visit, span: Span, edit layers: List<Layer>) {
   spec is_sound = @is_right(visit) and every layer in old layers { @has_layer(layer) }
@@ -441,7 +441,7 @@ fn Layout.push_visits(self, visit: Visit, span: Span, edit pending: List<Visit>)
     every waiting in pending { @is_right(waiting) }
   }
 
-  claim every id: GroupId {
+  claim every id: GroupKey {
     if has_group(old pending, id)
         or (is_sound and @parent_of(:group(id)) == visit.group and @shows_in(:group(id), span)) {
       has_group(pending, id)
@@ -454,7 +454,7 @@ fn Layout.push_visits(self, visit: Visit, span: Span, edit pending: List<Visit>)
       every waiting in pending { @is_right(waiting) }
     }
 
-    invariant every done: GroupId {
+    invariant every done: GroupKey {
       if has_group(old pending, done)
           or (is_sound
             and group.groups.has(done)

@@ -14,7 +14,7 @@ pub spec fn Layout.placement_of(self, member: Member) -> Placement? {
   }
 }
 
-pub spec fn Layout.parent_of(self, member: Member) -> GroupId? {
+pub spec fn Layout.parent_of(self, member: Member) -> GroupKey? {
   match member {
     :window(id) => id.group
     :group(id) => (try @groups.get(id)).parent
@@ -26,22 +26,22 @@ pub spec fn Layout.has(self, member: Member) -> Bool { @placement_of(member) is 
 // Which changes a layout accepts.
 
 // A group's size. One that has been removed has no room even for an empty member.
-pub spec fn Layout.room(self, id: GroupId) -> Int {
+pub spec fn Layout.room(self, id: GroupKey) -> Int {
   group = @groups.get(id) else return -1
   group.placement.extent()
 }
 
 spec fn Placement.extent(self) -> Int { @span.end - @span.start }
 
-pub spec fn Layout.has_room(self, id: GroupId, at: Int, size: Int) -> Bool {
+pub spec fn Layout.has_room(self, id: GroupKey, at: Int, size: Int) -> Bool {
   0 <= at and 0 <= size and at + size <= @room(id)
 }
 
-pub spec fn Layout.fits(self, placement: Placement, into: GroupId) -> Bool {
+pub spec fn Layout.fits(self, placement: Placement, into: GroupKey) -> Bool {
   @has_room(into, placement.span.start, placement.extent())
 }
 
-pub spec fn Layout.can_hold(self, window: Window, into: GroupId) -> Bool {
+pub spec fn Layout.can_hold(self, window: Window, into: GroupKey) -> Bool {
   window.size >= 0
     and window.repeats >= 0
     and @has_room(into, window.at, window.size * window.repeats)
@@ -78,7 +78,7 @@ pub spec fn Placement.is_moved(self, before: Placement, at: Int) -> Bool {
   @span.start == at and @extent() == before.extent() and self == Placement { ..before, span: @span }
 }
 
-pub spec fn Layout.has_as_given(self, id: WindowId, window: Window, into: GroupId) -> Bool {
+pub spec fn Layout.has_as_given(self, id: WindowId, window: Window, into: GroupKey) -> Bool {
   id.group == into and @window_of(id) is some(placed) and placed.is_made_from(window)
 }
 
@@ -87,16 +87,16 @@ pub spec fn Layout.adds_only_windows(self, before: Layout, ids: [WindowId]) -> B
   @next_serial >= before.next_serial
     and (every id in ids { before.next_serial <= id.serial < @next_serial })
     and (every i in 1..ids.size { ids[i - 1].serial < ids[i].serial })
-    and (every id: GroupId { @keeps_group(before, id) })
+    and (every id: GroupKey { @keeps_group(before, id) })
     and every id: WindowId { ids.has(id) or @window_of(id) == before.window_of(id) }
 }
 
 pub spec fn Layout.adds_group(
   self,
   before: Layout,
-  id: GroupId,
+  id: GroupKey,
   group: Group,
-  into: GroupId,
+  into: GroupKey,
 ) -> Bool {
   @adds_only(before, :group(id))
     and @parent_of(:group(id)) == into
@@ -155,7 +155,7 @@ pub spec fn Layout.removes(self, before: Layout, member: Member) -> Bool {
 
 pub spec fn Layout.differs_only_in(self, before: Layout, member: Member) -> Bool {
   @next_serial >= before.next_serial
-    and (every id: GroupId { member == :group(id) or @keeps_group(before, id) })
+    and (every id: GroupKey { member == :group(id) or @keeps_group(before, id) })
     and every id: WindowId {
       member == :window(id) or @window_of(id) == before.window_of(id)
     }
@@ -164,7 +164,7 @@ pub spec fn Layout.differs_only_in(self, before: Layout, member: Member) -> Bool
 // Whether every other member is as it was, or has been removed together with its group.
 pub spec fn Layout.differs_only_within(self, before: Layout, member: Member) -> Bool {
   @next_serial >= before.next_serial
-    and (every id: GroupId {
+    and (every id: GroupKey {
       member == :group(id) or @keeps_group(before, id) or @drops_with_parent(before, :group(id))
     })
     and every id: WindowId {
@@ -174,7 +174,7 @@ pub spec fn Layout.differs_only_within(self, before: Layout, member: Member) -> 
     }
 }
 
-spec fn Layout.keeps_group(self, before: Layout, id: GroupId) -> Bool {
+spec fn Layout.keeps_group(self, before: Layout, id: GroupKey) -> Bool {
   @placement_of(:group(id)) == before.placement_of(:group(id))
     and @parent_of(:group(id)) == before.parent_of(:group(id))
 }
@@ -189,9 +189,9 @@ spec fn is_inside(inner: Placement, outer: Placement) -> Bool {
   0 <= inner.span.start <= inner.span.end <= outer.extent()
 }
 
-spec fn links_back(groups: Map<GroupId, PlacedGroup>) -> Bool {
-  every id: GroupId {
-    every inner: GroupId {
+spec fn links_back(groups: Map<GroupKey, PlacedGroup>) -> Bool {
+  every id: GroupKey {
+    every inner: GroupKey {
       if groups.get(id) is some(group) and group.groups.has(inner) {
         groups.get(inner) is some(held) and held.parent == id
       }
@@ -202,21 +202,21 @@ spec fn links_back(groups: Map<GroupId, PlacedGroup>) -> Bool {
 // Whether the groups that have gone or are pending are just the root, and those whose parent has
 // gone.
 spec fn is_pruned(
-  groups: Map<GroupId, PlacedGroup>,
-  before: Map<GroupId, PlacedGroup>,
-  root: GroupId,
-  pending: [GroupId],
+  groups: Map<GroupKey, PlacedGroup>,
+  before: Map<GroupKey, PlacedGroup>,
+  root: GroupKey,
+  pending: [GroupKey],
 ) -> Bool {
-  (every id: GroupId {
+  (every id: GroupKey {
     not groups.has(id) or identical(groups.get(id), before.get(id))
   })
-    and (every id: GroupId {
+    and (every id: GroupKey {
       if id != root and before.get(id) is some(group) and (pending.has(id) or not groups.has(id)) {
         group.parent is some(parent) and not groups.has(parent)
       }
     })
-    and every id: GroupId {
-      every inner: GroupId {
+    and every id: GroupKey {
+      every inner: GroupKey {
         if before.get(id) is some(group) and group.groups.has(inner) and not groups.has(id) {
           pending.has(inner) or not groups.has(inner)
         }

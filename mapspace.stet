@@ -21,7 +21,7 @@ pub type ArrayId = segments.ArrayId
 pub trait Bank = layout.Bank
 pub type Cell = segments.Cell
 pub type DeviceId = segments.DeviceId
-pub type GroupId = segments.GroupId
+pub type GroupId = segments.GroupKey
 pub type Location = segments.Location
 pub trait Mapping = layout.Mapping
 pub type Register = segments.Register
@@ -54,7 +54,7 @@ pub type Space<T: Copy + Owned> {
 pub fn Space.new(size: Int) -> Space<T> {
   require size >= 0
   claim result.size() == size and every id: WindowId { result.layout.window_of(id) is none }
-  claim every id: segments.GroupId { id == top or not result.layout.has(:group(id)) }
+  claim every id: segments.GroupKey { id == top or not result.layout.has(:group(id)) }
 
   Space { arrays: [], devices: [], layout: Layout.new(size), flat: FlatMap.new(size) }
 }

@@ -59,7 +59,7 @@ pub spec fn Layout.setting(self, member: Member) -> Setting {
   }
 }
 
-pub spec fn Layout.group_setting(self, id: GroupId) -> Setting {
+pub spec fn Layout.group_setting(self, id: GroupKey) -> Setting {
   decreases max(id.serial, 0)
   claim result.end - result.start == max(@room(id), 0)
 

@@ -131,7 +131,13 @@ pub fn removed_window_stays_gone(
 }
 
 // A space that has handed out one group id takes no other, whatever it's asked to do with it.
-pub fn takes_unknown_group(size: Int, group: Group, window: Window, id: GroupId, kind: Int) -> Bool {
+pub fn takes_unknown_group(
+  size: Int,
+  group: Group,
+  window: Window,
+  id: GroupId,
+  kind: Int,
+) -> Bool {
   require size >= 0
   claim if succeeds { not result }
 

@@ -8,13 +8,13 @@ pub type ArrayId { internal index: Size }
 pub type DeviceId { internal index: Size }
 
 // A serial number is never used twice in one space, and later windows have higher ones.
-pub type WindowId { internal serial: Int, internal group: GroupId }
-pub type GroupId { internal serial: Int }
+pub type WindowId { internal serial: Int, internal group: GroupKey }
+pub type GroupKey { internal serial: Int }
 
 pub ArrayId is Equal
 pub DeviceId is Equal
 pub WindowId is Equal
-pub GroupId is Equal
+pub GroupKey is Equal
 
 // What a window shows part of.
 pub type Source = array(ArrayId) | device(DeviceId)

@@ -1,6 +1,6 @@
 fn layer(serial: Int, start: Int, end: Int, priority: Int) -> Layer {
   Layer {
-    window: WindowId { serial, group: GroupId { serial: 0 } },
+    window: WindowId { serial, group: GroupKey { serial: 0 } },
     span: Span { start, end },
     priority,
     source: :array(ArrayId { index: 0 }),

@@ -2,7 +2,7 @@
 
 part of layout
 
-spec fn has_group(visits: [Visit], id: GroupId) -> Bool { visits.any(visit => visit.group == id) }
+spec fn has_group(visits: [Visit], id: GroupKey) -> Bool { visits.any(visit => visit.group == id) }
 
 // Whether a visit is to an enabled group, and has that group's frame.
 spec fn Layout.is_right(self, visit: Visit) -> Bool {
@@ -15,9 +15,9 @@ spec fn Layout.is_right(self, visit: Visit) -> Bool {
 }
 
 // A group shows in a span only if its parent does, so a walk from the top reaches all that do.
-proof fn visits_all(layout: Layout, span: Span, visited: SpecSet<GroupId>, id: GroupId) {
+proof fn visits_all(layout: Layout, span: Span, visited: SpecSet<GroupKey>, id: GroupKey) {
   require visited.has(top)
-  require every inner: GroupId {
+  require every inner: GroupKey {
     if layout.parent_of(:group(inner)) is some(parent)
         and visited.has(parent)
         and layout.shows_in(:group(inner), span) {
@@ -118,7 +118,7 @@ proof fn winner_stays(before: Layout, after: Layout, member: Member, winner: Lay
 }
 
 // A group is affected only if it's inside the member, and then so are its addresses.
-proof fn group_stays(before: Layout, after: Layout, member: Member, id: GroupId, address: Int) {
+proof fn group_stays(before: Layout, after: Layout, member: Member, id: GroupKey, address: Int) {
   spec was = before.group_setting(id)
   spec now = after.group_setting(id)
 
@@ -145,11 +145,11 @@ pub proof fn batch_grows(
   require before.adds_only_windows(first, ids), after.adds_only(before, :window(id))
   claim after.adds_only_windows(first, ids + [id])
   claim every earlier in ids { after.window_of(earlier) == before.window_of(earlier) }
-  claim every group: GroupId { after.room(group) == before.room(group) }
+  claim every group: GroupKey { after.room(group) == before.room(group) }
 }
 
 // A new group holds nothing, so it leaves every winner as it was.
-pub proof fn empty_group(before: Layout, after: Layout, group: GroupId, segments: [Segment]) {
+pub proof fn empty_group(before: Layout, after: Layout, group: GroupKey, segments: [Segment]) {
   require after.adds_only(before, :group(group))
   require every address: Int { before.is_winner(layer_at(segments, address), address) }
   claim every address: Int { after.is_winner(layer_at(segments, address), address) }
@@ -163,8 +163,8 @@ pub proof fn empty_group(before: Layout, after: Layout, group: GroupId, segments
 }
 
 // A change that leaves every group as it was leaves their settings alone too.
-pub proof fn groups_stay(before: Layout, after: Layout, id: GroupId) {
-  require every other: GroupId {
+pub proof fn groups_stay(before: Layout, after: Layout, id: GroupKey) {
+  require every other: GroupKey {
     if before.has(:group(other)) { after.keeps_group(before, other) }
   }
 
