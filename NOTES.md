@@ -51,5 +51,6 @@ None.
 - An address counts as affected if another window now wins it, even one that shows the same cell or
   register.
 - The id of a removed window or group, or of anything that the group held, is never used again, and
-  a remapping of it fails with `:removed`. But `map_all` of no windows succeeds into any group.
+  a remapping of it fails with `:removed`, as does one of a window or group id that was never handed
+  out. But `map_all` of no windows succeeds into any group.
 - An array or a device keeps its size, and stays for as long as the space does.

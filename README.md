@@ -134,7 +134,7 @@ The writes and the bulk reads fail with an `AccessError` for the first address a
 
 A remapping returns the affected `Span`s, each from `start` up to but not including `end`. They hold just the addresses for which `resolve` now gives a different answer, so they're what a cache has to forget. `map` and `map_all` return them as `changed`, beside the new ids, and `add_group` affects none. A remapping that's refused fails with a `MapError`.
 
-Use an id only with the space that it came from, or with a later copy of that space. Any other space may take it for one of its own, and use the wrong array, device, window or group with no error. So when you restore a saved copy, forget the ids that you got after saving it.
+Use an id only with the space that it came from, or with a later copy of that space. Any other space may take it for one of its own, and use the wrong array, device, window or group with no error. So when you restore a saved copy, forget the ids that you got after saving it. A window or group id that matches none that the space handed out, as one that a test generates may, is refused as `:removed`.
 
 A library built on this package can pass `AccessError`, `MapError`, `Span` and `Group` on to callers in other languages, as it would its own types. A space, an id or anything that holds one has to go in a private field of your own type.
 

@@ -4,7 +4,8 @@ part layout_terms, priority_rule, proofs/layout
 
 import ./mapspace { Group, MapError, Span }
 import ./segments {
-  ArrayId, DeviceId, GroupKey, Layer, Register, Segment, Source, Target, WindowId, layer_at, wins,
+  ArrayId, DeviceId, GroupId, GroupKey, Layer, Register, Segment, Source, Target, WindowId,
+  layer_at, wins,
 }
 
 // Shows `size` cells of an array, or registers of a device, starting with the one at `offset`, at
@@ -48,11 +49,11 @@ pub WindowId is Mapping {
   }
 }
 
-pub GroupKey is Mapping {
+pub GroupId is Mapping {
   fn member(self) -> Member {
-    claim result == :group(self)
+    claim result == :group(@key)
 
-    :group(self)
+    :group(@key)
   }
 }
 

@@ -21,7 +21,7 @@ pub type ArrayId = segments.ArrayId
 pub trait Bank = layout.Bank
 pub type Cell = segments.Cell
 pub type DeviceId = segments.DeviceId
-pub type GroupId = segments.GroupKey
+pub type GroupId = segments.GroupId
 pub type Location = segments.Location
 pub trait Mapping = layout.Mapping
 pub type Register = segments.Register
@@ -54,7 +54,7 @@ pub type Space<T: Copy + Owned> {
 pub fn Space.new(size: Int) -> Space<T> {
   require size >= 0
   claim result.size() == size and every id: WindowId { result.layout.window_of(id) is none }
-  claim every id: segments.GroupKey { id == top or not result.layout.has(:group(id)) }
+  claim every id: GroupId { not result.layout.has(:group(id.key)) }
 
   Space { arrays: [], devices: [], layout: Layout.new(size), flat: FlatMap.new(size) }
 }
@@ -353,17 +353,17 @@ pub data Mapped { window: WindowId, changed: List<Span> }
 // Adds a window to a group, or else to the space itself.
 pub fn Space.map(edit self, window: Window, into: GroupId? = none) -> ignorable Mapped
     fails MapError {
-  claim succeeds == (old self).can_map(window, into else top)
+  claim succeeds == (old self).can_map(window, into)
   claim if succeeds {
     @layout.adds_only(old @layout, :window(result.window))
-      and @layout.has_as_given(result.window, window, into else top)
+      and @layout.has_as_given(result.window, window, into?.key else top)
       and @is_remapping_of(old self, result.changed)
   } else {
     identical(self, old self)
   }
 
-  group = into else top
-  id = @layout.add_window(@place(window, group), group)
+  group = into?.key else top
+  id = @layout.add_window(@place(window, into), group)
   proof stale_only_at(old @layout, @layout, :window(id), @flat.segments)
   Mapped { window: id, changed: refresh(edit @flat, @layout, @layout.span_of(:window(id))) }
 }
@@ -374,28 +374,30 @@ pub data MappedAll { windows: List<WindowId>, changed: List<Span> }
 // far faster than calling `map` for each, and for a few it's about as fast.
 pub fn Space.map_all(edit self, windows: [Window], into: GroupId? = none) -> ignorable MappedAll
     fails MapError {
-  claim succeeds == every window in windows { (old self).can_map(window, into else top) }
+  claim succeeds == every window in windows { (old self).can_map(window, into) }
   claim if succeeds {
     @layout.adds_only_windows(old @layout, result.windows)
       and result.windows.size == windows.size
-      and (every i, id in result.windows { @layout.has_as_given(id, windows[i], into else top) })
+      and (every i, id in result.windows {
+        @layout.has_as_given(id, windows[i], into?.key else top)
+      })
       and @is_remapping_of(old self, result.changed)
   } else {
     identical(self, old self)
   }
 
-  group = into else top
+  group = into?.key else top
   var placed = List<PlacedWindow>()
   placed.reserve(windows.size)
   for done, given in windows {
     // With `windows.map`, the prover would have to guess this, which takes a long search.
     invariant placed.size == done and every i, window in placed {
-      @can_map(windows[i], group)
+      @can_map(windows[i], into)
         and window.is_made_from(windows[i])
         and @layout.fits(window.placement, group)
     }
 
-    placed.push(@place(given, group))
+    placed.push(@place(given, into))
   }
 
   var ids = List<WindowId>(), stale = List<Span>()
@@ -440,13 +442,13 @@ pub fn Space.map_all(edit self, windows: [Window], into: GroupId? = none) -> ign
 }
 
 // Checks that a window fits its group, what it shows and what it writes to, without adding it.
-fn Space.place(self, window: Window, into: GroupId) -> PlacedWindow fails MapError {
+fn Space.place(self, window: Window, into: GroupId?) -> PlacedWindow fails MapError {
   claim succeeds == @can_map(window, into)
   claim if succeeds {
-    result.is_made_from(window) and @layout.fits(result.placement, into)
+    result.is_made_from(window) and @layout.fits(result.placement, into?.key else top)
   }
 
-  placed = @layout.place(window, into)
+  placed = @layout.place(window, into?.key else top)
   @check_items(placed.source, window.offset, window.size)
   if window.writes_to is some(first) {
     @check_items(:device(first.device), first.index, window.size)
@@ -457,16 +459,17 @@ fn Space.place(self, window: Window, into: GroupId) -> PlacedWindow fails MapErr
 
 // Adds an empty group, which affects no address.
 pub fn Space.add_group(edit self, group: Group, into: GroupId? = none) -> GroupId fails MapError {
-  claim succeeds == (old @layout).has_room(into else top, group.at, group.size)
+  claim succeeds == (old @layout).has_room(into?.key else top, group.at, group.size)
   claim if succeeds {
-    @layout.adds_group(old @layout, result, group, into else top) and @is_remapping_of(old self, [])
+    @layout.adds_group(old @layout, result.key, group, into?.key else top)
+      and @is_remapping_of(old self, [])
   } else {
     identical(self, old self)
   }
 
-  id = @layout.add_group(group, into else top)
-  prove is_flattening(@flat, @layout) by { empty_group(old @layout, @layout, id, @flat.segments) }
-  id
+  key = @layout.add_group(group, into?.key else top)
+  prove is_flattening(@flat, @layout) by { empty_group(old @layout, @layout, key, @flat.segments) }
+  GroupId { key }
 }
 
 // Removes a window for good, or a group and all that it holds. The arrays keep their values.
@@ -603,8 +606,8 @@ pub spec fn Space.is_writable(self, address: Int) -> Bool {
   @flat.allows(:writing, :plain, address)
 }
 
-pub spec fn Space.can_map(self, window: Window, into: GroupId) -> Bool {
-  @layout.can_hold(window, into)
+pub spec fn Space.can_map(self, window: Window, into: GroupId?) -> Bool {
+  @layout.can_hold(window, into?.key else top)
     and can_send(@devices, window.writes_to, window.size)
     and (if window.array is some(array) { has_cells(@arrays, array, window.offset, window.size) })
     and if window.device is some(device) {

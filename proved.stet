@@ -1,7 +1,6 @@
 // Rules about several calls, in a user's terms. This file is only here for its proofs, and the
 // package's users can't import it.
 
-import ./layout
 import ./mapspace { Cell, ArrayId, Group, GroupId, Register, Space, Window, WindowId }
 
 // A write through one mirror is visible through every other, and nowhere else.
@@ -99,11 +98,10 @@ pub fn times_listed_for_register(space: Space<Int>, register: Register, address:
 
 // Once a group is disabled, no address reaches a window that was mapped into it.
 pub fn disabled_group_is_silent(edit space: Space<Int>, group: GroupId, address: Int) -> Bool {
-  require group != layout.top
   claim if succeeds { result }
 
   space.disable(group)
-  space.resolve(address)?.window.group != group
+  space.resolve(address)?.window.group != group.key
 }
 
 // Once a window is made read-only, no write gets through it.

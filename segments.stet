@@ -11,10 +11,15 @@ pub type DeviceId { internal index: Size }
 pub type WindowId { internal serial: Int, internal group: GroupKey }
 pub type GroupKey { internal serial: Int }
 
+// A key that may be handed out. Serial 0 is the whole space's, which no caller may name as a group,
+// even by an id that a test has generated.
+pub type GroupId { internal key: GroupKey } where key.serial != 0
+
 pub ArrayId is Equal
 pub DeviceId is Equal
 pub WindowId is Equal
 pub GroupKey is Equal
+pub GroupId is Equal
 
 // What a window shows part of.
 pub type Source = array(ArrayId) | device(DeviceId)
