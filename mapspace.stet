@@ -418,13 +418,15 @@ pub fn Space.map_all(edit self, windows: [Window], into: GroupId? = none) -> ign
     id = @layout.add_window(window, group)
     proof stale_only_at(before, @layout, :window(id), @flat.segments)
 
-    // Without these steps, the proof takes a long search.
+    // Without this step, the proof takes a long search.
     proof batch_grows(old @layout, before, @layout, ids, id)
-    prove @layout.has(:window(id))
     ids.push(id)
+
+    // So `span_of` can't fail, which the prover would need a long search to see.
+    prove @layout.has(:window(id))
     span = @layout.span_of(:window(id))
 
-    // The search is long without this one too.
+    // Without this step too, the proof takes a long search.
     prove every address: Int {
       is_listed(stale, address)
         or span.has(address)
