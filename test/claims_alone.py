@@ -113,7 +113,7 @@ for file in sorted(importer.PACKAGE.glob("*.stet")):
         name = re.match(r"[\w.<]+", function)[0]
         is_generic = name.startswith("Space.") or "<" in name
         if re.search("(?m)^ *proved require", function) and not is_generic:
-            problems.append(f"{name} has a `proved require`. Write `claim if … {{ … }}` instead.")
+            problems.append(f"{name} has a `proved require`. Write `claim if … {{ … }}`.")
 
 if problems:
     sys.exit("\n".join(problems))

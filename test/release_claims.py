@@ -1,7 +1,8 @@
 #!/usr/bin/env python3
 """Checks that a user's true claims are proved and released, and that a false one isn't.
 
-Each program has one claim, and outside it, never resolves an address or reads a cell.
+Each program has one claim, and outside it, never resolves an address or reads a cell. All of
+them take about a minute, so the gate tries three, and slow/release_all_claims.sh passes --all.
 """
 
 import sys
@@ -28,9 +29,9 @@ SET = "bus.set(at, 1)"
 WRITE = "bus.write(at, [1])"
 
 ACCESSES = [
+    "bus.copy(at, 0, 1)",
     SET,
     WRITE,
-    "bus.copy(at, 0, 1)",
     "_ = bus.get_live(at, _ => 0)",
     "bus.set_live(at, 1, (_, _) => {})",
     "_ = bus.read_live(at, 1, _ => 0)",
@@ -54,7 +55,7 @@ def program(cell, claim, call):
 problems = []
 with tempfile.TemporaryDirectory() as cache:
     for cell in ("u8", "Int"):
-        for claim, call in TRUE:
+        for claim, call in TRUE if "--all" in sys.argv else TRUE[:3]:
             name = f"`{claim}` of `{call}` on {cell}"
             problems += importer.problems(name, program(cell, claim, call), [], cache)
 
