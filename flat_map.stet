@@ -144,6 +144,9 @@ fn FlatMap.next_address(self, location: Location, start: Int) -> Int? {
     segment = @segments[i]
     layer = segment.layer else continue
     span = Span { start: max(start, segment.span.start), end: segment.span.end }
+
+    // So the span is part of the layer's, as the claims of `first_address` need.
+    prove layer_at(@segments, span.start) == layer and layer_at(@segments, span.end - 1) == layer
     if layer.first_address(location, span) is some(address) { return address }
   }
 

@@ -100,10 +100,16 @@ pub fn Layer.target(self, address: Int) -> Target {
 
 // Returns the first address in a part of the layer's span whose reads or writes go to a location.
 pub fn Layer.first_address(self, location: Location, span: Span) -> Int? {
-  require @span.start <= span.start < span.end <= @span.end
-  claim if result is some(found) { span.has(found) and @target_at(found).reaches(location) }
-  claim every address in span.start..(result else span.end) {
-    not @target_at(address).reaches(location)
+  spec is_part = @span.start <= span.start < span.end <= @span.end
+
+  claim if is_part and result is some(found) {
+    span.has(found) and @target_at(found).reaches(location)
+  }
+
+  claim if is_part {
+    every address in span.start..(result else span.end) {
+      not @target_at(address).reaches(location)
+    }
   }
 
   reader = @first_access(:reading, location, span)
@@ -114,13 +120,16 @@ pub fn Layer.first_address(self, location: Location, span: Span) -> Int? {
 
 // The same, for one kind of access.
 fn Layer.first_access(self, access: Access, location: Location, span: Span) -> Int? {
-  require @span.start <= span.start < span.end <= @span.end
-  claim if result is some(found) {
+  spec is_part = @span.start <= span.start < span.end <= @span.end
+
+  claim if is_part and result is some(found) {
     span.has(found) and @target_at(found).location(access) == location
   }
 
-  claim every address in span.start..(result else span.end) {
-    @target_at(address).location(access) != location
+  claim if is_part {
+    every address in span.start..(result else span.end) {
+      @target_at(address).location(access) != location
+    }
   }
 
   (source, first) = @origin(access)
