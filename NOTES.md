@@ -1,7 +1,8 @@
 # Notes
 
 ## Open questions
-None.
+- Should `array(id)` refuse an id that the space never handed out, as the remappings do? It has no
+  way to fail, so it still panics, and so ends a user's test that gives it a generated `ArrayId`.
 
 ## Rules that must always hold
 1. Each address resolves to the highest-priority enabled window that covers it, or is reported as
