@@ -5,7 +5,7 @@
 
 pub module
 
-part exportable, live, proofs/mapspace
+part exportable, live, remappings, space_terms, proofs/mapspace
 
 import ./changes { is_listed, lists_exactly }
 import ./flat_map { FlatMap, Piece, Pieces }
@@ -343,342 +343,4 @@ fn copy_cells<T: Copy + Owned>(source: [T], edit destination: [T]) {
   claim identical(destination, source)
 
   for i, value in source { destination[i] = value }
-}
-
-// Each remapping returns the spans in which `resolve` now gives a different answer. They're in
-// order, and no two of them touch. A remapping that fails changes nothing.
-
-pub data Mapped { window: WindowId, changed: List<Span> }
-
-// Adds a window to a group, or else to the space itself.
-pub fn Space.map(edit self, window: Window, into: GroupId? = none) -> ignorable Mapped
-    fails MapError {
-  claim succeeds == (old self).can_map(window, into)
-  claim if succeeds {
-    @layout.adds_only(old @layout, :window(result.window))
-      and @layout.has_as_given(result.window, window, into?.key else top)
-      and @is_remapping_of(old self, result.changed)
-  } else {
-    identical(self, old self)
-  }
-
-  group = into?.key else top
-  id = @layout.add_window(@place(window, into), group)
-  proof stale_only_at(old @layout, @layout, :window(id), @flat.segments)
-  Mapped { window: id, changed: refresh(edit @flat, @layout, @layout.span_of(:window(id))) }
-}
-
-pub data MappedAll { windows: List<WindowId>, changed: List<Span> }
-
-// Adds windows in order, as one remapping, or fails and adds none. For thousands of windows it's
-// far faster than calling `map` for each, and for a few it's about as fast.
-pub fn Space.map_all(edit self, windows: [Window], into: GroupId? = none) -> ignorable MappedAll
-    fails MapError {
-  claim succeeds == every window in windows { (old self).can_map(window, into) }
-  claim if succeeds {
-    @layout.adds_only_windows(old @layout, result.windows)
-      and result.windows.size == windows.size
-      and (every i, id in result.windows {
-        @layout.has_as_given(id, windows[i], into?.key else top)
-      })
-      and @is_remapping_of(old self, result.changed)
-  } else {
-    identical(self, old self)
-  }
-
-  group = into?.key else top
-  var placed = List<PlacedWindow>()
-  placed.reserve(windows.size)
-  for done, given in windows {
-    // With `windows.map`, the prover would have to guess this, which takes a long search.
-    invariant placed.size == done and every i, window in placed {
-      @can_map(windows[i], into)
-        and window.is_made_from(windows[i])
-        and @layout.fits(window.placement, group)
-    }
-
-    placed.push(@place(given, into))
-  }
-
-  var ids = List<WindowId>(), stale = List<Span>()
-  for done, window in placed {
-    invariant ids.size == done and @layout.adds_only_windows(old @layout, ids)
-    invariant @layout.room(group) == (old @layout).room(group) and @layout.room(top) == @flat.size
-
-    // The prover can guess this, but only by a long search.
-    invariant every i, id in ids { id.group == group and @layout.window_of(id) == placed[i] }
-    invariant every address: Int {
-      is_listed(stale, address) or @layout.is_winner(layer_at(@flat.segments, address), address)
-    }
-
-    // So adding it can't fail, which the prover would need a long search to see.
-    prove @layout.fits(window.placement, group)
-
-    spec before = @layout
-    id = @layout.add_window(window, group)
-    proof stale_only_at(before, @layout, :window(id), @flat.segments)
-
-    // Without this step, the proof takes a long search.
-    proof batch_grows(old @layout, before, @layout, ids, id)
-    ids.push(id)
-
-    // So `span_of` can't fail, which the prover would need a long search to see.
-    prove @layout.has(:window(id))
-    span = @layout.span_of(:window(id))
-
-    // Without this step too, the proof takes a long search.
-    prove every address: Int {
-      is_listed(stale, address)
-        or span.has(address)
-        or @layout.is_winner(layer_at(@flat.segments, address), address)
-    }
-
-    stale.push(span)
-  }
-
-  prove every address: Int { @layout.follows(layer_at(@flat.segments, address)) } by {
-    winner_resolves(old @layout, layer_at(@flat.segments, address), address)
-  }
-
-  MappedAll { windows: ids, changed: refresh_all(edit @flat, @layout, stale) }
-}
-
-// Checks that a window fits its group, what it shows and what it writes to, without adding it.
-fn Space.place(self, window: Window, into: GroupId?) -> PlacedWindow fails MapError {
-  claim succeeds == @can_map(window, into)
-  claim if succeeds {
-    result.is_made_from(window) and @layout.fits(result.placement, into?.key else top)
-  }
-
-  placed = @layout.place(window, into?.key else top)
-  @check_items(placed.source, window.offset, window.size)
-  if window.writes_to is some(first) {
-    @check_items(:device(first.device), first.index, window.size)
-  }
-
-  placed
-}
-
-// Adds an empty group, which affects no address.
-pub fn Space.add_group(edit self, group: Group, into: GroupId? = none) -> GroupId fails MapError {
-  claim succeeds == (old @layout).has_room(into?.key else top, group.at, group.size)
-  claim if succeeds {
-    @layout.adds_group(old @layout, result.key, group, into?.key else top)
-      and @is_remapping_of(old self, [])
-  } else {
-    identical(self, old self)
-  }
-
-  key = @layout.add_group(group, into?.key else top)
-  prove is_flattening(@flat, @layout) by { empty_group(old @layout, @layout, key, @flat.segments) }
-  GroupId { key }
-}
-
-// Removes a window for good, or a group and all that it holds. The arrays keep their values.
-pub fn Space.unmap(edit self, id: any Mapping) -> ignorable List<Span> fails MapError {
-  claim succeeds == (old @layout).has(id.member())
-  claim if succeeds { @layout.removes(old @layout, id.member()) }
-  claim if succeeds { @is_remapping_of(old self, result) } else { identical(self, old self) }
-
-  span = @layout.span_of(id.member())
-  @layout.remove(id.member())
-  proof stale_only_at(old @layout, @layout, id.member(), @flat.segments)
-  refresh(edit @flat, @layout, span)
-}
-
-// Makes a window show the same number of cells or registers from elsewhere, in any array or device.
-// If the window has a `writes_to`, its writes still go there.
-pub fn Space.switch_bank(
-  edit self,
-  id: WindowId,
-  bank: any Bank,
-  offset: Int,
-) -> ignorable List<Span> fails MapError {
-  claim succeeds
-    == ((old @layout).window_of(id) is some(was)
-      and has_items(@arrays, @devices, bank.source(), offset, was.period))
-  claim if succeeds { @layout.switches(old @layout, id, bank.source(), offset) }
-  claim if succeeds { @is_remapping_of(old self, result) } else { identical(self, old self) }
-
-  window = @layout.window(id) else fail :removed
-  source = bank.source()
-  @check_items(source, offset, window.period)
-  @layout.switch_bank(id, source, offset)
-  proof stale_only_at(old @layout, @layout, :window(id), @flat.segments)
-  proof groups_stay(old @layout, @layout, id.group)
-  refresh(edit @flat, @layout, @layout.span_of(:window(id)))
-}
-
-// Moves a window or a group to another address in the group that holds it.
-pub fn Space.move(edit self, id: any Mapping, at: Int) -> ignorable List<Span> fails MapError {
-  claim succeeds == (old @layout).can_move(id.member(), at)
-  claim if succeeds { @layout.moves(old @layout, id.member(), at) }
-  claim if succeeds { @is_remapping_of(old self, result) } else { identical(self, old self) }
-
-  before = @layout.span_of(id.member())
-  @layout.move(id.member(), at)
-  proof stale_only_at(old @layout, @layout, id.member(), @flat.segments)
-  refresh_all(edit @flat, @layout, [before, @layout.span_of(id.member())])
-}
-
-pub fn Space.enable(edit self, id: any Mapping) -> ignorable List<Span> fails MapError {
-  claim succeeds == (old @layout).has(id.member())
-  claim if (old @layout).placement_of(id.member()) is some(was) {
-    @layout.replaces(old @layout, id.member(), Placement { ..was, is_enabled: true })
-  }
-
-  claim if succeeds { @is_remapping_of(old self, result) } else { identical(self, old self) }
-
-  @replace(id.member(), Placement { ..@layout.placement(id.member()), is_enabled: true })
-}
-
-pub fn Space.disable(edit self, id: any Mapping) -> ignorable List<Span> fails MapError {
-  claim succeeds == (old @layout).has(id.member())
-  claim if (old @layout).placement_of(id.member()) is some(was) {
-    @layout.replaces(old @layout, id.member(), Placement { ..was, is_enabled: false })
-  }
-
-  claim if succeeds { @is_remapping_of(old self, result) } else { identical(self, old self) }
-
-  @replace(id.member(), Placement { ..@layout.placement(id.member()), is_enabled: false })
-}
-
-pub fn Space.set_priority(edit self, id: any Mapping, priority: i32) -> ignorable List<Span>
-    fails MapError {
-  claim succeeds == (old @layout).has(id.member())
-  claim if (old @layout).placement_of(id.member()) is some(was) {
-    @layout.replaces(old @layout, id.member(), Placement { ..was, priority })
-  }
-
-  claim if succeeds { @is_remapping_of(old self, result) } else { identical(self, old self) }
-
-  @replace(id.member(), Placement { ..@layout.placement(id.member()), priority })
-}
-
-pub fn Space.set_read_only(edit self, id: any Mapping, is_read_only: Bool) -> ignorable List<Span>
-    fails MapError {
-  claim succeeds == (old @layout).has(id.member())
-  claim if (old @layout).placement_of(id.member()) is some(was) {
-    @layout.replaces(old @layout, id.member(), Placement { ..was, is_read_only })
-  }
-
-  claim if succeeds { @is_remapping_of(old self, result) } else { identical(self, old self) }
-
-  @replace(id.member(), Placement { ..@layout.placement(id.member()), is_read_only })
-}
-
-// Gives a member another placement's priority and flags.
-fn Space.replace(edit self, member: Member, placement: Placement) -> List<Span> fails MapError {
-  claim if (old @layout).placement_of(member) is some(was) {
-    succeeds
-      and @layout.replaces(old @layout, member, Placement { ..placement, span: was.span })
-      and @is_remapping_of(old self, result)
-  }
-
-  before = @layout.span_of(member)
-  @layout.replace(member, placement)
-  proof stale_only_at(old @layout, @layout, member, @flat.segments)
-  refresh_all(edit @flat, @layout, [before, @layout.span_of(member)])
-}
-
-// Checks that a source has `count` cells or registers from an offset on.
-fn Space.check_items(self, source: Source, offset: Int, count: Int) fails MapError {
-  match source {
-    :array(array) => {
-      cells = @arrays.get(array.index) else fail :unknown_array
-      if offset < 0 or offset > cells.size - count { fail :outside_array }
-    }
-    :device(device) => {
-      register_count = @devices.get(device.index) else fail :unknown_device
-      if offset < 0 or offset > register_count - count { fail :outside_device }
-    }
-  }
-}
-
-// The claims above are written in terms of these definitions, which are never compiled.
-
-pub spec fn Space.is_mapped(self, address: Int) -> Bool { @flat.allows(:reading, :live, address) }
-
-// These two are about plain accesses.
-pub spec fn Space.is_readable(self, address: Int) -> Bool {
-  @flat.allows(:reading, :plain, address)
-}
-
-pub spec fn Space.is_writable(self, address: Int) -> Bool {
-  @flat.allows(:writing, :plain, address)
-}
-
-pub spec fn Space.can_map(self, window: Window, into: GroupId?) -> Bool {
-  @layout.can_hold(window, into?.key else top)
-    and can_send(@devices, window.writes_to, window.size)
-    and (if window.array is some(array) { has_cells(@arrays, array, window.offset, window.size) })
-    and if window.device is some(device) {
-      has_registers(@devices, device, window.offset, window.size)
-    }
-}
-
-spec fn can_send(devices: [Int], writes_to: Register?, count: Int) -> Bool {
-  first = writes_to else return true
-  has_registers(devices, first.device, first.index, count)
-}
-
-spec fn has_items<T: Copy + Owned>(
-  arrays: [List<T>],
-  devices: [Int],
-  source: Source,
-  offset: Int,
-  count: Int,
-) -> Bool {
-  match source {
-    :array(array) => has_cells(arrays, array, offset, count)
-    :device(device) => has_registers(devices, device, offset, count)
-  }
-}
-
-pub spec fn has_registers(devices: [Int], device: DeviceId, offset: Int, count: Int) -> Bool {
-  device.index < devices.size and 0 <= offset and offset + count <= devices[device.index]
-}
-
-pub spec fn has_cells<T: Copy + Owned>(
-  arrays: [List<T>],
-  array: ArrayId,
-  offset: Int,
-  count: Int,
-) -> Bool {
-  array.index < arrays.size and 0 <= offset and offset + count <= arrays[array.index].size
-}
-
-// Whether every array and device is as it was, and just the addresses that now resolve differently
-// are listed.
-pub spec fn Space.is_remapping_of(self, before: Space<T>, changed: [Span]) -> Bool {
-  identical(@arrays, before.arrays)
-    and @devices == before.devices
-    and @flat.size == before.flat.size
-    and lists_exactly(changed, before.flat.segments, @flat.segments)
-}
-
-pub spec fn Space.stored(self, cell: Cell) -> T? { stored_in(@arrays, cell) }
-
-spec fn stored_in<T: Copy + Owned>(arrays: [List<T>], cell: Cell) -> T? {
-  cells = try arrays.get(cell.array.index)
-  try cells.get(cell.index)
-}
-
-pub spec fn Space.value_at(self, address: Int) -> T? {
-  @stored(try @flat.cell_at(:reading, address))
-}
-
-pub spec fn Space.holds(self, address: Int, values: [T]) -> Bool {
-  every i in 0..values.size { identical(@value_at(address + i), some(values[i])) }
-}
-
-// What a cell would hold after values were written one at a time, from an address on.
-pub spec fn Space.stored_after(self, address: Int, values: [T], cell: Cell) -> T? {
-  if values.size == 0 { return @stored(cell) }
-  last = values.size - 1
-  if @flat.cell_at(:writing, address + last) == cell {
-    values[last]
-  } else {
-    @stored_after(address, values[..last], cell)
-  }
 }

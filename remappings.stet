@@ -1,0 +1,253 @@
+// The calls that add, change and remove windows and groups.
+//
+// Each remapping returns the spans in which `resolve` now gives a different answer. They're in
+// order, and no two of them touch. A remapping that fails changes nothing.
+
+part of mapspace
+
+pub data Mapped { window: WindowId, changed: List<Span> }
+
+// Adds a window to a group, or else to the space itself.
+pub fn Space.map(edit self, window: Window, into: GroupId? = none) -> ignorable Mapped
+    fails MapError {
+  claim succeeds == (old self).can_map(window, into)
+  claim if succeeds {
+    @layout.adds_only(old @layout, :window(result.window))
+      and @layout.has_as_given(result.window, window, into?.key else top)
+      and @is_remapping_of(old self, result.changed)
+  } else {
+    identical(self, old self)
+  }
+
+  group = into?.key else top
+  id = @layout.add_window(@place(window, into), group)
+  proof stale_only_at(old @layout, @layout, :window(id), @flat.segments)
+  Mapped { window: id, changed: refresh(edit @flat, @layout, @layout.span_of(:window(id))) }
+}
+
+pub data MappedAll { windows: List<WindowId>, changed: List<Span> }
+
+// Adds windows in order, as one remapping, or fails and adds none. For thousands of windows it's
+// far faster than calling `map` for each, and for a few it's about as fast.
+pub fn Space.map_all(edit self, windows: [Window], into: GroupId? = none) -> ignorable MappedAll
+    fails MapError {
+  claim succeeds == every window in windows { (old self).can_map(window, into) }
+  claim if succeeds {
+    @layout.adds_only_windows(old @layout, result.windows)
+      and result.windows.size == windows.size
+      and (every i, id in result.windows {
+        @layout.has_as_given(id, windows[i], into?.key else top)
+      })
+      and @is_remapping_of(old self, result.changed)
+  } else {
+    identical(self, old self)
+  }
+
+  group = into?.key else top
+  var placed = List<PlacedWindow>()
+  placed.reserve(windows.size)
+  for done, given in windows {
+    // With `windows.map`, the prover would have to guess this, which takes a long search.
+    invariant placed.size == done and every i, window in placed {
+      @can_map(windows[i], into)
+        and window.is_made_from(windows[i])
+        and @layout.fits(window.placement, group)
+    }
+
+    placed.push(@place(given, into))
+  }
+
+  var ids = List<WindowId>(), stale = List<Span>()
+  for done, window in placed {
+    invariant ids.size == done and @layout.adds_only_windows(old @layout, ids)
+    invariant @layout.room(group) == (old @layout).room(group) and @layout.room(top) == @flat.size
+
+    // The prover can guess this, but only by a long search.
+    invariant every i, id in ids { id.group == group and @layout.window_of(id) == placed[i] }
+    invariant every address: Int {
+      is_listed(stale, address) or @layout.is_winner(layer_at(@flat.segments, address), address)
+    }
+
+    // So adding it can't fail, which the prover would need a long search to see.
+    prove @layout.fits(window.placement, group)
+
+    spec before = @layout
+    id = @layout.add_window(window, group)
+    proof stale_only_at(before, @layout, :window(id), @flat.segments)
+
+    // Without this step, the proof takes a long search.
+    proof batch_grows(old @layout, before, @layout, ids, id)
+    ids.push(id)
+
+    // So `span_of` can't fail, which the prover would need a long search to see.
+    prove @layout.has(:window(id))
+    span = @layout.span_of(:window(id))
+
+    // Without this step too, the proof takes a long search.
+    prove every address: Int {
+      is_listed(stale, address)
+        or span.has(address)
+        or @layout.is_winner(layer_at(@flat.segments, address), address)
+    }
+
+    stale.push(span)
+  }
+
+  prove every address: Int { @layout.follows(layer_at(@flat.segments, address)) } by {
+    winner_resolves(old @layout, layer_at(@flat.segments, address), address)
+  }
+
+  MappedAll { windows: ids, changed: refresh_all(edit @flat, @layout, stale) }
+}
+
+// Checks that a window fits its group, what it shows and what it writes to, without adding it.
+fn Space.place(self, window: Window, into: GroupId?) -> PlacedWindow fails MapError {
+  claim succeeds == @can_map(window, into)
+  claim if succeeds {
+    result.is_made_from(window) and @layout.fits(result.placement, into?.key else top)
+  }
+
+  placed = @layout.place(window, into?.key else top)
+  @check_items(placed.source, window.offset, window.size)
+  if window.writes_to is some(first) {
+    @check_items(:device(first.device), first.index, window.size)
+  }
+
+  placed
+}
+
+// Adds an empty group, which affects no address.
+pub fn Space.add_group(edit self, group: Group, into: GroupId? = none) -> GroupId fails MapError {
+  claim succeeds == (old @layout).has_room(into?.key else top, group.at, group.size)
+  claim if succeeds {
+    @layout.adds_group(old @layout, result.key, group, into?.key else top)
+      and @is_remapping_of(old self, [])
+  } else {
+    identical(self, old self)
+  }
+
+  key = @layout.add_group(group, into?.key else top)
+  prove is_flattening(@flat, @layout) by { empty_group(old @layout, @layout, key, @flat.segments) }
+  GroupId { key }
+}
+
+// Removes a window for good, or a group and all that it holds. The arrays keep their values.
+pub fn Space.unmap(edit self, id: any Mapping) -> ignorable List<Span> fails MapError {
+  claim succeeds == (old @layout).has(id.member())
+  claim if succeeds { @layout.removes(old @layout, id.member()) }
+  claim if succeeds { @is_remapping_of(old self, result) } else { identical(self, old self) }
+
+  span = @layout.span_of(id.member())
+  @layout.remove(id.member())
+  proof stale_only_at(old @layout, @layout, id.member(), @flat.segments)
+  refresh(edit @flat, @layout, span)
+}
+
+// Makes a window show the same number of cells or registers from elsewhere, in any array or device.
+// If the window has a `writes_to`, its writes still go there.
+pub fn Space.switch_bank(
+  edit self,
+  id: WindowId,
+  bank: any Bank,
+  offset: Int,
+) -> ignorable List<Span> fails MapError {
+  claim succeeds
+    == ((old @layout).window_of(id) is some(was)
+      and has_items(@arrays, @devices, bank.source(), offset, was.period))
+  claim if succeeds { @layout.switches(old @layout, id, bank.source(), offset) }
+  claim if succeeds { @is_remapping_of(old self, result) } else { identical(self, old self) }
+
+  window = @layout.window(id) else fail :removed
+  source = bank.source()
+  @check_items(source, offset, window.period)
+  @layout.switch_bank(id, source, offset)
+  proof stale_only_at(old @layout, @layout, :window(id), @flat.segments)
+  proof groups_stay(old @layout, @layout, id.group)
+  refresh(edit @flat, @layout, @layout.span_of(:window(id)))
+}
+
+// Moves a window or a group to another address in the group that holds it.
+pub fn Space.move(edit self, id: any Mapping, at: Int) -> ignorable List<Span> fails MapError {
+  claim succeeds == (old @layout).can_move(id.member(), at)
+  claim if succeeds { @layout.moves(old @layout, id.member(), at) }
+  claim if succeeds { @is_remapping_of(old self, result) } else { identical(self, old self) }
+
+  before = @layout.span_of(id.member())
+  @layout.move(id.member(), at)
+  proof stale_only_at(old @layout, @layout, id.member(), @flat.segments)
+  refresh_all(edit @flat, @layout, [before, @layout.span_of(id.member())])
+}
+
+pub fn Space.enable(edit self, id: any Mapping) -> ignorable List<Span> fails MapError {
+  claim succeeds == (old @layout).has(id.member())
+  claim if (old @layout).placement_of(id.member()) is some(was) {
+    @layout.replaces(old @layout, id.member(), Placement { ..was, is_enabled: true })
+  }
+
+  claim if succeeds { @is_remapping_of(old self, result) } else { identical(self, old self) }
+
+  @replace(id.member(), Placement { ..@layout.placement(id.member()), is_enabled: true })
+}
+
+pub fn Space.disable(edit self, id: any Mapping) -> ignorable List<Span> fails MapError {
+  claim succeeds == (old @layout).has(id.member())
+  claim if (old @layout).placement_of(id.member()) is some(was) {
+    @layout.replaces(old @layout, id.member(), Placement { ..was, is_enabled: false })
+  }
+
+  claim if succeeds { @is_remapping_of(old self, result) } else { identical(self, old self) }
+
+  @replace(id.member(), Placement { ..@layout.placement(id.member()), is_enabled: false })
+}
+
+pub fn Space.set_priority(edit self, id: any Mapping, priority: i32) -> ignorable List<Span>
+    fails MapError {
+  claim succeeds == (old @layout).has(id.member())
+  claim if (old @layout).placement_of(id.member()) is some(was) {
+    @layout.replaces(old @layout, id.member(), Placement { ..was, priority })
+  }
+
+  claim if succeeds { @is_remapping_of(old self, result) } else { identical(self, old self) }
+
+  @replace(id.member(), Placement { ..@layout.placement(id.member()), priority })
+}
+
+pub fn Space.set_read_only(edit self, id: any Mapping, is_read_only: Bool) -> ignorable List<Span>
+    fails MapError {
+  claim succeeds == (old @layout).has(id.member())
+  claim if (old @layout).placement_of(id.member()) is some(was) {
+    @layout.replaces(old @layout, id.member(), Placement { ..was, is_read_only })
+  }
+
+  claim if succeeds { @is_remapping_of(old self, result) } else { identical(self, old self) }
+
+  @replace(id.member(), Placement { ..@layout.placement(id.member()), is_read_only })
+}
+
+// Gives a member another placement's priority and flags.
+fn Space.replace(edit self, member: Member, placement: Placement) -> List<Span> fails MapError {
+  claim if (old @layout).placement_of(member) is some(was) {
+    succeeds
+      and @layout.replaces(old @layout, member, Placement { ..placement, span: was.span })
+      and @is_remapping_of(old self, result)
+  }
+
+  before = @layout.span_of(member)
+  @layout.replace(member, placement)
+  proof stale_only_at(old @layout, @layout, member, @flat.segments)
+  refresh_all(edit @flat, @layout, [before, @layout.span_of(member)])
+}
+
+// Checks that a source has `count` cells or registers from an offset on.
+fn Space.check_items(self, source: Source, offset: Int, count: Int) fails MapError {
+  match source {
+    :array(array) => {
+      cells = @arrays.get(array.index) else fail :unknown_array
+      if offset < 0 or offset > cells.size - count { fail :outside_array }
+    }
+    :device(device) => {
+      register_count = @devices.get(device.index) else fail :unknown_device
+      if offset < 0 or offset > register_count - count { fail :outside_device }
+    }
+  }
+}

@@ -1,0 +1,90 @@
+// The terms in which claims describe a space. They're never compiled, and a user's claims may use
+// those that are `pub`.
+
+part of mapspace
+
+pub spec fn Space.is_mapped(self, address: Int) -> Bool { @flat.allows(:reading, :live, address) }
+
+// These two are about plain accesses.
+pub spec fn Space.is_readable(self, address: Int) -> Bool {
+  @flat.allows(:reading, :plain, address)
+}
+
+pub spec fn Space.is_writable(self, address: Int) -> Bool {
+  @flat.allows(:writing, :plain, address)
+}
+
+pub spec fn Space.can_map(self, window: Window, into: GroupId?) -> Bool {
+  @layout.can_hold(window, into?.key else top)
+    and can_send(@devices, window.writes_to, window.size)
+    and (if window.array is some(array) { has_cells(@arrays, array, window.offset, window.size) })
+    and if window.device is some(device) {
+      has_registers(@devices, device, window.offset, window.size)
+    }
+}
+
+spec fn can_send(devices: [Int], writes_to: Register?, count: Int) -> Bool {
+  first = writes_to else return true
+  has_registers(devices, first.device, first.index, count)
+}
+
+spec fn has_items<T: Copy + Owned>(
+  arrays: [List<T>],
+  devices: [Int],
+  source: Source,
+  offset: Int,
+  count: Int,
+) -> Bool {
+  match source {
+    :array(array) => has_cells(arrays, array, offset, count)
+    :device(device) => has_registers(devices, device, offset, count)
+  }
+}
+
+pub spec fn has_registers(devices: [Int], device: DeviceId, offset: Int, count: Int) -> Bool {
+  device.index < devices.size and 0 <= offset and offset + count <= devices[device.index]
+}
+
+pub spec fn has_cells<T: Copy + Owned>(
+  arrays: [List<T>],
+  array: ArrayId,
+  offset: Int,
+  count: Int,
+) -> Bool {
+  array.index < arrays.size and 0 <= offset and offset + count <= arrays[array.index].size
+}
+
+// Whether every array and device is as it was, and just the addresses that now resolve differently
+// are listed.
+pub spec fn Space.is_remapping_of(self, before: Space<T>, changed: [Span]) -> Bool {
+  identical(@arrays, before.arrays)
+    and @devices == before.devices
+    and @flat.size == before.flat.size
+    and lists_exactly(changed, before.flat.segments, @flat.segments)
+}
+
+pub spec fn Space.stored(self, cell: Cell) -> T? { stored_in(@arrays, cell) }
+
+spec fn stored_in<T: Copy + Owned>(arrays: [List<T>], cell: Cell) -> T? {
+  cells = try arrays.get(cell.array.index)
+  try cells.get(cell.index)
+}
+
+pub spec fn Space.value_at(self, address: Int) -> T? {
+  @stored(try @flat.cell_at(:reading, address))
+}
+
+pub spec fn Space.holds(self, address: Int, values: [T]) -> Bool {
+  every i in 0..values.size { identical(@value_at(address + i), some(values[i])) }
+}
+
+// What a cell would hold after values were written one at a time, from an address on.
+pub spec fn Space.stored_after(self, address: Int, values: [T], cell: Cell) -> T? {
+  if values.size == 0 { return @stored(cell) }
+  last = values.size - 1
+  if @flat.cell_at(:writing, address + last) == cell {
+    values[last]
+  } else {
+    @stored_after(address, values[..last], cell)
+  }
+}
