@@ -1,10 +1,11 @@
 // The whole space as a sorted list of segments, which is all that an access has to search.
 
 import ./changes { are_apart, differences, is_listed, lists_changes, may_list }
-import ./mapspace { AccessError, Span }
+import ./ids { Source }
+import ./mapspace { AccessError, Cell, Location, Span }
 import ./segments {
-  Access, Cell, Layer, Location, Segment, Source, add, advance, excerpt, flatten, has_at, layer_at,
-  layer_throughout, splice, target_at, tiles, wins,
+  Access, Layer, Segment, add, advance, excerpt, flatten, has_at, layer_at, layer_throughout,
+  splice, target_at, tiles, wins,
 }
 
 // Only a live access may reach a device.

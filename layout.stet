@@ -2,80 +2,9 @@
 
 part layout_terms, priority_rule, proofs/layout
 
-import ./mapspace { Group, MapError, Span }
-import ./segments {
-  ArrayId, DeviceId, GroupId, GroupKey, Layer, Register, Segment, Source, Target, WindowId,
-  layer_at, wins,
-}
-
-// Shows `size` cells of an array, or registers of a device, starting with the one at `offset`, at
-// the addresses from `at` on.
-pub data Window {
-  array: ArrayId? = none,
-  device: DeviceId? = none,
-  at: Int,
-  size: Int,
-  offset: Int = 0,
-
-  // How many times the cells appear, one copy straight after another.
-  repeats: Int = 1,
-
-  // The highest priority wins. In a tie, the window that was mapped last does.
-  priority: i32 = 0,
-  is_read_only: Bool = false,
-  is_enabled: Bool = true,
-
-  // Sends a write to the window's nth cell, in any repeat, to this register plus n. Reads still
-  // come from what the window shows.
-  writes_to: Register? = none,
-} where (array is none) != (device is none), "a window shows either an array or a device"
-
-fn Window.source(self) -> Source {
-  if @array is some(array) { return :array(array) }
-  :device(@device else panic("a window with no array has a device"))
-}
-
-pub type Member = window(WindowId) | group(GroupKey)
-
-// The id of a window or of a group. The remappings' claims call `member` just as their code does,
-// so it needs claims of its own.
-pub trait Mapping { member(self) -> Member }
-
-pub WindowId is Mapping {
-  fn member(self) -> Member {
-    claim result == :window(self)
-
-    :window(self)
-  }
-}
-
-pub GroupId is Mapping {
-  fn member(self) -> Member {
-    claim result == :group(@key)
-
-    :group(@key)
-  }
-}
-
-// The id of an array or of a device. As with `member`, the claims call `source` just as the code
-// does.
-pub trait Bank { source(self) -> Source }
-
-pub ArrayId is Bank {
-  fn source(self) -> Source {
-    claim result == :array(self)
-
-    :array(self)
-  }
-}
-
-pub DeviceId is Bank {
-  fn source(self) -> Source {
-    claim result == :device(self)
-
-    :device(self)
-  }
-}
+import ./ids { GroupKey, Member, Source, WindowId }
+import ./mapspace { Group, MapError, Register, Span, Target, Window }
+import ./segments { Layer, Segment, layer_at, wins }
 
 // The span counts from the start of the enclosing group, and includes all of a window's repeats.
 pub data Placement { span: Span, priority: i32, is_read_only: Bool, is_enabled: Bool }

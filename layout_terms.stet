@@ -67,13 +67,6 @@ pub spec fn PlacedWindow.is_made_from(self, window: Window) -> Bool {
     and @writes_to == window.writes_to
 }
 
-spec fn Window.shows(self, source: Source) -> Bool {
-  match source {
-    :array(array) => @array == array
-    :device(device) => @device == device
-  }
-}
-
 pub spec fn Placement.is_moved(self, before: Placement, at: Int) -> Bool {
   @span.start == at and @extent() == before.extent() and self == Placement { ..before, span: @span }
 }

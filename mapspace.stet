@@ -5,29 +5,25 @@
 
 pub module
 
-part exportable, live, remappings, space_terms, proofs/mapspace
+part live, remappings, space_terms, types, proofs/mapspace
 
 import ./changes { is_listed, lists_exactly }
 import ./flat_map { FlatMap, Piece, Pieces }
+import ./ids { Member, Source }
 import ./layout {
-  Layout, Member, PlacedWindow, Placement, batch_grows, empty_group, groups_stay, stale_only_at,
-  top, winner_resolves,
+  Layout, PlacedWindow, Placement, batch_grows, empty_group, groups_stay, stale_only_at, top,
+  winner_resolves,
 }
 import ./reflatten { is_flattening, refresh, refresh_all }
-import ./segments { Access, Source, layer_at, target_at }
+import ./segments { Access, layer_at, target_at }
 
 pub type Addresses = flat_map.Addresses
-pub type ArrayId = segments.ArrayId
-pub trait Bank = layout.Bank
-pub type Cell = segments.Cell
-pub type DeviceId = segments.DeviceId
-pub type GroupId = segments.GroupId
-pub type Location = segments.Location
-pub trait Mapping = layout.Mapping
-pub type Register = segments.Register
-pub type Target = segments.Target
-pub type Window = layout.Window
-pub type WindowId = segments.WindowId
+pub type ArrayId = ids.ArrayId
+pub type DeviceId = ids.DeviceId
+pub type GroupId = ids.GroupId
+pub type WindowId = ids.WindowId
+pub trait Bank = ids.Bank
+pub trait Mapping = ids.Mapping
 
 // An address space whose cells are Ts. It owns its arrays. Use an id only with the space that it
 // came from, or with a later copy of that space.
@@ -110,9 +106,6 @@ pub fn Space.addresses_of(self, cell: Cell) -> Addresses { @flat.addresses_of(:c
 pub fn Space.addresses_of_register(self, register: Register) -> Addresses {
   @flat.addresses_of(:register(register))
 }
-
-// A longest run of addresses that one window wins.
-pub data Region { span: Span, window: WindowId, is_read_only: Bool }
 
 // Returns the flattened map, in ascending order. Addresses in no region are unmapped.
 pub fn Space.regions(self) -> List<Region> {

@@ -5,8 +5,6 @@
 
 part of mapspace
 
-pub data Mapped { window: WindowId, changed: List<Span> }
-
 // Adds a window to a group, or else to the space itself.
 pub fn Space.map(edit self, window: Window, into: GroupId? = none) -> ignorable Mapped
     fails MapError {
@@ -24,8 +22,6 @@ pub fn Space.map(edit self, window: Window, into: GroupId? = none) -> ignorable 
   proof stale_only_at(old @layout, @layout, :window(id), @flat.segments)
   Mapped { window: id, changed: refresh(edit @flat, @layout, @layout.span_of(:window(id))) }
 }
-
-pub data MappedAll { windows: List<WindowId>, changed: List<Span> }
 
 // Adds windows in order, as one remapping, or fails and adds none. For thousands of windows it's
 // far faster than calling `map` for each, and for a few it's about as fast.

@@ -2,27 +2,8 @@
 
 part proofs/segments
 
-import ./mapspace { Span }
-
-pub type ArrayId { internal index: Size }
-pub type DeviceId { internal index: Size }
-
-// A serial number is never used twice in one space, and later windows have higher ones.
-pub type WindowId { internal serial: Int, internal group: GroupKey }
-pub type GroupKey { internal serial: Int }
-
-// A key that may be handed out. Serial 0 is the whole space's, which no caller may name as a group,
-// even by an id that a test has generated.
-pub type GroupId { internal key: GroupKey } where key.serial != 0
-
-pub ArrayId is Equal
-pub DeviceId is Equal
-pub WindowId is Equal
-pub GroupKey is Equal
-pub GroupId is Equal
-
-// What a window shows part of.
-pub type Source = array(ArrayId) | device(DeviceId)
+import ./ids { Source, WindowId }
+import ./mapspace { Cell, Location, Register, Span, Target }
 
 // An enabled window, at its place in the whole space. It shows the `period` cells or registers from
 // `offset` over and over, so its repeats cost nothing.
@@ -40,25 +21,6 @@ pub data Layer {
     and span.start >= 0
     and 0 <= offset <= Int.max_value() - period
     and 0 <= (writes_to?.index else 0) <= Int.max_value() - period
-
-// One item of a backing array.
-pub data Cell { array: ArrayId, index: Int }
-
-// One of a device's registers, which are counted from 0.
-pub data Register { device: DeviceId, index: Int }
-
-// Where a read or a write goes.
-pub type Location = cell(Cell) | register(Register)
-
-fn Location.index_in(self, source: Source) -> Int? {
-  match self {
-    :cell(cell) => if source == :array(cell.array) { cell.index } else { none }
-    :register(register) => if source == :device(register.device) { register.index } else { none }
-  }
-}
-
-// What an address resolves to. If it's read-only, a write is refused on its way to `writes`.
-pub data Target { window: WindowId, reads: Location, writes: Location, is_read_only: Bool }
 
 pub type Access = reading | writing
 
@@ -271,22 +233,6 @@ pub spec fn Layer.target_at(self, address: Int) -> Target {
   }
 
   Target { window: @window, reads, writes, is_read_only: @is_read_only }
-}
-
-internal spec fn Target.location(self, access: Access) -> Location {
-  if access == :reading { @reads } else { @writes }
-}
-
-internal spec fn Target.reaches(self, location: Location) -> Bool {
-  @reads == location or @writes == location
-}
-
-// Whether a location is the cell or the register that has an index in a source.
-internal spec fn Location.is_at(self, source: Source, index: Int) -> Bool {
-  match self {
-    :cell(cell) => source == :array(cell.array) and cell.index == index
-    :register(register) => source == :device(register.device) and register.index == index
-  }
 }
 
 pub spec fn target_at(segments: [Segment], address: Int) -> Target? {

@@ -1,3 +1,5 @@
+import ./ids { ArrayId, GroupKey }
+
 fn layer(serial: Int, start: Int, end: Int, priority: Int) -> Layer {
   Layer {
     window: WindowId { serial, group: GroupKey { serial: 0 } },

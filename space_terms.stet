@@ -88,3 +88,28 @@ pub spec fn Space.stored_after(self, address: Int, values: [T], cell: Cell) -> T
     @stored_after(address, values[..last], cell)
   }
 }
+
+// These are for the private modules' claims about the public types.
+
+internal spec fn Window.shows(self, source: Source) -> Bool {
+  match source {
+    :array(array) => @array == array
+    :device(device) => @device == device
+  }
+}
+
+internal spec fn Target.location(self, access: Access) -> Location {
+  if access == :reading { @reads } else { @writes }
+}
+
+internal spec fn Target.reaches(self, location: Location) -> Bool {
+  @reads == location or @writes == location
+}
+
+// Whether a location is the cell or the register that has an index in a source.
+internal spec fn Location.is_at(self, source: Source, index: Int) -> Bool {
+  match self {
+    :cell(cell) => source == :array(cell.array) and cell.index == index
+    :register(register) => source == :device(register.device) and register.index == index
+  }
+}
