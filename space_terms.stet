@@ -89,6 +89,63 @@ pub spec fn Space.stored_after(self, address: Int, values: [T], cell: Cell) -> T
   }
 }
 
+// Whether the cells are as if the values had been written one at a time.
+spec fn has_stored<T: Copy + Owned>(
+  arrays: [List<T>],
+  before: Space<T>,
+  start: Int,
+  values: [T],
+) -> Bool {
+  every cell: Cell {
+    identical(stored_in(arrays, cell), before.stored_after(start, values, cell))
+  }
+}
+
+// These are about the calls that an access has made to the user's code.
+
+// Whether an address is the next that a read of `count` addresses may hand to a device. It has to
+// go to that register, and be higher than every address that was handed over before.
+spec fn Space.is_next_read(self, start: Int, count: Int, at: Int, register: Register) -> Bool {
+  start <= at < start + count
+    and @flat.location_at(:reading, at) == some(:register(register))
+    and every read_device(earlier) returned _ { earlier < at }
+}
+
+// The same for a write, which also has to hand over that address's value.
+spec fn Space.is_next_write(
+  self,
+  start: Int,
+  values: [T],
+  at: Int,
+  register: Register,
+  value: T,
+) -> Bool {
+  start <= at < start + values.size
+    and @flat.location_at(:writing, at) == some(:register(register))
+    and identical(value, values[at - start])
+    and every write_device(earlier) returned _ { earlier < at }
+}
+
+// Whether each value came from its address's cell, or else from the user's code.
+spec fn Space.has_read(self, start: Int, values: [T]) -> Bool {
+  every at in start..start + values.size {
+    if @flat.cell_at(:reading, at) is some(cell) {
+      identical(@stored(cell), some(values[at - start]))
+    } else {
+      any read_device<T>(asked) returned answer {
+        asked == at and identical(answer, values[at - start])
+      }
+    }
+  }
+}
+
+// Whether each of `count` addresses goes to a cell, or has been handed to the user's code.
+spec fn Space.has_sent(self, start: Int, count: Int) -> Bool {
+  every at in start..start + count {
+    @flat.cell_at(:writing, at) is not none or write_device(at) called
+  }
+}
+
 // These are for the private modules' claims about the public types.
 
 internal spec fn Window.shows(self, source: Source) -> Bool {
