@@ -106,7 +106,7 @@ pub fn Space.read(self, address: Int, count: Int) -> List<T> fails AccessError {
   claim never panics
 
   pieces = @flat.divide(address, count, :reading, :plain)
-  @read_cells(pieces, address, count)
+  @read_pieces(pieces, address, count, no_read)
 }
 
 // Returns the values at `count` addresses in a row.
@@ -136,22 +136,8 @@ pub fn Space.read_into(self, address: Int, edit buffer: [T]) fails AccessError {
   claim FlatMap.find.calls.size <= 1
   claim never panics
 
-  var done = 0
-  for piece in @flat.divide(address, buffer.size, :reading, :plain) {
-    invariant _rest.address == address + done
-      and 0 <= done <= buffer.size
-      and @holds(address, buffer[..done])
-
-    proof piece_exists(self, :reading, address + done, piece)
-
-    // As in `read_cells`, importers need this step.
-    prove piece.source is :array(_) by { piece_is_plain(@flat, :reading, address + done, piece) }
-    copy_cells(
-      @arrays[array_of(piece).index][piece.index..piece.index + piece.size],
-      edit buffer[done..done + piece.size],
-    )
-    done += piece.size
-  }
+  pieces = @flat.divide(address, buffer.size, :reading, :plain)
+  @read_pieces_into(pieces, address, edit buffer, no_read)
 }
 
 // Fills a buffer with the values from an address on. If that fails, the buffer is left alone.
@@ -168,28 +154,8 @@ pub fn Space.read_into_live(edit self, address: Int, edit buffer: [T], on_read: 
   claim identical(self, old self)
   claim FlatMap.find.calls.size <= 1 except [on_read]
 
-  var done = 0
-  for piece in @flat.divide(address, buffer.size, :reading, :live) {
-    invariant _rest.address == address + done and 0 <= done <= buffer.size
-    invariant @has_read(address, buffer[..done])
-      and every read_device(at) returned _ { at < address + done }
-
-    proof piece_exists(self, :reading, address + done, piece)
-    Piece { source, index, size } = piece
-    match source {
-      :array(array) =>
-        copy_cells(@arrays[array.index][index..index + size], edit buffer[done..done + size])
-      :device(device) => for n in 0..size {
-        invariant @has_read(address, buffer[..done + n])
-          and every read_device(at) returned _ { at < address + done + n }
-
-        buffer[done + n] =
-          read_device(address + done + n, Register { device, index: index + n }, on_read)
-      }
-    }
-
-    done += size
-  }
+  pieces = @flat.divide(address, buffer.size, :reading, :live)
+  @read_pieces_into(pieces, address, edit buffer, on_read)
 }
 
 // Writes values from an address on, or fails and changes nothing. If two of the addresses are
@@ -201,14 +167,10 @@ pub fn Space.write(edit self, address: Int, values: [T]) fails AccessError {
   claim never panics
   claim if fails { identical(self, old self) }
   claim identical(self, Space { ..old self, arrays: @arrays })
-  claim if succeeds {
-    every cell: Cell {
-      identical(@stored(cell), (old self).stored_after(address, values, cell))
-    }
-  }
+  claim if succeeds { has_stored(@arrays, old self, address, values) }
 
   pieces = @flat.divide(address, values.size, :writing, :plain)
-  write_cells(edit @arrays, pieces, address, values, proof_only(self))
+  write_pieces(edit @arrays, pieces, address, values, no_write, proof_only(self))
 }
 
 // Writes values from an address on, either all of them or none.
@@ -257,8 +219,8 @@ pub fn Space.copy(edit self, source: Int, destination: Int, count: Int) fails Ac
   // The count may be more than memory holds, so both ranges are checked before anything is read.
   reads = @flat.divide(source, count, :reading, :plain)
   writes = @flat.divide(destination, count, :writing, :plain)
-  values = @read_cells(reads, source, count)
-  write_cells(edit @arrays, writes, destination, values, proof_only(self))
+  values = @read_pieces(reads, source, count, no_read)
+  write_pieces(edit @arrays, writes, destination, values, no_write, proof_only(self))
 }
 
 // Reads `count` values from the source on, and then writes them from the destination on. Two

@@ -1,35 +1,9 @@
-// Carries out the bulk accesses that `divide` has accepted, a piece at a time.
+// Carries out the bulk accesses that `divide` has accepted, a piece at a time. The plain and the
+// live forms share these loops, and a plain one passes `no_read` or `no_write` for the user's code.
 
 part of mapspace
 
-// Does a plain read that `divide` has accepted.
-fn Space.read_cells(self, pieces: Pieces, address: Int, count: Int) -> List<T> {
-  require pieces.address == address and pieces.end == address + count
-  proved require identical(pieces.flat, @flat) and pieces.access == :reading
-  proved require every at in address..address + count { @is_readable(at) }
-  claim result.size == count and @holds(address, result)
-  claim never panics
-
-  var values = List<T>()
-  values.reserve(count)
-  for piece in copy pieces {
-    invariant identical(_rest.flat, @flat) and _rest.end == address + count
-    invariant _rest.address == address + values.size and @holds(address, values)
-
-    proof piece_exists(self, :reading, address + values.size, piece)
-
-    // Without this step, an importer can't always prove that `array_of` doesn't panic.
-    prove piece.source is :array(_) by {
-      piece_is_plain(@flat, :reading, address + values.size, piece)
-    }
-
-    values.extend(@arrays[array_of(piece).index][piece.index..piece.index + piece.size])
-  }
-
-  values
-}
-
-// Does a live read that `divide` has accepted.
+// Reads into a new list.
 fn Space.read_pieces(
   self,
   pieces: Pieces,
@@ -74,66 +48,48 @@ fn Space.read_pieces(
   values
 }
 
-// Does a plain write that `divide` has accepted. The pieces borrow the space's flat map, so this
-// takes just its arrays. The space as it was is there for the claims to read.
-fn write_cells<T: Copy + Owned>(
-  edit arrays: List<List<T>>,
+// Reads into the caller's buffer.
+fn Space.read_pieces_into(
+  self,
   pieces: Pieces,
   address: Int,
-  values: [T],
-  space: ProofOnly<Space<T>>,
+  edit buffer: [T],
+  on_read: fn(Register) -> T,
 ) {
-  require pieces.address == address and pieces.end == address + values.size
-  proved require identical(pieces.flat, space.flat) and pieces.access == :writing
-  proved require identical(arrays, space.arrays)
-  proved require every at in address..address + values.size { space.is_writable(at) }
-  claim has_stored(arrays, space, address, values)
-  claim arrays.size == old arrays.size
-    and every i, cells in arrays { cells.size == (old arrays)[i].size }
-  claim never panics
+  require pieces.address == address and pieces.end == address + buffer.size
+  proved require identical(pieces.flat, @flat) and pieces.access == :reading
+  claim before read_device(at, register) {
+    @is_next_read(address, (old buffer).size, at, register)
+  } except [on_read]
+
+  claim @has_read(address, buffer) except [on_read]
 
   var done = 0
   for piece in copy pieces {
-    invariant _rest.address == address + done and 0 <= done <= values.size
-    invariant arrays.size == old arrays.size
-      and every i, cells in arrays { cells.size == (old arrays)[i].size }
+    invariant _rest.address == address + done and 0 <= done <= buffer.size
+    invariant @has_read(address, buffer[..done])
+      and every read_device(at) returned _ { at < address + done }
 
-    // The cells are as if the values so far had been written one at a time.
-    invariant every cell: Cell {
-      identical(stored_in(arrays, cell), space.stored_after(address, values[..done], cell))
+    proof piece_exists(self, :reading, address + done, piece)
+    Piece { source, index, size } = piece
+    match source {
+      :array(array) =>
+        copy_cells(@arrays[array.index][index..index + size], edit buffer[done..][..size])
+      :device(device) => for n in 0..size {
+        invariant @has_read(address, buffer[..done + n])
+          and every read_device(at) returned _ { at < address + done + n }
+
+        buffer[done + n] =
+          read_device(address + done + n, Register { device, index: index + n }, on_read)
+      }
     }
 
-    prove every cell: Cell {
-      identical(
-        space.stored_after(address, values[..done + piece.size], cell),
-        if piece.source == :array(cell.array)
-            and piece.index <= cell.index < piece.index + piece.size {
-          some(values[done + cell.index - piece.index])
-        } else {
-          space.stored_after(address, values[..done], cell)
-        },
-      )
-    } by {
-      write_piece(space, address, values, done, piece, piece.size, cell)
-    }
-
-    proof piece_exists(space, :writing, address + done, piece)
-
-    // As in `read_cells`, importers need this step.
-    prove piece.source is :array(_) by {
-      piece_is_plain(space.flat, :writing, address + done, piece)
-    }
-
-    copy_cells(
-      values[done..done + piece.size],
-      edit arrays[array_of(piece).index][piece.index..piece.index + piece.size],
-    )
-    done += piece.size
+    done += size
   }
 }
 
-// Does a live write that `divide` has accepted. The pieces borrow the space's flat map, so this
-// takes just its arrays. The space as it was is there for the claims to read.
+// The pieces borrow the space's flat map, so this takes just its arrays. The space as it was is
+// there for the claims to read.
 fn write_pieces<T: Copy + Owned>(
   edit arrays: List<List<T>>,
   pieces: Pieces,
@@ -188,7 +144,7 @@ fn write_pieces<T: Copy + Owned>(
     Piece { source, index, size } = piece
     match source {
       :array(array) =>
-        copy_cells(values[done..done + size], edit arrays[array.index][index..index + size])
+        copy_cells(values[done..][..size], edit arrays[array.index][index..index + size])
       :device(device) => for n in 0..size {
         invariant space.has_sent(address, done + n)
           and every write_device(at) returned _ { at < address + done + n }
@@ -206,11 +162,6 @@ fn write_pieces<T: Copy + Owned>(
   }
 }
 
-fn array_of(piece: Piece) -> ArrayId {
-  :array(array) = piece.source else panic("divide refuses a plain access to a device")
-  array
-}
-
 fn copy_cells<T: Copy + Owned>(source: [T], edit destination: [T]) {
   require source.size == destination.size
   claim identical(destination, source)
@@ -218,10 +169,21 @@ fn copy_cells<T: Copy + Owned>(source: [T], edit destination: [T]) {
   for i, value in source { destination[i] = value }
 }
 
+// These stand for the user's code in a plain access, which is proved never to call them. They and
+// the two below are inline, so that a plain access's loop loses its branch for devices.
+
+inline fn no_read<T: Copy + Owned>(_register: Register) -> T {
+  // With a bare `panic`, Stet refuses to try the loops' claims about the calls that have returned.
+  answer: T? = none
+  answer else panic("divide refuses a plain access to a device")
+}
+
+inline fn no_write<T: Copy + Owned>(register: Register, _value: T) { _ = no_read<T>(register) }
+
 // A claim can't name the calls of a closure, so the user's code is only ever called through these.
 // The address is there for the claims to read.
 
-fn read_device<T: Copy + Owned>(
+inline fn read_device<T: Copy + Owned>(
   _address: Int,
   register: Register,
   on_read: fn(Register) -> T,
@@ -229,7 +191,7 @@ fn read_device<T: Copy + Owned>(
   on_read(register)
 }
 
-fn write_device<T: Copy + Owned>(
+inline fn write_device<T: Copy + Owned>(
   _address: Int,
   register: Register,
   value: T,

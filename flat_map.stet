@@ -87,7 +87,7 @@ pub fn FlatMap.divide(self, address: Int, count: Int, access: Access, mode: Mode
 }
 
 // Cells or registers that are next to each other both in their source and in the space.
-pub data Piece { source: Source, index: Int, size: Int }
+pub data Piece { source: Source, index: Int, size: Int } where size > 0
 
 // The pieces from address up to end. The index is of the segment that has that address.
 pub type Pieces {

@@ -11,7 +11,8 @@ proof fn cells_exist<T: Copy + Owned>(space: Space<T>, access: Access) {
   }
 }
 
-// A piece's first and last cells exist, and so all of them do.
+// A piece's first and last cells exist, and so all of them do. If a plain access may reach it, it's
+// an array's, so `no_read` and `no_write` aren't called.
 proof fn piece_exists<T: Copy + Owned>(
   space: Space<T>,
   access: Access,
@@ -20,22 +21,13 @@ proof fn piece_exists<T: Copy + Owned>(
 ) {
   require piece.size > 0 and space.flat.has_piece(access, address, piece)
   claim if piece.source is :array(array) { has_cells(space.arrays, array, piece.index, piece.size) }
+  claim if space.flat.allows(access, :plain, address) { piece.source is :array(_) }
 
   cells_exist(space, access)
   prove space.flat.location_at(access, address) is some(first)
     and first.is_at(piece.source, piece.index)
   prove space.flat.location_at(access, address + piece.size - 1) is some(last)
     and last.is_at(piece.source, piece.index + piece.size - 1)
-}
-
-// A piece is an array's if a plain access is allowed at its first address.
-proof fn piece_is_plain(flat: FlatMap, access: Access, address: Int, piece: Piece) {
-  require piece.size > 0 and flat.has_piece(access, address, piece)
-  require flat.allows(access, :plain, address)
-  claim piece.source is :array(_)
-
-  // This names the one address that settles it, which keeps the search short.
-  prove flat.location_at(access, address) is some(first) and first.is_at(piece.source, piece.index)
 }
 
 // Writing the first `count` values of a piece one at a time is the same as copying them.
