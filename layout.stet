@@ -2,7 +2,7 @@
 
 part layout_terms, priority_rule, proofs/layout
 
-import ./ids { GroupKey, Member, Source, WindowId }
+import ./ids { GroupId, GroupKey, Member, Source, WindowId }
 import ./mapspace { Group, MapError, Register, Span, Target, Window }
 import ./segments { Layer, Segment, layer_at, wins }
 
@@ -26,6 +26,14 @@ type PlacedGroup {
 
 // The group that is the whole space. It's the only one with no parent.
 pub const top = GroupKey { serial: 0 }
+
+// Returns the group that a caller's `into` names, which is the top one if it's none. The claims
+// call this just as the code does, so it needs a claim of its own.
+pub fn key_of(into: GroupId?) -> GroupKey {
+  claim if into is some(id) { result == id.key } else { result == top }
+
+  into?.key else top
+}
 
 pub type Layout { groups: Map<GroupKey, PlacedGroup>, next_serial: Int }
   claim @groups.get(top) is some(whole) and whole.parent is none and whole.placement.span.start == 0

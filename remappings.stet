@@ -11,14 +11,14 @@ pub fn Space.map(edit self, window: Window, into: GroupId? = none) -> ignorable 
   claim succeeds == (old self).can_map(window, into)
   claim if succeeds {
     @layout.adds_only(old @layout, :window(result.window))
-      and @layout.has_as_given(result.window, window, into?.key else top)
+      and @layout.has_as_given(result.window, window, key_of(into))
       and @is_remapping_of(old self, result.changed)
   } else {
     identical(self, old self)
   }
 
-  group = into?.key else top
-  id = @layout.add_window(@place(window, into), group)
+  group = key_of(into)
+  id = @layout.add_window(@place(window, group), group)
   proof stale_only_at(old @layout, @layout, :window(id), @flat.segments)
   Mapped { window: id, changed: refresh(edit @flat, @layout, @layout.span_of(:window(id))) }
 }
@@ -31,26 +31,24 @@ pub fn Space.map_all(edit self, windows: [Window], into: GroupId? = none) -> ign
   claim if succeeds {
     @layout.adds_only_windows(old @layout, result.windows)
       and result.windows.size == windows.size
-      and (every i, id in result.windows {
-        @layout.has_as_given(id, windows[i], into?.key else top)
-      })
+      and (every i, id in result.windows { @layout.has_as_given(id, windows[i], key_of(into)) })
       and @is_remapping_of(old self, result.changed)
   } else {
     identical(self, old self)
   }
 
-  group = into?.key else top
+  group = key_of(into)
   var placed = List<PlacedWindow>()
   placed.reserve(windows.size)
   for done, given in windows {
     // With `windows.map`, the prover would have to guess this, which takes a long search.
     invariant placed.size == done and every i, window in placed {
-      @can_map(windows[i], into)
+      @can_take(windows[i], group)
         and window.is_made_from(windows[i])
         and @layout.fits(window.placement, group)
     }
 
-    placed.push(@place(given, into))
+    placed.push(@place(given, group))
   }
 
   var ids = List<WindowId>(), stale = List<Span>()
@@ -97,13 +95,13 @@ pub fn Space.map_all(edit self, windows: [Window], into: GroupId? = none) -> ign
 }
 
 // Checks that a window fits its group, what it shows and what it writes to, without adding it.
-fn Space.place(self, window: Window, into: GroupId?) -> PlacedWindow fails MapError {
-  claim succeeds == @can_map(window, into)
+fn Space.place(self, window: Window, group: GroupKey) -> PlacedWindow fails MapError {
+  claim succeeds == @can_take(window, group)
   claim if succeeds {
-    result.is_made_from(window) and @layout.fits(result.placement, into?.key else top)
+    result.is_made_from(window) and @layout.fits(result.placement, group)
   }
 
-  placed = @layout.place(window, into?.key else top)
+  placed = @layout.place(window, group)
   @check_items(placed.source, window.offset, window.size)
   if window.writes_to is some(first) {
     @check_items(:device(first.device), first.index, window.size)
@@ -114,15 +112,15 @@ fn Space.place(self, window: Window, into: GroupId?) -> PlacedWindow fails MapEr
 
 // Adds an empty group, which affects no address.
 pub fn Space.add_group(edit self, group: Group, into: GroupId? = none) -> GroupId fails MapError {
-  claim succeeds == (old @layout).has_room(into?.key else top, group.at, group.size)
+  claim succeeds == (old @layout).has_room(key_of(into), group.at, group.size)
   claim if succeeds {
-    @layout.adds_group(old @layout, result.key, group, into?.key else top)
+    @layout.adds_group(old @layout, result.key, group, key_of(into))
       and @is_remapping_of(old self, [])
   } else {
     identical(self, old self)
   }
 
-  key = @layout.add_group(group, into?.key else top)
+  key = @layout.add_group(group, key_of(into))
   prove is_flattening(@flat, @layout) by { empty_group(old @layout, @layout, key, @flat.segments) }
   GroupId { key }
 }

@@ -15,7 +15,11 @@ pub spec fn Space.is_writable(self, address: Int) -> Bool {
 }
 
 pub spec fn Space.can_map(self, window: Window, into: GroupId?) -> Bool {
-  @layout.can_hold(window, into?.key else top)
+  @can_take(window, key_of(into))
+}
+
+spec fn Space.can_take(self, window: Window, group: GroupKey) -> Bool {
+  @layout.can_hold(window, group)
     and can_send(@devices, window.writes_to, window.size)
     and (if window.array is some(array) { has_cells(@arrays, array, window.offset, window.size) })
     and if window.device is some(device) {
