@@ -96,7 +96,7 @@ pub fn Layout.window(self, id: WindowId) -> PlacedWindow? {
   try (try @groups.get(id.group)).windows.get(id)
 }
 
-pub fn Layout.placement(self, member: Member) -> Placement fails MapError {
+fn Layout.placement(self, member: Member) -> Placement fails MapError {
   claim if succeeds { @placement_of(member) == result } else { not @has(member) }
 
   match member {
@@ -242,13 +242,19 @@ pub fn Layout.move(edit self, member: Member, at: Int) fails MapError {
   @held_placement(member).span = span
 }
 
-// Gives a member another placement's priority and flags. It keeps its own span.
-pub fn Layout.replace(edit self, member: Member, placement: Placement) {
-  claim (old self).placement_of(member) is some(was)
-    and @replaces(old self, member, Placement { ..placement, span: was.span })
+// A change to a placement that leaves its span alone.
+pub type Adjustment = enabled(Bool) | priority(i32) | read_only(Bool)
 
-  edit held = @held_placement(member)
-  held = Placement { ..placement, span: held.span }
+pub fn Layout.adjust(edit self, member: Member, adjustment: Adjustment) {
+  claim (old self).placement_of(member) is some(was)
+    and @replaces(old self, member, was.adjusted(adjustment))
+
+  edit placement = @held_placement(member)
+  match adjustment {
+    :enabled(is_enabled) => placement.is_enabled = is_enabled
+    :priority(priority) => placement.priority = priority
+    :read_only(is_read_only) => placement.is_read_only = is_read_only
+  }
 }
 
 // For a member that has been checked.

@@ -71,6 +71,14 @@ pub spec fn Placement.is_moved(self, before: Placement, at: Int) -> Bool {
   @span.start == at and @extent() == before.extent() and self == Placement { ..before, span: @span }
 }
 
+pub spec fn Placement.adjusted(self, adjustment: Adjustment) -> Placement {
+  match adjustment {
+    :enabled(is_enabled) => Placement { ..self, is_enabled }
+    :priority(priority) => Placement { ..self, priority }
+    :read_only(is_read_only) => Placement { ..self, is_read_only }
+  }
+}
+
 pub spec fn Layout.has_as_given(self, id: WindowId, window: Window, into: GroupKey) -> Bool {
   id.group == into and @window_of(id) is some(placed) and placed.is_made_from(window)
 }

@@ -15,8 +15,8 @@ import ./changes { is_listed, lists_exactly }
 import ./flat_map { FlatMap, Piece, Pieces }
 import ./ids { GroupKey, Member, Source }
 import ./layout {
-  Layout, PlacedWindow, Placement, batch_grows, empty_group, groups_stay, key_of, stale_only_at,
-  top, winner_resolves,
+  Adjustment, Layout, PlacedWindow, Placement, batch_grows, empty_group, groups_stay, key_of,
+  stale_only_at, top, winner_resolves,
 }
 import ./reflatten { is_flattening, refresh, refresh_all }
 import ./segments { Access, layer_at, target_at }

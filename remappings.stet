@@ -180,7 +180,7 @@ pub fn Space.enable(edit self, id: any Mapping) -> ignorable List<Span> fails Ma
 
   claim if succeeds { @is_remapping_of(old self, result) } else { identical(self, old self) }
 
-  @replace(id.member(), Placement { ..@layout.placement(id.member()), is_enabled: true })
+  @adjust(id.member(), :enabled(true))
 }
 
 pub fn Space.disable(edit self, id: any Mapping) -> ignorable List<Span> fails MapError {
@@ -191,7 +191,7 @@ pub fn Space.disable(edit self, id: any Mapping) -> ignorable List<Span> fails M
 
   claim if succeeds { @is_remapping_of(old self, result) } else { identical(self, old self) }
 
-  @replace(id.member(), Placement { ..@layout.placement(id.member()), is_enabled: false })
+  @adjust(id.member(), :enabled(false))
 }
 
 pub fn Space.set_priority(edit self, id: any Mapping, priority: i32) -> ignorable List<Span>
@@ -203,7 +203,7 @@ pub fn Space.set_priority(edit self, id: any Mapping, priority: i32) -> ignorabl
 
   claim if succeeds { @is_remapping_of(old self, result) } else { identical(self, old self) }
 
-  @replace(id.member(), Placement { ..@layout.placement(id.member()), priority })
+  @adjust(id.member(), :priority(priority))
 }
 
 pub fn Space.set_read_only(edit self, id: any Mapping, is_read_only: Bool) -> ignorable List<Span>
@@ -215,19 +215,19 @@ pub fn Space.set_read_only(edit self, id: any Mapping, is_read_only: Bool) -> ig
 
   claim if succeeds { @is_remapping_of(old self, result) } else { identical(self, old self) }
 
-  @replace(id.member(), Placement { ..@layout.placement(id.member()), is_read_only })
+  @adjust(id.member(), :read_only(is_read_only))
 }
 
-// Gives a member another placement's priority and flags.
-fn Space.replace(edit self, member: Member, placement: Placement) -> List<Span> fails MapError {
+fn Space.adjust(edit self, member: Member, adjustment: Adjustment) -> List<Span> fails MapError {
+  claim succeeds == (old @layout).has(member)
   claim if (old @layout).placement_of(member) is some(was) {
-    succeeds
-      and @layout.replaces(old @layout, member, Placement { ..placement, span: was.span })
-      and @is_remapping_of(old self, result)
+    @layout.replaces(old @layout, member, was.adjusted(adjustment))
   }
 
+  claim if succeeds { @is_remapping_of(old self, result) } else { identical(self, old self) }
+
   before = @layout.span_of(member)
-  @layout.replace(member, placement)
+  @layout.adjust(member, adjustment)
   proof stale_only_at(old @layout, @layout, member, @flat.segments)
   refresh_all(edit @flat, @layout, [before, @layout.span_of(member)])
 }
