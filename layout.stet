@@ -116,7 +116,7 @@ const no_span = Span { start: 0, end: 0 }
 
 // Returns the addresses that a member takes up in the whole space. It has none if it's disabled, or
 // a group around it is, so a change to it then leaves nothing to flatten.
-pub fn Layout.span_of(self, member: Member) -> Span fails MapError {
+pub fn Layout.shown_span(self, member: Member) -> Span fails MapError {
   spec setting = @setting(member)
 
   claim succeeds == @has(member)
@@ -144,7 +144,7 @@ pub fn Layout.span_of(self, member: Member) -> Span fails MapError {
 }
 
 // Returns the span that something would take up in a group, if it fits.
-fn Layout.fit(self, at: Int, size: Int, into: GroupKey) -> Span fails MapError {
+fn Layout.check_span(self, at: Int, size: Int, into: GroupKey) -> Span fails MapError {
   claim succeeds == @has_room(into, at, size)
   claim if succeeds { result.start == at and result.end == at + size }
 
@@ -155,7 +155,7 @@ fn Layout.fit(self, at: Int, size: Int, into: GroupKey) -> Span fails MapError {
 }
 
 // Checks that a window fits, without adding it.
-pub fn Layout.place(self, window: Window, into: GroupKey) -> PlacedWindow fails MapError {
+pub fn Layout.check_window(self, window: Window, into: GroupKey) -> PlacedWindow fails MapError {
   claim succeeds == @can_hold(window, into)
   claim if succeeds {
     result.is_made_from(window) and @fits(result.placement, into)
@@ -164,11 +164,11 @@ pub fn Layout.place(self, window: Window, into: GroupKey) -> PlacedWindow fails 
   Window { at, size, offset, repeats, priority, is_read_only, is_enabled, writes_to, .. } = window
   if size < 0 or repeats < 0 { fail :negative_size }
   extent = size.checked_mul(repeats) else fail :does_not_fit
-  placement = Placement { span: @fit(at, extent, into), priority, is_read_only, is_enabled }
+  placement = Placement { span: @check_span(at, extent, into), priority, is_read_only, is_enabled }
   PlacedWindow { placement, source: window.source(), offset, period: size, writes_to }
 }
 
-// Adds a window. It doesn't fail for one that `place` returned for the same group.
+// Adds a window. It doesn't fail for one that `check_window` returned for the same group.
 pub fn Layout.add_window(edit self, window: PlacedWindow, into: GroupKey) -> WindowId
     fails MapError {
   claim succeeds == (old self).fits(window.placement, into)
@@ -194,7 +194,7 @@ pub fn Layout.add_group(edit self, group: Group, into: GroupKey) -> GroupKey fai
   }
 
   Group { at, size, priority, is_read_only, is_enabled } = group
-  placement = Placement { span: @fit(at, size, into), priority, is_read_only, is_enabled }
+  placement = Placement { span: @check_span(at, size, into), priority, is_read_only, is_enabled }
   id = GroupKey { serial: @next_serial }
   @group(into).groups.add(id)
   @groups[id] = PlacedGroup { placement, parent: into }
@@ -238,7 +238,7 @@ pub fn Layout.move(edit self, member: Member, at: Int) fails MapError {
   claim succeeds == (old self).can_move(member, at)
   claim if succeeds { @moves(old self, member, at) } else { identical(self, old self) }
 
-  span = @fit(at, @placement(member).span.size(), @parent(member))
+  span = @check_span(at, @placement(member).span.size(), @parent(member))
   @held_placement(member).span = span
 }
 

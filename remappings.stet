@@ -18,9 +18,9 @@ pub fn Space.map(edit self, window: Window, into: GroupId? = none) -> ignorable 
   }
 
   group = key_of(into)
-  id = @layout.add_window(@place(window, group), group)
+  id = @layout.add_window(@check_window(window, group), group)
   proof stale_only_at(old @layout, @layout, :window(id), @flat.segments)
-  Mapped { window: id, changed: refresh(edit @flat, @layout, @layout.span_of(:window(id))) }
+  Mapped { window: id, changed: refresh(edit @flat, @layout, @layout.shown_span(:window(id))) }
 }
 
 // Adds windows in order, as one remapping, or fails and adds none. For thousands of windows it's
@@ -48,7 +48,7 @@ pub fn Space.map_all(edit self, windows: [Window], into: GroupId? = none) -> ign
         and @layout.fits(window.placement, group)
     }
 
-    placed.push(@place(given, group))
+    placed.push(@check_window(given, group))
   }
 
   var ids = List<WindowId>(), stale = List<Span>()
@@ -73,9 +73,9 @@ pub fn Space.map_all(edit self, windows: [Window], into: GroupId? = none) -> ign
     proof batch_grows(old @layout, before, @layout, ids, id)
     ids.push(id)
 
-    // So `span_of` can't fail, which the prover would need a long search to see.
+    // So `shown_span` can't fail, which the prover would need a long search to see.
     prove @layout.has(:window(id))
-    span = @layout.span_of(:window(id))
+    span = @layout.shown_span(:window(id))
 
     // Without this step too, the proof takes a long search.
     prove every address: Int {
@@ -95,13 +95,13 @@ pub fn Space.map_all(edit self, windows: [Window], into: GroupId? = none) -> ign
 }
 
 // Checks that a window fits its group, what it shows and what it writes to, without adding it.
-fn Space.place(self, window: Window, group: GroupKey) -> PlacedWindow fails MapError {
+fn Space.check_window(self, window: Window, group: GroupKey) -> PlacedWindow fails MapError {
   claim succeeds == @can_take(window, group)
   claim if succeeds {
     result.is_made_from(window) and @layout.fits(result.placement, group)
   }
 
-  placed = @layout.place(window, group)
+  placed = @layout.check_window(window, group)
   @check_items(placed.source, window.offset, window.size)
   if window.writes_to is some(first) {
     @check_items(:device(first.device), first.index, window.size)
@@ -131,7 +131,7 @@ pub fn Space.unmap(edit self, id: any Mapping) -> ignorable List<Span> fails Map
   claim if succeeds { @layout.removes(old @layout, id.member()) }
   claim if succeeds { @is_remapping_of(old self, result) } else { identical(self, old self) }
 
-  span = @layout.span_of(id.member())
+  span = @layout.shown_span(id.member())
   @layout.remove(id.member())
   proof stale_only_at(old @layout, @layout, id.member(), @flat.segments)
   refresh(edit @flat, @layout, span)
@@ -157,7 +157,7 @@ pub fn Space.switch_bank(
   @layout.switch_bank(id, source, offset)
   proof stale_only_at(old @layout, @layout, :window(id), @flat.segments)
   proof groups_stay(old @layout, @layout, id.group)
-  refresh(edit @flat, @layout, @layout.span_of(:window(id)))
+  refresh(edit @flat, @layout, @layout.shown_span(:window(id)))
 }
 
 // Moves a window or a group to another address in the group that holds it.
@@ -166,10 +166,10 @@ pub fn Space.move(edit self, id: any Mapping, at: Int) -> ignorable List<Span> f
   claim if succeeds { @layout.moves(old @layout, id.member(), at) }
   claim if succeeds { @is_remapping_of(old self, result) } else { identical(self, old self) }
 
-  before = @layout.span_of(id.member())
+  before = @layout.shown_span(id.member())
   @layout.move(id.member(), at)
   proof stale_only_at(old @layout, @layout, id.member(), @flat.segments)
-  refresh_all(edit @flat, @layout, [before, @layout.span_of(id.member())])
+  refresh_all(edit @flat, @layout, [before, @layout.shown_span(id.member())])
 }
 
 pub fn Space.enable(edit self, id: any Mapping) -> ignorable List<Span> fails MapError {
@@ -226,10 +226,10 @@ fn Space.adjust(edit self, member: Member, adjustment: Adjustment) -> List<Span>
 
   claim if succeeds { @is_remapping_of(old self, result) } else { identical(self, old self) }
 
-  before = @layout.span_of(member)
+  before = @layout.shown_span(member)
   @layout.adjust(member, adjustment)
   proof stale_only_at(old @layout, @layout, member, @flat.segments)
-  refresh_all(edit @flat, @layout, [before, @layout.span_of(member)])
+  refresh_all(edit @flat, @layout, [before, @layout.shown_span(member)])
 }
 
 // Checks that a source has `count` cells or registers from an offset on.
