@@ -168,21 +168,23 @@ pub fn Layout.check_window(self, window: Window, into: GroupKey) -> PlacedWindow
   PlacedWindow { placement, source: window.source(), offset, period: size, writes_to }
 }
 
-// Adds a window. It doesn't fail for one that `check_window` returned for the same group.
-pub fn Layout.add_window(edit self, window: PlacedWindow, into: GroupKey) -> WindowId
-    fails MapError {
-  claim succeeds == (old self).fits(window.placement, into)
-  claim if succeeds {
-    result.group == into and @window_of(result) == window and @adds_only(old self, :window(result))
-  }
+// Adds a window that `check_window` returned for the same group.
+pub fn Layout.add_window(edit self, window: PlacedWindow, into: GroupKey) -> WindowId {
+  claim result.group == into and @window_of(result) == window
+  claim @adds_only(old self, :window(result))
 
   id = WindowId { serial: @next_serial, group: into }
-  edit group = @groups.get(into) else fail :removed
-  span = window.placement.span
-  if not 0 <= span.start <= span.end <= group.placement.span.size() { fail :does_not_fit }
-  group.windows[id] = window
+  @group(into).insert(id, window)
   @next_serial += 1
   id
+}
+
+fn PlacedGroup.insert(edit self, id: WindowId, window: PlacedWindow) {
+  // The layout's claims rest on this, and the callers of `add_window` prove it. It isn't a
+  // `proved require`, which Stet can't confirm in an importer that doesn't build this code.
+  require 0 <= window.placement.span.start <= window.placement.span.end <= @placement.span.size()
+
+  @windows[id] = window
 }
 
 pub fn Layout.add_group(edit self, group: Group, into: GroupKey) -> GroupKey fails MapError {

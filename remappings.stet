@@ -18,7 +18,11 @@ pub fn Space.map(edit self, window: Window, into: GroupId? = none) -> ignorable 
   }
 
   group = key_of(into)
-  id = @layout.add_window(@check_window(window, group), group)
+  placed = @check_window(window, group)
+
+  // So adding it can't panic.
+  prove @layout.fits(placed.placement, group)
+  id = @layout.add_window(placed, group)
   proof stale_only_at(old @layout, @layout, :window(id), @flat.segments)
   Mapped { window: id, changed: refresh(edit @flat, @layout, @layout.shown_span(:window(id))) }
 }
@@ -38,19 +42,7 @@ pub fn Space.map_all(edit self, windows: [Window], into: GroupId? = none) -> ign
   }
 
   group = key_of(into)
-  var placed = List<PlacedWindow>()
-  placed.reserve(windows.size)
-  for done, given in windows {
-    // With `windows.map`, the prover would have to guess this, which takes a long search.
-    invariant placed.size == done and every i, window in placed {
-      @can_take(windows[i], group)
-        and window.is_made_from(windows[i])
-        and @layout.fits(window.placement, group)
-    }
-
-    placed.push(@check_window(given, group))
-  }
-
+  placed = @check_windows(windows, group)
   var ids = List<WindowId>(), stale = List<Span>()
   for done, window in placed {
     invariant ids.size == done and @layout.adds_only_windows(old @layout, ids)
@@ -62,7 +54,7 @@ pub fn Space.map_all(edit self, windows: [Window], into: GroupId? = none) -> ign
       is_listed(stale, address) or @layout.is_winner(layer_at(@flat.segments, address), address)
     }
 
-    // So adding it can't fail, which the prover would need a long search to see.
+    // So adding it can't panic.
     prove @layout.fits(window.placement, group)
 
     spec before = @layout
@@ -92,6 +84,34 @@ pub fn Space.map_all(edit self, windows: [Window], into: GroupId? = none) -> ign
   }
 
   MappedAll { windows: ids, changed: refresh_all(edit @flat, @layout, stale) }
+}
+
+// Checks a whole batch before any of it is added. Inside `map_all`, its proof takes a long search.
+fn Space.check_windows(self, windows: [Window], group: GroupKey) -> List<PlacedWindow>
+    fails MapError {
+  claim succeeds == every window in windows { @can_take(window, group) }
+  claim if succeeds {
+    result.size == windows.size and every i, window in result {
+      @can_take(windows[i], group)
+        and window.is_made_from(windows[i])
+        and @layout.fits(window.placement, group)
+    }
+  }
+
+  var placed = List<PlacedWindow>()
+  placed.reserve(windows.size)
+  for done, given in windows {
+    // With `windows.map`, the prover would have to guess this, which takes a long search.
+    invariant placed.size == done and every i, window in placed {
+      @can_take(windows[i], group)
+        and window.is_made_from(windows[i])
+        and @layout.fits(window.placement, group)
+    }
+
+    placed.push(@check_window(given, group))
+  }
+
+  placed
 }
 
 // Checks that a window fits its group, what it shows and what it writes to, without adding it.
