@@ -1,6 +1,6 @@
 // Finds the addresses that a remapping affected.
 
-import ./mapspace { Span }
+import ./mapspace { Register, Span }
 import ./segments { Layer, Segment, has_at, layer_at, layer_throughout, target_at, tiles }
 
 // Compares two divisions of the same span, and returns where they resolve differently. The spans
@@ -131,15 +131,30 @@ pub spec fn are_apart(spans: [Span]) -> Bool {
     and every i in 1..spans.size { spans[i - 1].end < spans[i].start }
 }
 
-// Whether one remapping could put one layer in the place of another. It can't resize a window,
-// change its `writes_to`, or both move it and change its offset.
+// What decides which of a window's cells or registers each of its addresses goes to.
+pub spec data Alignment { start: Int, offset: Int, period: Int, writes_to: Register? }
+
+pub spec fn alignment_of(layer: Layer) -> Alignment {
+  Layer { span, offset, period, writes_to, .. } = layer
+  Alignment { start: span.start, offset, period, writes_to }
+}
+
+// What one remapping may do to a window. It can't resize it, change its `writes_to`, or both move
+// it and change its offset. The proof carries this rule through three stages:
+// - `Layout.is_one_change` has it between the layouts before and after a remapping.
+// - So `Layout.follows` has it between the old flat map's layers and the new layout.
+// - So `can_follow` has it between the old layers and the new ones, which `resolve_alike` compares.
+pub spec fn Alignment.can_become(self, after: Alignment) -> Bool {
+  @period == after.period
+    and @writes_to == after.writes_to
+    and (@offset == after.offset or @start == after.start)
+}
+
+// Whether one remapping could put one layer in the place of another.
 pub spec fn can_follow(before: Layer?, after: Layer?) -> Bool {
   a = before else return true
   b = after else return true
-  a.window != b.window
-    or (a.period == b.period
-      and a.writes_to == b.writes_to
-      and (a.offset == b.offset or a.span.start == b.span.start))
+  a.window != b.window or alignment_of(a).can_become(alignment_of(b))
 }
 
 // An address may be listed only if it resolves differently, given layers that can follow each

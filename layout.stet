@@ -2,6 +2,7 @@
 
 part layout_terms, priority_rule, proofs/layout
 
+import ./changes { Alignment, alignment_of }
 import ./ids { GroupId, GroupKey, Member, Source, WindowId }
 import ./mapspace { Group, MapError, Register, Span, Target, Window }
 import ./segments { Layer, Segment, layer_at, wins }

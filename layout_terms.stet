@@ -184,6 +184,35 @@ spec fn Layout.drops_with_parent(self, before: Layout, member: Member) -> Bool {
   not @has(member) and before.parent_of(member) is some(parent) and not @has(:group(parent))
 }
 
+// How far one remapping can take a layout. changes.stet has the rule, in `Alignment.can_become`.
+
+// What every remapping of one member has in common.
+pub spec fn Layout.is_one_change(self, before: Layout, member: Member) -> Bool {
+  if member is :window(id) and before.window_of(id) is some(was) and @window_of(id) is some(now) {
+    @differs_only_in(before, member) and was.alignment().can_become(now.alignment())
+  } else {
+    @differs_only_within(before, member)
+  }
+}
+
+// Whether a layer's window has since been removed, or changed no more than one remapping could.
+pub spec fn Layout.follows(self, earlier: Layer?) -> Bool {
+  layer = earlier else return true
+  window = @window_of(layer.window) else return true
+  now = Alignment { ..window.alignment(), start: @setting(:window(layer.window)).start }
+  alignment_of(layer).can_become(now)
+}
+
+// Its start counts from the window's group, where a layer's counts from the start of the space.
+spec fn PlacedWindow.alignment(self) -> Alignment {
+  Alignment {
+    start: @placement.span.start,
+    offset: @offset,
+    period: @period,
+    writes_to: @writes_to,
+  }
+}
+
 // How the groups are linked.
 
 spec fn is_inside(inner: Placement, outer: Placement) -> Bool {

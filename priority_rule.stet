@@ -122,12 +122,3 @@ pub spec fn Layout.shows_in(self, member: Member, span: Span) -> Bool {
 pub spec fn has_window(layers: [Layer], id: WindowId) -> Bool {
   layers.any(layer => layer.window == id)
 }
-
-// Whether a layer's window hasn't since been resized, redirected, or both moved and switched.
-pub spec fn Layout.follows(self, earlier: Layer?) -> Bool {
-  layer = earlier else return true
-  window = @window_of(layer.window) else return true
-  layer.period == window.period
-    and layer.writes_to == window.writes_to
-    and (layer.offset == window.offset or layer.span.start == @setting(:window(layer.window)).start)
-}

@@ -80,18 +80,6 @@ pub proof fn stale_only_at(before: Layout, after: Layout, member: Member, segmen
   }
 }
 
-// What every remapping of one member has in common.
-pub spec fn Layout.is_one_change(self, before: Layout, member: Member) -> Bool {
-  if member is :window(id) and before.window_of(id) is some(was) and @window_of(id) is some(now) {
-    @differs_only_in(before, member)
-      and now.period == was.period
-      and now.writes_to == was.writes_to
-      and (now.offset == was.offset or now.placement == was.placement)
-  } else {
-    @differs_only_within(before, member)
-  }
-}
-
 proof fn winner_stays(before: Layout, after: Layout, member: Member, winner: Layer?, address: Int) {
   spec is_outside =
     not before.setting(member).shows(address) and not after.setting(member).shows(address)
