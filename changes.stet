@@ -1,4 +1,7 @@
 // Finds the addresses that a remapping affected.
+//
+// Some claims here hang on a condition where you'd expect a `proved require`. Stet can't confirm
+// one of those in an importer that doesn't build this code, and then refuses its claims.
 
 import ./mapspace { Register, Span }
 import ./segments { Layer, Segment, has_at, layer_at, layer_throughout, target_at, tiles }
@@ -6,6 +9,7 @@ import ./segments { Layer, Segment, has_at, layer_at, layer_throughout, target_a
 // Compares two divisions of the same span, and returns where they resolve differently. The spans
 // are in order, and no two of them touch.
 pub fn differences(before: [Segment], after: [Segment], span: Span) -> List<Span> {
+  // In place of a `proved require`, for the reason at the top of this file.
   spec are_tiled = tiles(before, span) and tiles(after, span)
 
   claim if are_tiled {
@@ -55,6 +59,7 @@ pub fn differences(before: [Segment], after: [Segment], span: Span) -> List<Span
 
 // Adds a span that comes after all the others, and joins it to the last one if they touch.
 fn list(edit spans: List<Span>, span: Span) {
+  // In place of a `proved require`, for the reason at the top of this file.
   spec is_next = span.start < span.end
     and are_apart(old spans)
     and every listed in old spans { listed.end <= span.start }

@@ -1,4 +1,7 @@
 // The windows and groups as the user placed them, before they're flattened.
+//
+// Some claims here hang on a condition where you'd expect a `proved require`. Stet can't confirm
+// one of those in an importer that doesn't build this code, and then refuses its claims.
 
 part layout_terms, priority_rule, proofs/layout
 
@@ -224,6 +227,8 @@ pub fn Layout.remove(edit self, member: Member) {
 // Removes a group, and the groups inside it at any depth.
 fn remove_tree(edit groups: Map<GroupKey, PlacedGroup>, root: GroupKey) {
   claim not groups.has(root)
+
+  // The condition is in place of a `proved require`, for the reason at the top of this file.
   claim if links_back(old groups) { is_pruned(groups, old groups, root, []) }
 
   var pending: List<GroupKey> = [root]
@@ -347,6 +352,7 @@ pub fn Layout.layers_in(self, span: Span) -> List<Layer> {
 data Visit { group: GroupKey, frame: Frame }
 
 fn Layout.push_layers(self, visit: Visit, span: Span, edit layers: List<Layer>) {
+  // In place of a `proved require`, for the reason at the top of this file.
   spec is_sound = @is_right(visit) and every layer in old layers { @has_layer(layer) }
 
   claim if is_sound {
@@ -382,6 +388,7 @@ fn Layout.push_layers(self, visit: Visit, span: Span, edit layers: List<Layer>) 
 }
 
 fn Layout.push_visits(self, visit: Visit, span: Span, edit pending: List<Visit>) {
+  // In place of a `proved require`, for the reason at the top of this file.
   spec is_sound = @is_right(visit) and every waiting in old pending { @is_right(waiting) }
 
   claim if is_sound {

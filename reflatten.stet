@@ -1,4 +1,7 @@
 // Brings the flat map up to date after the layout has changed.
+//
+// Some claims here hang on a condition where you'd expect a `proved require`. Stet can't confirm
+// one of those in an importer that doesn't build this code, and then refuses its claims.
 
 import ./changes { are_apart, is_listed, lists_exactly }
 import ./flat_map { FlatMap }
@@ -17,6 +20,7 @@ pub fn refresh(edit flat: FlatMap, placed: Layout, span: Span) -> List<Span> {
     }
   }
 
+  // The condition is in place of a `proved require`, for the reason at the top of this file.
   claim if is_recent(old flat, placed) {
     is_recent(flat, placed) and lists_exactly(result, old flat.segments, flat.segments)
   }
@@ -39,6 +43,7 @@ pub fn refresh(edit flat: FlatMap, placed: Layout, span: Span) -> List<Span> {
 
 // Flattens several spans again, when the rest of the map is up to date.
 pub fn refresh_all(edit flat: FlatMap, placed: Layout, take spans: List<Span>) -> List<Span> {
+  // In place of a `proved require`, for the reason at the top of this file.
   spec is_rest_fresh = is_fresh_outside(old flat, placed, old spans)
 
   claim flat.size == old flat.size

@@ -1,4 +1,7 @@
 // Flattens windows that overlap into segments that don't.
+//
+// Some claims here hang on a condition where you'd expect a `proved require`. Stet can't confirm
+// one of those in an importer that doesn't build this code, and then refuses its claims.
 
 part proofs/segments
 
@@ -35,6 +38,7 @@ pub fn Layer.origin(self, access: Access) -> (Source, Int) {
 
 // Returns how far an address is into its repeat.
 pub fn Layer.position(self, address: Int) -> Int {
+  // Here and in the next two, the condition is in place of a `proved require`.
   claim if @span.has(address) { result == @position_at(address) }
 
   (address - @span.start) % @period
@@ -62,6 +66,7 @@ pub fn Layer.target(self, address: Int) -> Target {
 
 // Returns the first address in a part of the layer's span whose reads or writes go to a location.
 pub fn Layer.first_address(self, location: Location, span: Span) -> Int? {
+  // In place of a `proved require`, for the reason at the top of this file.
   spec is_part = @span.start <= span.start < span.end <= @span.end
 
   claim if is_part and result is some(found) {
@@ -82,6 +87,7 @@ pub fn Layer.first_address(self, location: Location, span: Span) -> Int? {
 
 // The same, for one kind of access.
 fn Layer.first_access(self, access: Access, location: Location, span: Span) -> Int? {
+  // In place of a `proved require`, for the reason at the top of this file.
   spec is_part = @span.start <= span.start < span.end <= @span.end
 
   claim if is_part and result is some(found) {
@@ -150,6 +156,7 @@ fn flatten_one(layer: Layer, span: Span) -> List<Segment> {
 
 // Merges two divisions of the same span, keeping the higher layer at each address.
 fn overlay(left: [Segment], right: [Segment], span: Span) -> List<Segment> {
+  // In place of a `proved require`, for the reason at the top of this file.
   spec are_tiled = tiles(left, span) and tiles(right, span)
 
   claim if are_tiled { tiles(result, span) }
@@ -194,6 +201,8 @@ fn higher(left: Layer?, right: Layer?) -> Layer? {
 // windows which are hidden or gone leave no borders behind.
 pub fn add(edit segments: List<Segment>, span: Span, layer: Layer?) {
   spec first = (old segments).first()?.span.start else span.start
+
+  // In place of a `proved require`, for the reason at the top of this file.
   spec is_next =
     span.start < span.end and tiles(old segments, Span { start: first, end: span.start })
 
