@@ -1,6 +1,8 @@
 // Rules about several calls, in a user's terms. This file is only here for its proofs, and the
 // package's users can't import it.
 
+part proofs/instances
+
 import ./mapspace { Cell, ArrayId, Group, GroupId, Register, Space, Window, WindowId }
 
 // A write through one mirror is visible through every other, and nowhere else.
@@ -129,7 +131,7 @@ pub fn removed_window_stays_gone(
 }
 
 // A space that has handed out one group id takes no other, whatever it's asked to do with it.
-pub fn takes_unknown_group(
+pub fn unknown_group_is_refused(
   size: Int,
   group: Group,
   window: Window,
@@ -137,10 +139,10 @@ pub fn takes_unknown_group(
   kind: Int,
 ) -> Bool {
   require size >= 0
-  claim if succeeds { not result }
+  claim if succeeds { result }
 
   var space = Space<Int>.new(size)
-  if space.add_group(group) == id { return false }
+  if space.add_group(group) == id { return true }
   {
     match kind {
       0 => space.map(window, into: id)
@@ -154,10 +156,10 @@ pub fn takes_unknown_group(
       else => space.unmap(id)
     }
   } catch _ {
-    return false
+    return true
   }
 
-  true
+  false
 }
 
 // After a bank switch, no address reaches the old bank through that window.
@@ -317,9 +319,9 @@ pub fn calls_in_one_read(edit space: Space<Int>, address: Int) -> Int {
   calls
 }
 
-// No live access panics, unless the user's code does. Their other claims are checked for the code
-// that this file passes, so here it may give any answers at all.
-pub fn access_live_every_way(
+// No live access panics, unless the user's code does. Here that code may give any answers at all,
+// so the accesses' own claims are checked for any answers too.
+pub fn live_access_never_panics(
   edit space: Space<Int>,
   address: Int,
   destination: Int,
@@ -345,47 +347,4 @@ pub fn access_live_every_way(
     (edit left, _) => left.pop() else 0,
     (_, _, _) => {},
   ) catch _ {}
-}
-
-// A device may have a space of its own, as a video chip does. This would be refused if the live
-// accesses' claims reached into the user's code.
-pub fn access_through_device(edit outer: Space<Int>, edit inner: Space<Int>, edit values: [Int]) {
-  _ = outer.get_live(0, from => inner.get_live(from.index, _ => 0) else 0)
-  _ = outer.read_live(0, 2, from => inner.get_live(from.index, _ => 0) else 0)
-  outer.read_into_live(0, edit values, from => inner.get_live(from.index, _ => 0) else 0)
-  outer.set_live(0, 0, (to, value) => inner.set_live(to.index, value, (_, _) => {}) catch _ {})
-  outer.write_live(
-    0,
-    values,
-    (to, value) => inner.set_live(to.index, value, (_, _) => {}) catch _ {},
-  )
-
-  outer.copy_live(
-    0,
-    1,
-    2,
-    edit inner,
-    (edit chip, from) => chip.get_live(from.index, _ => 0) else 0,
-    (edit chip, to, value) => chip.set_live(to.index, value, (_, _) => {}) catch _ {},
-  )
-}
-
-// The claims of a generic function are checked only if something calls it.
-pub fn remap_every_way(edit space: Space<Int>, window: Window, group: Group, array: ArrayId) {
-  group_id = space.add_group(group)
-  window_id = space.map(window, into: group_id).window
-  space.map_all([window])
-  space.switch_bank(window_id, array, 0)
-  space.switch_bank(window_id, space.add_device(1), 0)
-  change_every_way(edit space, window_id)
-  change_every_way(edit space, group_id)
-}
-
-fn change_every_way(edit space: Space<Int>, id: any mapspace.Mapping) {
-  space.move(id, 0)
-  space.enable(id)
-  space.disable(id)
-  space.set_priority(id, 1)
-  space.set_read_only(id, true)
-  space.unmap(id)
 }
