@@ -1,56 +1,13 @@
-// A console with RAM, a video chip, and a cartridge whose ROM sends its writes to a mapper.
+// Reads, writes and remappings on a console that has devices.
 
-import mapspace { ArrayId, Cell, DeviceId, Register, Space, Window, WindowId }
-import ./helpers { Call, Chips, bounds }
-
-data Machine {
-  space: Space<u8>,
-  ram: ArrayId,
-  rom: ArrayId,
-  video: DeviceId,
-  mapper: DeviceId,
-  video_window: WindowId,
-  rom_window: WindowId,
-  chips: Chips = Chips {},
-}
-
-fn Machine.new() -> Machine {
-  var space = Space<u8>.new(65536)
-  ram = space.add_array(List.filled(2048, u8(0)))
-  rom = space.add_array(List.filled_by(65536, i => u8(i / 16384)))
-  (video, mapper) = (space.add_device(8), space.add_device(16384))
-  writes_to = Register { device: mapper, index: 0 }
-  [_, video_window, rom_window] = space.map_all([
-    Window { array: ram, at: 0, size: 2048, repeats: 4 },
-    Window { device: video, at: 8192, size: 8, repeats: 1024 },
-    Window { array: rom, at: 32768, size: 16384, writes_to },
-  ]).windows else panic("three windows were mapped")
-
-  Machine { space, ram, rom, video, mapper, video_window, rom_window }
-}
-
-fn Machine.get_live(edit self, address: Int) -> u8? {
-  @space.get_live(address, register => @chips.read(register))
-}
-
-fn Machine.set_live(edit self, address: Int, value: u8) {
-  @space.set_live(address, value, (register, sent) => @chips.write(register, sent))
-}
-
-fn Machine.read_live(edit self, address: Int, count: Int) -> List<u8> {
-  @space.read_live(address, count, register => @chips.read(register))
-}
-
-fn Machine.write_live(edit self, address: Int, values: [u8]) {
-  @space.write_live(address, values, (register, sent) => @chips.write(register, sent))
-}
-
-fn Machine.is_ram_zero(self) -> Bool { @space.array(@ram).all(value => value == 0) }
+import mapspace { Cell, Register, Window }
+import ./helpers { Call, bounds }
+import ./machine { Machine }
 
 test "a write from RAM into a device is refused if it's plain, and divided if it's live" {
   var m = Machine.new()
   expect m.space.write(8190, [1, 2, 3, 4]) fails :device(8192)
-  expect m.is_ram_zero()
+  expect m.is_untouched()
   m.write_live(8190, [1, 2, 3, 4])
   expect m.space.array(m.ram)[2046..] == [1, 2]
   expect m.chips.log == [:wrote(m.video, 0, 3), :wrote(m.video, 1, 4)]
@@ -74,9 +31,9 @@ test "an access that runs off a device reaches none of it" {
 test "a ROM's writes go to its mapper, whichever bank it shows" {
   var m = Machine.new()
   m.set_live(40960, 2)
-  expect m.chips.log == [:wrote(m.mapper, 8192, 2)] and m.space.get(40960) == 0
-  expect bounds(m.space.switch_bank(m.rom_window, m.rom, 32768)) == [(32768, 49152)]
-  expect m.space.get(40960) == 2 and m.get_live(40960) == 2 and m.chips.log.size == 1
+  expect m.chips.log == [:wrote(m.mapper, 8192, 2)] and m.space.get(40960) == 7
+  expect bounds(m.space.switch_bank(m.bank_window, m.cartridge, 32768)) == [(32768, 49152)]
+  expect m.space.get(40960) == 27 and m.get_live(40960) == 27 and m.chips.log.size == 1
   m.set_live(40960, 3)
   expect m.space.set(40960, 1) fails :device(40960)
   expect m.chips.log == [:wrote(m.mapper, 8192, 2), :wrote(m.mapper, 8192, 3)]
@@ -87,7 +44,7 @@ test "a read-only window refuses writes to its device, and allows reads" {
   expect bounds(m.space.set_read_only(m.video_window, true)) == [(8192, 16384)]
   expect m.write_live(8191, [1, 2]) fails :read_only(8192)
   expect m.space.write(8191, [1, 2]) fails :read_only(8192)
-  expect m.chips.log.is_empty() and m.is_ram_zero()
+  expect m.is_untouched()
   expect m.get_live(8192) == 100
 }
 
@@ -96,7 +53,7 @@ test "a patch hides one of a register's addresses" {
   second = Register { device: m.video, index: 2 }
   expect m.space.addresses_of_register(second).list() == List.filled_by(1024, i => 8194 + 8 * i)
   expect m.space.addresses_of_register(Register { device: m.mapper, index: 5 }).list() == [32773]
-  expect m.space.addresses_of(Cell { array: m.rom, index: 5 }).list() == [32773]
+  expect m.space.addresses_of(Cell { array: m.cartridge, index: 5 }).list() == [32773]
 
   m.space.map(Window { array: m.space.add_array([9]), at: 8202, size: 1, priority: 1 })
   expect m.space.addresses_of_register(second).count() == 1023
@@ -114,10 +71,16 @@ test "a window needs a register for each of its cells, but not for each repeat" 
     offset: 6,
   }) fails :outside_device
 
-  expect m.space.map(Window { array: m.rom, at: 20000, size: 16, writes_to }) fails :outside_device
+  expect m.space.map(Window {
+    array: m.cartridge,
+    at: 20000,
+    size: 16,
+    writes_to,
+  }) fails :outside_device
+
   expect m.space.resolve(20000) is none
 
-  m.space.map(Window { array: m.rom, at: 20000, size: 8, repeats: 2, writes_to })
+  m.space.map(Window { array: m.cartridge, at: 20000, size: 8, repeats: 2, writes_to })
   m.set_live(20011, 5)
   expect m.chips.log == [:wrote(m.video, 3, 5)]
 }

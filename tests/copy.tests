@@ -1,46 +1,8 @@
-// Copies on a machine with mirrored RAM, a video chip, a disk, a cartridge and a ROM.
+// Copies on a console that has devices.
 
-import mapspace { ArrayId, DeviceId, Register, Space, Window }
-import ./helpers { Chips, add_text, picture }
-
-data Machine {
-  space: Space<u8>,
-  ram: ArrayId,
-  video: DeviceId,
-  disk: DeviceId,
-  mapper: DeviceId,
-  chips: Chips = Chips {},
-}
-
-const fresh_ram: List<u8> = List.filled_by(2048, n => u8(n % 256))
-
-fn Machine.new() -> Machine {
-  var space = Space<u8>.new(65536)
-  ram = space.add_array(fresh_ram)
-  sevens = space.add_array(List.filled(16384, u8(7)))
-  nines = space.add_array(List.filled(16384, u8(9)))
-  (video, disk, mapper) = (space.add_device(8), space.add_device(1), space.add_device(16384))
-  space.map_all([
-    Window { array: ram, at: 0, size: 2048, repeats: 4 },
-    Window { device: video, at: 8192, size: 8, repeats: 1024 },
-    Window { device: disk, at: 20480, size: 1, repeats: 512 },
-    Window {
-      array: sevens,
-      at: 32768,
-      size: 16384,
-      writes_to: Register { device: mapper, index: 0 },
-    },
-    Window { array: nines, at: 49152, size: 16384, is_read_only: true },
-  ])
-
-  Machine { space, ram, video, disk, mapper }
-}
-
-fn Machine.copy_live(edit self, source: Int, destination: Int, count: Int) {
-  @space.copy_live(source, destination, count, edit @chips, Chips.read, Chips.write)
-}
-
-fn Machine.is_untouched(self) -> Bool { @space.array(@ram) == fresh_ram and @chips.log.is_empty() }
+import mapspace { Space, Window }
+import ./helpers { add_text, picture }
+import ./machine { Machine, fresh_ram }
 
 test "a copy crosses a border in its source and a repeat in its destination" {
   var m = Machine.new()
