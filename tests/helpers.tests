@@ -10,17 +10,17 @@ pub fn picture(space: Space<u8>) -> Text {
 
 pub fn bounds(spans: [Span]) -> List<(Int, Int)> { spans.map(span => (span.start, span.end)) }
 
-pub type Call = read(DeviceId, Int) | wrote(DeviceId, Int, u8)
+pub type Call = read(DeviceId, Int) | wrote(DeviceId, Int, Int)
 
-// The user's code logs each call, and answers reads with 100, 101 and so on.
-pub data Chips { log: List<Call> = [], answer: u8 = 100 }
+// The user's code logs each call, and answers reads with `answer`, which then goes up by one.
+pub data Chips { log: List<Call> = [], answer: Int = 100 }
 
-pub fn Chips.read(edit self, register: Register) -> u8 {
+pub fn Chips.read(edit self, register: Register) -> Int {
   @log.push(:read(register.device, register.index))
   @answer += 1
   @answer - 1
 }
 
-pub fn Chips.write(edit self, register: Register, value: u8) {
+pub fn Chips.write(edit self, register: Register, value: Int) {
   @log.push(:wrote(register.device, register.index, value))
 }

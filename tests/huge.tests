@@ -2,12 +2,13 @@
 
 import mapspace { AccessError, Space, Window }
 import ./helpers { Chips }
+import ./modes { Access, Mode }
 
 const huge: Int = 1 << 40
 
 // Its quarters are one cell, nothing, one register, and the same cell, read-only.
-fn quarters() -> Space<u8> {
-  var space = Space<u8>.new(4 * huge)
+fn quarters() -> Space<Int> {
+  var space = Space<Int>.new(4 * huge)
   (array, device) = (space.add_array([5]), space.add_device(1))
   space.map_all([
     Window { array, at: 0, size: 1, repeats: huge },
@@ -29,13 +30,13 @@ test "a huge plain copy is refused at once" {
 }
 
 // The first address at fault in that space, found a quarter at a time.
-fn first_fault(start: Int, count: Int, is_write: Bool, is_live: Bool) -> AccessError? {
+fn first_fault(start: Int, count: Int, access: Access, mode: Mode) -> AccessError? {
   var at = start
   while at - start < count {
     quarter = at.floor_div(huge)
     if quarter is not 0 | 2 | 3 { return :unmapped(at) }
-    if quarter == 3 and is_write { return :read_only(at) }
-    if quarter == 2 and not is_live { return :device(at) }
+    if quarter == 3 and access == :writing { return :read_only(at) }
+    if quarter == 2 and mode == :plain { return :device(at) }
     at = (quarter + 1) * huge
   }
 
@@ -49,29 +50,18 @@ fn each_count() -> Int { each(huge / 2, huge, huge + 1, 2 * huge, Int.max_value(
 
 test "a refused read gives its error, whatever its count" {
   var space = quarters(), chips = Chips {}
-  (address, count) = (each_address(), each_count())
-  if first_fault(address, count, false, false) is some(fault) {
-    expect space.read(address, count) fails error and error == fault
-  }
-
-  if first_fault(address, count, false, true) is some(fault) {
-    expect space.read_live(address, count, from => chips.read(from)) fails error and error == fault
-  }
-
+  (address, count, mode) = (each_address(), each_count(), each(Mode.all))
+  fault = first_fault(address, count, :reading, mode) else return
+  expect modes.read(edit space, mode, address, count, edit chips) fails error and error == fault
   expect chips.log.is_empty()
 }
 
 test "a refused copy gives its read's error or else its write's, whatever its count" {
   var space = quarters(), chips = Chips {}
-  (from, to, count, is_live) = (each_address(), each_address(), each_count(), each(false, true))
+  (from, to, count, mode) = (each_address(), each_address(), each_count(), each(Mode.all))
   fault =
-    first_fault(from, count, false, is_live) else first_fault(to, count, true, is_live) else return
-  if is_live {
-    expect space.copy_live(from, to, count, edit chips, Chips.read, Chips.write) fails error
-      and error == fault
-  } else {
-    expect space.copy(from, to, count) fails error and error == fault
-  }
-
+    first_fault(from, count, :reading, mode) else first_fault(to, count, :writing, mode) else return
+  expect modes.copy_range(edit space, mode, from, to, count, edit chips) fails error
+    and error == fault
   expect space.get(0) == 5 and chips.log.is_empty()
 }

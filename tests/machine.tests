@@ -5,7 +5,7 @@ import mapspace { ArrayId, DeviceId, Register, Space, Window, WindowId }
 import ./helpers { Chips }
 
 pub data Machine {
-  space: Space<u8>,
+  space: Space<Int>,
   ram: ArrayId,
   cartridge: ArrayId,
   video: DeviceId,
@@ -16,14 +16,14 @@ pub data Machine {
   chips: Chips = Chips {},
 }
 
-pub const fresh_ram: List<u8> = List.filled_by(2048, n => u8(n % 256))
+pub const fresh_ram: List<Int> = List.filled_by(2048, n => n % 256)
 
 // The cartridge's four banks are filled with 7, 17, 27 and 37, and the ROM with 9.
 pub fn Machine.new() -> Machine {
-  var space = Space<u8>.new(65536)
+  var space = Space<Int>.new(65536)
   ram = space.add_array(fresh_ram)
-  cartridge = space.add_array(List.filled_by(65536, i => u8(7 + i / 16384 * 10)))
-  rom = space.add_array(List.filled(16384, u8(9)))
+  cartridge = space.add_array(List.filled_by(65536, i => 7 + i / 16384 * 10))
+  rom = space.add_array(List.filled(16384, 9))
   (video, disk, mapper) = (space.add_device(8), space.add_device(1), space.add_device(16384))
   writes_to = Register { device: mapper, index: 0 }
   [_, video_window, _, bank_window, _] = space.map_all([
@@ -37,19 +37,19 @@ pub fn Machine.new() -> Machine {
   Machine { space, ram, cartridge, video, disk, mapper, video_window, bank_window }
 }
 
-pub fn Machine.get_live(edit self, address: Int) -> u8? {
+pub fn Machine.get_live(edit self, address: Int) -> Int? {
   @space.get_live(address, register => @chips.read(register))
 }
 
-pub fn Machine.set_live(edit self, address: Int, value: u8) {
+pub fn Machine.set_live(edit self, address: Int, value: Int) {
   @space.set_live(address, value, (register, sent) => @chips.write(register, sent))
 }
 
-pub fn Machine.read_live(edit self, address: Int, count: Int) -> List<u8> {
+pub fn Machine.read_live(edit self, address: Int, count: Int) -> List<Int> {
   @space.read_live(address, count, register => @chips.read(register))
 }
 
-pub fn Machine.write_live(edit self, address: Int, values: [u8]) {
+pub fn Machine.write_live(edit self, address: Int, values: [Int]) {
   @space.write_live(address, values, (register, sent) => @chips.write(register, sent))
 }
 

@@ -6,6 +6,8 @@ import mapspace {
   Target, Window, WindowId,
 }
 import random
+import ./helpers { Chips }
+import ./modes { Access, Mode }
 
 // A window or a group. Its parent is an index into the model's items.
 data Item {
@@ -383,109 +385,53 @@ fn Trial.first_fault(
   targets: [Target?],
   start: Int,
   count: Int,
-  is_write: Bool,
-  is_live: Bool = false,
+  access: Access,
+  mode: Mode,
 ) -> AccessError? {
   for at in start..start + count {
     some(some(target)) = targets.get(at) else return :unmapped(@base + at)
-    if is_write and target.is_read_only { return :read_only(@base + at) }
-    location = if is_write { target.writes } else { target.reads }
-    if location is :register(_) and not is_live { return :device(@base + at) }
+    if access == :writing and target.is_read_only { return :read_only(@base + at) }
+    location = if access == :writing { target.writes } else { target.reads }
+    if location is :register(_) and mode == :plain { return :device(@base + at) }
   }
 
   none
 }
 
-fn cell_of(location: Location?) -> Cell {
-  some(:cell(cell)) = location else panic("the plain access has no fault")
-  cell
-}
-
-fn Trial.set(edit self, targets: [Target?]) {
-  (at, value) = (@rng.below(@model.size + 2) - 1, @rng.below(1_000_000))
-  if @first_fault(targets, at, 1, true) is some(fault) {
-    expect @space.set(@base + at, value) fails error and error == fault
-  } else {
-    @space.set(@base + at, value)
-    @model.values[cell_of(targets[at]?.writes)] = value
-  }
-}
-
-// Makes a bulk write, and then reads the same addresses.
-fn Trial.access(edit self, targets: [Target?]) {
-  (start, count) = (@rng.below(@model.size + 2) - 1, @rng.below(10))
-  address = @base + start
-  values = List.filled_by(count, _ => @rng.below(1_000_000))
-  if @first_fault(targets, start, count, true) is some(fault) {
-    expect @space.write(address, values) fails error and error == fault
-  } else {
-    @space.write(address, values)
-    for i, value in values { @model.values[cell_of(targets[start + i]?.writes)] = value }
-  }
-
-  var buffer = List.filled(count, 0)
-  if @first_fault(targets, start, count, false) is some(fault) {
-    expect @space.read(address, count) fails error and error == fault
-    expect @space.read_into(address, edit buffer) fails error and error == fault
-    expect buffer.all(value => value == 0)
-  } else {
-    @space.read_into(address, edit buffer)
-    expect buffer == List.filled_by(count, i => @model.values[cell_of(targets[start + i]?.reads)])
-      and @space.read(address, count) == buffer
-  }
-}
-
-fn Trial.copy(edit self, targets: [Target?]) {
-  (from, to, count) =
-    (@rng.below(@model.size + 2) - 1, @rng.below(@model.size + 2) - 1, @rng.below(10))
-  refusal = @first_fault(targets, from, count, false) else @first_fault(targets, to, count, true)
-  if refusal is some(fault) {
-    expect @space.copy(@base + from, @base + to, count) fails error and error == fault
-  } else {
-    @space.copy(@base + from, @base + to, count)
-    values = List.filled_by(count, i => @model.values[cell_of(targets[from + i]?.reads)])
-    for i, value in values { @model.values[cell_of(targets[to + i]?.writes)] = value }
-  }
-}
-
-// The user's code for the devices. It logs each call, and answers each read with a new value.
-data Devices { calls: List<(Register, Int?)> = [] }
-
-fn Devices.read(edit self, register: Register) -> Int {
-  @calls.push((register, none))
-  1_000_000 + @calls.size
-}
-
-fn Devices.write(edit self, register: Register, value: Int) { @calls.push((register, value)) }
-
-fn Model.read(self, target: Target?, edit devices: Devices) -> Int {
+fn Model.read(self, target: Target?, edit chips: Chips) -> Int {
   match target?.reads else panic("the read has no fault") {
     :cell(cell) => @values[cell]
-    :register(register) => devices.read(register)
+    :register(register) => chips.read(register)
   }
 }
 
-fn Model.write(edit self, target: Target?, value: Int, edit devices: Devices) {
+fn Model.write(edit self, target: Target?, value: Int, edit chips: Chips) {
   match target?.writes else panic("the write has no fault") {
     :cell(cell) => @values[cell] = value
-    :register(register) => devices.write(register, value)
+    :register(register) => chips.write(register, value)
   }
 }
 
-// Makes a single live write, and then reads the same address.
-fn Trial.set_live(edit self, targets: [Target?]) {
-  (at, value) = (@rng.below(@model.size + 2) - 1, @rng.below(1_000_000))
-  var real = Devices {}, expected = Devices {}
-  if @first_fault(targets, at, 1, true, is_live: true) is some(fault) {
-    expect @space.set_live(@base + at, value, (to, sent) => real.write(to, sent)) fails error
-      and error == fault
+// Written values are below this, and the devices' answers start from it.
+const value_limit = 1_000_000
+
+// Draws an address of the model's, or one just outside it.
+fn Trial.draw_address(edit self) -> Int { @rng.below(@model.size + 2) - 1 }
+
+// Makes a single write, and then reads the same address.
+fn Trial.set_and_get(edit self, targets: [Target?], mode: Mode) {
+  (at, value) = (@draw_address(), @rng.below(value_limit))
+  address = @base + at
+  var real = Chips { answer: value_limit }, expected = Chips { answer: value_limit }
+  if @first_fault(targets, at, 1, :writing, mode) is some(fault) {
+    expect modes.set(edit @space, mode, address, value, edit real) fails error and error == fault
   } else {
-    @space.set_live(@base + at, value, (to, sent) => real.write(to, sent))
+    modes.set(edit @space, mode, address, value, edit real)
     @model.write(targets[at], value, edit expected)
   }
 
-  found = @space.get_live(@base + at, from => real.read(from))
-  if @first_fault(targets, at, 1, false, is_live: true) is none {
+  found = modes.get(edit @space, mode, address, edit real)
+  if @first_fault(targets, at, 1, :reading, mode) is none {
     expect found == @model.read(targets[at], edit expected)
   } else {
     expect found is none
@@ -494,29 +440,28 @@ fn Trial.set_live(edit self, targets: [Target?]) {
   expect real == expected
 }
 
-// Makes a bulk live write, and then reads the same addresses in both ways.
-fn Trial.access_live(edit self, targets: [Target?]) {
-  (start, count) = (@rng.below(@model.size + 2) - 1, @rng.below(10))
+// Makes a bulk write, and then reads the same addresses in both ways.
+fn Trial.write_and_read(edit self, targets: [Target?], mode: Mode) {
+  (start, count) = (@draw_address(), @rng.below(10))
   address = @base + start
-  values = List.filled_by(count, _ => @rng.below(1_000_000))
-  var real = Devices {}, expected = Devices {}
-  if @first_fault(targets, start, count, true, is_live: true) is some(fault) {
-    expect @space.write_live(address, values, (to, sent) => real.write(to, sent)) fails error
-      and error == fault
+  values = List.filled_by(count, _ => @rng.below(value_limit))
+  var real = Chips { answer: value_limit }, expected = Chips { answer: value_limit }
+  if @first_fault(targets, start, count, :writing, mode) is some(fault) {
+    expect modes.write(edit @space, mode, address, values, edit real) fails error and error == fault
   } else {
-    @space.write_live(address, values, (to, sent) => real.write(to, sent))
+    modes.write(edit @space, mode, address, values, edit real)
     for i, value in values { @model.write(targets[start + i], value, edit expected) }
   }
 
   var buffer = List.filled(count, 0)
-  if @first_fault(targets, start, count, false, is_live: true) is some(fault) {
-    expect @space.read_live(address, count, from => real.read(from)) fails error and error == fault
-    expect @space.read_into_live(address, edit buffer, from => real.read(from)) fails error
+  if @first_fault(targets, start, count, :reading, mode) is some(fault) {
+    expect modes.read(edit @space, mode, address, count, edit real) fails error and error == fault
+    expect modes.read_into(edit @space, mode, address, edit buffer, edit real) fails error
       and error == fault
     expect buffer.all(value => value == 0)
   } else {
-    found = @space.read_live(address, count, from => real.read(from))
-    @space.read_into_live(address, edit buffer, from => real.read(from))
+    found = modes.read(edit @space, mode, address, count, edit real)
+    modes.read_into(edit @space, mode, address, edit buffer, edit real)
     expect found + buffer
       == List.filled_by(2 * count, i => @model.read(targets[start + i % count], edit expected))
   }
@@ -524,24 +469,17 @@ fn Trial.access_live(edit self, targets: [Target?]) {
   expect real == expected
 }
 
-fn Trial.copy_live(edit self, targets: [Target?]) {
-  (from, to, count) =
-    (@rng.below(@model.size + 2) - 1, @rng.below(@model.size + 2) - 1, @rng.below(10))
+fn Trial.copy_range(edit self, targets: [Target?], mode: Mode) {
+  (from, to, count) = (@draw_address(), @draw_address(), @rng.below(10))
   (source, destination) = (@base + from, @base + to)
-  var real = Devices {}, expected = Devices {}
-  refusal = @first_fault(targets, from, count, false, is_live: true)
-    else @first_fault(targets, to, count, true, is_live: true)
+  var real = Chips { answer: value_limit }, expected = Chips { answer: value_limit }
+  refusal = @first_fault(targets, from, count, :reading, mode)
+    else @first_fault(targets, to, count, :writing, mode)
   if refusal is some(fault) {
-    expect @space.copy_live(
-      source,
-      destination,
-      count,
-      edit real,
-      Devices.read,
-      Devices.write,
-    ) fails error and error == fault
+    expect modes.copy_range(edit @space, mode, source, destination, count, edit real) fails error
+      and error == fault
   } else {
-    @space.copy_live(source, destination, count, edit real, Devices.read, Devices.write)
+    modes.copy_range(edit @space, mode, source, destination, count, edit real)
     values = List.filled_by(count, i => @model.read(targets[from + i], edit expected))
     for i, value in values { @model.write(targets[to + i], value, edit expected) }
   }
@@ -584,12 +522,12 @@ fn run_trial(seed: u64, base: Int, size: Int, array_sizes: [Int], device_sizes: 
     changed = trial.remap() else []
     after = trial.model.targets()
     expect changed == trial.differing(before, after)
-    trial.set(after)
-    trial.access(after)
-    trial.copy(after)
-    trial.set_live(after)
-    trial.access_live(after)
-    trial.copy_live(after)
+    for mode in Mode.all {
+      trial.set_and_get(after, mode)
+      trial.write_and_read(after, mode)
+      trial.copy_range(after, mode)
+    }
+
     trial.compare(after)
     before = after
   }
