@@ -152,7 +152,7 @@ A bulk access searches once, and then copies whole runs of cells. A copy searche
 
 A remapping looks through all the windows, and then flattens those that overlap the window or group that changed. For one that spans the whole space, even a group that's nearly empty, that takes about as long as `map_all` of them all. But a change to what stays disabled, such as anything inside a disabled group, does neither. It only takes a step for each group that it's nested in.
 
-So load many patches with `map_all`, in as few batches as you can. To load many groups, add them inside a disabled group, and enable that last. That takes at most about twice as long as loading them, and all that the space already holds, into an empty space. bench/loads.stet loads 2,000 groups of 100 patches in 0.4 s, into a space that has as many again.
+So load many patches with `map_all`, in as few batches as you can. To load many groups, add them inside a disabled group, and enable that last. That takes at most about twice as long as loading them, and all that the space already holds, into an empty space. test/second_load.stet loads 2,000 groups of 100 patches in 0.4 s, into a space that has as many again.
 
 ## What's proved
 The proofs are checked for cells of Int. They cover every space that the package's calls can build.
@@ -188,8 +188,8 @@ The proofs are checked for cells of Int. They cover every space that the package
 - That an access doesn't scan the map. test/one_search.py counts the work of each kind of access, which may at most double between 64 windows and 16,384. `stet test --scripts` runs it and the other scripts in test/.
 - That a refused read or copy needs no memory for its values. tests/huge.tests tries counts from 2^39 up.
 - That `map_all` and `move` don't do needless work. Among 8,192 windows, test/remap_work.py allows a batch at most three times the work of mapping its windows one at a time, or of building the space again.
-- That a change to what's disabled isn't slowed by other windows. test/hidden_work.py counts the work of each remapping among 16 windows and among 4,096, and test/second_load.py allows a second load twice the time of one load of everything.
+- That a change to what's disabled isn't slowed by other windows. test/hidden_work.py counts the work of each remapping among 16 windows and among 4,096, and test/second_load.stet allows a second load twice the time of one load of everything.
 - That a device's code can't fail or use the space. test/misuse.py has the compiler refuse both.
-- That a program which adds the package is proved and released. It proves again the claims that its calls rest on, for its own cells. test/release_examples.py releases the demo and five small programs, and test/release_every_call.py one that makes every call on bytes and on texts, with and without claims of its own. slow/release_any_program.py, which you run by hand, draws others, with twelve types of cell.
-- That your claims are proved whether or not your program makes their calls. test/claims_alone.py releases a program that makes none, and has a claim about each but `set_live` and `write_live`. Stet can't follow those two inside a `spec fn`, so call them from an ordinary function, as test/release_claims.py and slow/release_all_claims.sh do.
-- That a library can pass on the errors, `Span` and `Group`. test/release_library.py releases one and calls it from Python, and checks it for the seven other languages.
+- That a program which adds the package is proved and released. It proves again the claims that its calls rest on, for its own cells. test/release_small_programs.py releases the demo and five small programs, and test/release_program_with_every_call.py one that makes every call on bytes and on texts, with and without claims of its own. slow/release_any_program.py, which you run by hand, draws others, with twelve types of cell.
+- That your claims are proved whether or not your program makes their calls. test/release_claims_on_calls_not_made.py releases a program that makes none, and has a claim about each but `set_live` and `write_live`. Stet can't follow those two inside a `spec fn`, so call them from an ordinary function, as test/release_claims_on_calls_made.py and slow/release_all_claims.sh do.
+- That a library can pass on the errors, `Span` and `Group`. test/release_library_exporting_errors.py releases one and calls it from Python, and checks it for the seven other languages.

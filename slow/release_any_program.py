@@ -13,8 +13,7 @@ import tempfile
 
 sys.path.insert(0, str(pathlib.Path(__file__).resolve().parent.parent / "test"))
 
-import calls
-import importer
+from support import calls, importer
 
 CELLS = [
     calls.BYTES,

@@ -6,7 +6,7 @@ It tries each remapping inside a disabled group, at several depths, and on a dis
 
 import sys
 
-import work
+from support import work
 
 FEW, MANY = 16, 4096
 SIZE = 4 * MANY

@@ -1,5 +1,9 @@
 #!/usr/bin/env python3
-"""Checks that the compiler refuses what the README says that a caller can't do with devices."""
+"""Checks that the compiler refuses the mistakes that the README says a caller mustn't make.
+
+They're device code that fails or uses the space, a negative count, and a window that names both an
+array and a device, or neither.
+"""
 
 import pathlib
 import subprocess

@@ -6,7 +6,7 @@ A binary search takes 8 more steps then, and a scan takes thousands.
 
 import sys
 
-import work
+from support import work
 
 FEW, MANY = 64, 16384
 

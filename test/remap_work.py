@@ -8,7 +8,7 @@ them all again for each of many places.
 import random
 import sys
 
-import work
+from support import work
 
 COUNT = 8192
 SIZE = 4 * COUNT

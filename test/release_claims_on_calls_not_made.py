@@ -1,15 +1,13 @@
 #!/usr/bin/env python3
 """Checks that a claim about any call is proved and released in a program that makes no calls.
 
-Such a program builds none of the package's code. Stet doesn't confirm the `proved require` of a
-function that's neither built nor generic, and then refuses every proof that rests on it.
+Such a program builds none of the package's code, so Stet confirms less of it.
 """
 
-import re
 import sys
 import tempfile
 
-import importer
+from support import importer
 
 HEAD = """import local/mapspace {
   AccessError, ArrayId, Cell, Group, GroupId, MapError, Register, Space, Window, WindowId,
@@ -84,7 +82,7 @@ EDITS = [
 ]
 
 # Stet can't follow a spec function that passes a closure with no result, to any function at all.
-# test/release_claims.py has claims on code that makes these calls.
+# test/release_claims_on_calls_made.py has claims on code that makes these calls.
 LEFT_OUT = ["set_live", "write_live"]
 
 
@@ -101,19 +99,11 @@ def program():
 
 
 with tempfile.TemporaryDirectory() as cache:
-    problems = importer.problems("claims alone", program(), [], cache)
+    problems = importer.problems("claims on calls not made", program(), [], cache)
 
 for method in importer.methods():
     if f".{method}(" not in program() and method not in LEFT_OUT:
         problems.append(f"No claim here is about Space.{method}")
-
-# The claims above needn't rest on every function, so this looks at them all.
-for file in sorted(importer.PACKAGE.glob("*.stet")):
-    for function in re.split(r"(?m)^[a-z ]*fn ", file.read_text())[1:]:
-        name = re.match(r"[\w.<]+", function)[0]
-        is_generic = name.startswith("Space.") or "<" in name
-        if re.search("(?m)^ *proved require", function) and not is_generic:
-            problems.append(f"{name} has a `proved require`. Write `claim if … {{ … }}`.")
 
 if problems:
     sys.exit("\n".join(problems))

@@ -5,7 +5,7 @@ import subprocess
 import sys
 import tempfile
 
-import importer
+from support import importer
 
 PROGRAM = """import local/mapspace { Space, Span, Window }
 

@@ -1,4 +1,5 @@
-// Times loading groups as the README advises, and panics if an earlier load slows that down.
+// Checks that loading groups as the README advises lists the right spans, and isn't slowed by an
+// earlier load. It's a script, and not a test, so that it runs at full size on the real clock.
 
 import mapspace { ArrayId, Group, Space, Span, Window }
 
@@ -54,6 +55,10 @@ fn check(kind: Kind, count: Int, expected_starts: [Int]) {
 }
 
 fn main() {
+  started = Clock.monotonic()
   check(:patches, 2000, List.filled_by(200_000, i => i / 2000 * 1_000_000 + 4000 + i % 2000 * 2))
   check(:small, 100_000, List.filled_by(100_000, i => 400_000 + 4 * i))
+
+  // It all takes a few seconds. This notices if both ways of loading are slowed alike.
+  if Clock.monotonic() - started > 120s { panic("the loads took over two minutes") }
 }

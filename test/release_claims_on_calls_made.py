@@ -8,7 +8,7 @@ them take about a minute, so the gate tries three, and slow/release_all_claims.s
 import sys
 import tempfile
 
-import importer
+from support import importer
 
 PROGRAM = """import local/mapspace { Space, Window }
 

@@ -7,8 +7,7 @@ slow/release_any_program.py draws many more such programs.
 import sys
 import tempfile
 
-import calls
-import importer
+from support import calls, importer
 
 problems = []
 with tempfile.TemporaryDirectory() as cache:
@@ -19,7 +18,7 @@ with tempfile.TemporaryDirectory() as cache:
 
 for method in importer.methods():
     if f".{method}(" not in source:
-        problems.append(f"test/calls.py never calls Space.{method}")
+        problems.append(f"test/support/calls.py never calls Space.{method}")
 
 if problems:
     sys.exit("\n".join(problems))

@@ -11,7 +11,7 @@ import sys
 import tempfile
 import zipfile
 
-import importer
+from support import importer
 
 LIBRARY = """pub module
 

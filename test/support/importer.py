@@ -6,7 +6,7 @@ import re
 import subprocess
 import tempfile
 
-PACKAGE = pathlib.Path(__file__).resolve().parent.parent
+PACKAGE = pathlib.Path(__file__).resolve().parents[2]
 
 
 def methods():
