@@ -7,7 +7,7 @@ Such a program builds none of the package's code, so Stet confirms less of it.
 import sys
 import tempfile
 
-from support import importer
+from support import accesses, importer
 
 HEAD = """import local/mapspace {
   AccessError, ArrayId, Cell, Group, GroupId, MapError, Register, Space, Window, WindowId,
@@ -39,8 +39,7 @@ spec fn after_%(n)d(space: Space<u8>, given: Given) -> Space<u8> fails AccessErr
 READS = [
     "Space<u8>.new(space.size()).resolve(given.at) is none",
     "(space.resolve(given.at) is not none) == space.is_mapped(given.at)",
-    "(space.get(given.at) is not none) == space.is_readable(given.at)",
-    "if space.read(given.at, 1) returns values { space.get(given.at) == values[0] }",
+    *(access.claim_with for access in accesses.ALL if access.claim_with),
     "if space.addresses_of(given.cell).first() is some(at) { space.resolve(at) is not none }",
     "if space.addresses_of_register(given.register).first() is some(at) { space.is_mapped(at) }",
     "if space.size() == 0 { space.regions().is_empty() and not space.is_mapped(given.at) }",
@@ -50,22 +49,14 @@ READS = [
 
 RESOLVES_ALIKE = "every at: Int { s.resolve(at) == space.resolve(at) }"
 STORES_ALIKE = "s.size() == space.size() and s.stored(given.cell) == space.stored(given.cell)"
-BUFFER = "var buffer = [given.value]; "
 
 # Each call that edits, and what's claimed of the space that it leaves.
 EDITS = [
     ("_ = s.add_array([given.value])", "s.size() == space.size()"),
     ("_ = s.add_device(max(given.at, 0))", "s.size() == space.size()"),
-    ("s.set(given.at, given.value)", "s.is_writable(given.at)"),
-    (BUFFER + "s.read_into(given.at, edit buffer)", "s.is_readable(given.at)"),
-    ("s.write(given.at, [given.value])", "s.is_writable(given.at)"),
-    ("s.copy(0, given.at, 1)", "s.is_writable(given.at)"),
-    ("_ = s.get_live(given.at, _ => given.value)", RESOLVES_ALIKE),
-    ("_ = s.read_live(given.at, 1, _ => given.value)", "s.is_mapped(given.at)"),
-    (BUFFER + "s.read_into_live(given.at, edit buffer, _ => given.value)", "s.is_mapped(given.at)"),
-    (
-        "var n = 0; s.copy_live(given.at, 0, 1, edit n, (_, _) => given.value, (_, _, _) => {})",
-        "s.is_mapped(given.at)",
+    *(
+        (access.code("s", "given.at", "given.value"), access.claim_after)
+        for access in accesses.ALL if access.claim_after
     ),
     ("_ = s.map(given.window, given.group_id)", STORES_ALIKE),
     ("_ = s.map_all([given.window])", STORES_ALIKE),

@@ -1,5 +1,7 @@
 """Writes programs that make any of the package's calls, on cells of any type."""
 
+from . import accesses
+
 # Each call gets a space of its own. The window shows a, b, a, b at the addresses from 8 up to 12.
 FUNCTION = """
 fn %(name)s<T: Copy + Owned + Equal>(a: T, b: T) -> Bool {
@@ -15,13 +17,6 @@ fn %(name)s<T: Copy + Owned + Equal>(a: T, b: T) -> Bool {
 """
 
 VARIABLES = {"buffer": "[a, a]", "log": "List<(Int, T)>()"}
-
-ON_READ = "from => { log.push((from.index, b)); b }"
-ON_WRITE = "(to, value) => log.push((to.index, value))"
-
-# A live copy lends the log to its two closures.
-LENT_ON_READ = "(edit lent, from) => { lent.push((from.index, a)); a }"
-LENT_ON_WRITE = "(edit lent, to, value) => lent.push((to.index, value))"
 
 
 def spans(*pairs):
@@ -39,21 +34,7 @@ CALLS = {
     "addresses_of": "space.addresses_of(Cell { array, index: 1 }).list() == [9, 11]",
     "addresses_of_register":
         "space.addresses_of_register(Register { device, index: 1 }).list() == [13]",
-    "get": "space.get(9) == some(b)",
-    "set": "space.set(10, b); space.array(array)[0] == b",
-    "read": "space.read(9, 2) == [b, a]",
-    "read_into": "space.read_into(9, edit buffer); buffer == [b, a]",
-    "write": "space.write(9, [a, b]); space.array(array) == [b, a]",
-    "copy": "space.copy(8, 9, 2); space.array(array) == [b, a]",
-    "get_live": f"space.get_live(13, {ON_READ}) == some(b) and log == [(1, b)]",
-    "set_live": f"space.set_live(13, a, {ON_WRITE}); log == [(1, a)]",
-    "read_live": f"space.read_live(10, 3, {ON_READ}) == [a, b, b] and log == [(0, b)]",
-    "read_into_live":
-        f"space.read_into_live(11, edit buffer, {ON_READ}); buffer == [b, b] and log == [(0, b)]",
-    "write_live": f"space.write_live(11, [b, a, b], {ON_WRITE}); log == [(0, a), (1, b)]",
-    "copy_live":
-        f"space.copy_live(11, 12, 2, edit log, {LENT_ON_READ}, {LENT_ON_WRITE}); "
-        "log == [(0, a), (0, b), (1, a)]",
+    **{access.name: access.example for access in accesses.ALL},
     "map": f"space.map(Window {{ array, at: 0, size: 2 }}).changed == {spans((0, 2))}",
     "map_all": f"space.map_all([Window {{ array, at: 0, size: 2 }}]).changed == {spans((0, 2))}",
     "map_all_into":
@@ -79,27 +60,21 @@ CALLS["move_group"] = f"space.move(group, 0) == {spans((0, 4), (8, 12))}"
 BYTES = ("u8", "1", "2")
 TEXTS = ("Text", '"a"', '"b"')
 
+
+def in_any_outcome(access):
+    code = access.code("space", "at", "value", count=2, source=9, has_buffer=True)
+    return f"{code} catch _ {{}}" if access.can_fail else code
+
+
 # A program proves more of the package's claims once it has any of its own, and those of the
 # accesses only if its own rest on them, as these do.
 CLAIMS = """
-fn access_every_way<T: Copy + Owned>(edit space: Space<T>, at: Int, edit values: [T], value: T) {
+fn access_every_way<T: Copy + Owned>(edit space: Space<T>, at: Int, edit buffer: [T], value: T) {
   claim never panics
   claim space.size() == (old space).size()
 
   _ = space.resolve(at)
-  _ = space.get(at)
-  _ = space.read(at, 2) catch _ {}
-  space.read_into(at, edit values) catch _ {}
-  space.set(at, value) catch _ {}
-  space.write(at, values) catch _ {}
-  space.copy(at, 9, 2) catch _ {}
-  _ = space.get_live(at, _ => value)
-  _ = space.read_live(at, 2, _ => value) catch _ {}
-  space.read_into_live(at, edit values, _ => value) catch _ {}
-  space.set_live(at, value, (_, _) => {}) catch _ {}
-  space.write_live(at, values, (_, _) => {}) catch _ {}
-  var unused = false
-  space.copy_live(at, 9, 2, edit unused, (_, _) => value, (_, _, _) => {}) catch _ {}
+  """ + "\n  ".join(map(in_any_outcome, accesses.ALL)) + """
 }
 
 fn is_protected<T: Copy + Owned>(edit space: Space<T>, window: Window, at: Int, value: T) -> Bool {

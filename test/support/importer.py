@@ -9,9 +9,9 @@ import tempfile
 PACKAGE = pathlib.Path(__file__).resolve().parents[2]
 
 
-def methods():
-    """Returns the name of each of a Space's public methods."""
-    sources = "".join(file.read_text() for file in PACKAGE.glob("*.stet"))
+def methods(files="*.stet"):
+    """Returns the name of each of a Space's public methods, in all of its files or in some."""
+    sources = "".join(file.read_text() for file in PACKAGE.glob(files))
     return re.findall(r"(?m)^pub fn Space\.(\w+)", sources)
 
 
