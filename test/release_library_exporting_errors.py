@@ -4,9 +4,7 @@
 The same goes for each of its other types that could be exported if it were the library's own.
 """
 
-import pathlib
 import re
-import subprocess
 import sys
 import tempfile
 import zipfile
@@ -63,27 +61,17 @@ def public_types():
     return set(re.findall(r"(?m)^pub (?:type|data) (\w+)", "".join(public)))
 
 
-def run(*command, cwd):
-    done = subprocess.run(command, cwd=cwd, capture_output=True, text=True)
-    if done.returncode != 0:
-        sys.exit(f"`{' '.join(command)}` failed:\n{done.stdout}{done.stderr}")
-
-    return done.stdout
-
-
-with tempfile.TemporaryDirectory() as folder:
-    library = pathlib.Path(folder)
-    run("stet", "new", ".", "package", "empty", "--name", "bus", cwd=library)
-    run("stet", "add", str(importer.PACKAGE), "local/mapspace", cwd=library)
-    (library / "bus.stet").write_text(LIBRARY)
-    run("stet", "release", "--lib", "python", "bus.stet", "-o", "dist", cwd=library)
-    zipfile.ZipFile(next(library.glob("dist/*.whl"))).extractall(library / "dist")
-    printed = run(sys.executable, "-c", HOST, cwd=library / "dist").splitlines()
+with tempfile.TemporaryDirectory() as cache, importer.new_project("package", "bus", cache) as bus:
+    (bus.folder / "bus.stet").write_text(LIBRARY)
+    bus.run("stet", "release", "--lib", "python", "bus.stet", "-o", "dist")
+    zipfile.ZipFile(next(bus.folder.glob("dist/*.whl"))).extractall(bus.folder / "dist")
+    (bus.folder / "dist/host.py").write_text(HOST)
+    printed = bus.run(sys.executable, "dist/host.py")
     if printed != EXPECTED:
         sys.exit(f"Python printed {printed}, and not {EXPECTED}")
 
-    (library / "bus.stet").write_text(LIBRARY + "".join(
+    (bus.folder / "bus.stet").write_text(LIBRARY + "".join(
         f"\nexport fn echo_{n}(value: mapspace.{name}) -> mapspace.{name} {{ value }}\n"
         for n, name in enumerate(sorted(public_types() - NOT_DATA))
     ))
-    run("stet", "check", "--lib", LANGUAGES, cwd=library)
+    bus.run("stet", "check", "--lib", LANGUAGES)

@@ -1,5 +1,6 @@
-"""Proves, releases and runs a new program that has done nothing but add this package."""
+"""Makes new programs and libraries that have done nothing but add this package."""
 
+import contextlib
 import os
 import pathlib
 import re
@@ -15,34 +16,52 @@ def methods(files="*.stet"):
     return re.findall(r"(?m)^pub fn Space\.(\w+)", sources)
 
 
-def problems(name, source, expected, cache):
-    """Returns what's wrong with a program, which should print the expected lines.
+class CommandFailed(Exception):
+    pass
 
-    The cache is a folder that started empty, since a user has none of this machine's proofs.
-    """
+
+class Project:
+    """A folder to run commands in. The cache started empty, as a user has no proofs of ours."""
+
+    def __init__(self, folder, cache):
+        self.folder = pathlib.Path(folder)
+        self.environment = {**os.environ, "STET_CACHE": cache}
+
+    def run(self, *command):
+        """Returns the lines that a command prints there, or raises CommandFailed."""
+        done = subprocess.run(
+            command, cwd=self.folder, env=self.environment, capture_output=True, text=True
+        )
+        if done.returncode != 0:
+            raise CommandFailed(f"`{' '.join(command)}` failed:\n{done.stdout}{done.stderr}")
+
+        return done.stdout.splitlines()
+
+
+@contextlib.contextmanager
+def new_project(kind, name, cache):
+    """Yields an empty "tool" or "package" that has added this one, and then removes it."""
     with tempfile.TemporaryDirectory() as folder:
-        program = pathlib.Path(folder)
-        steps = [
-            ["stet", "new", ".", "tool", "empty", "--name", "importer"],
-            ["stet", "add", str(PACKAGE), "local/mapspace"],
-            ["stet", "prove"],
-            ["stet", "release"],
-            ["out/main"],
-        ]
+        project = Project(folder, cache)
+        project.run("stet", "new", ".", kind, "empty", "--name", name)
+        project.run("stet", "add", str(PACKAGE), "local/mapspace")
+        yield project
 
-        for step in steps:
-            if step == ["stet", "prove"]:
-                text = re.sub("(?m)^import mapspace", "import local/mapspace", source)
-                (program / "src/main.stet").write_text(text)
 
-            environment = {**os.environ, "STET_CACHE": cache}
-            run = subprocess.run(step, cwd=program, env=environment, capture_output=True, text=True)
-            if run.returncode != 0:
-                return [f"{name}: `{' '.join(step)}` failed:\n{run.stdout}{run.stderr}"]
+def problems(name, source, expected, cache):
+    """Proves, releases and runs a program, and returns what's wrong. It should print some lines."""
+    with new_project("tool", "importer", cache) as program:
+        text = re.sub("(?m)^import mapspace", "import local/mapspace", source)
+        (program.folder / "src/main.stet").write_text(text)
+        try:
+            program.run("stet", "prove")
+            program.run("stet", "release")
+            printed = program.run("out/main")
+        except CommandFailed as failure:
+            return [f"{name}: {failure}"]
 
         # Stet saves a proof that took a long search, and a slightly different program may miss it.
-        if saved := sorted(file.name for file in program.glob("proofs/found/*")):
+        if saved := sorted(file.name for file in program.folder.glob("proofs/found/*")):
             return [f"{name} only just passed, as these proofs need more steps: {saved}"]
 
-    printed = run.stdout.splitlines()
     return [] if printed == expected else [f"{name} printed {printed}, and not {expected}"]
