@@ -1,7 +1,10 @@
 # mapspace
-One range of addresses, assembled from windows onto several arrays and devices, with mirrors, priorities, switchable banks and nested groups. It's for machine simulators and patched data images. The windows are flattened whenever they change, so an access takes one binary search, however they overlap.
+This Stet package gives a program one range of addresses that's assembled from several arrays and devices. It's for machine simulators and patched data images, where the same storage has to show up at several addresses, or different storage at one address.
 
-Add it to a Stet program with `stet add PATH/TO/THIS/FOLDER local/mapspace`. That's all that it needs to pass `stet prove` and be released. Its own claims can be about any of the calls below, even those that it never makes.
+You add arrays to a *space*, and map *windows* that show parts of them at the addresses you choose. Each item of an array is a *cell*, and addresses that show the same cell are *mirrors*. Where windows overlap, the one with the highest priority wins. A window can later be pointed at other cells, which are called another *bank*. Whenever the windows change, the package *flattens* them, which means that it works out a sorted list of which window wins where. So an access takes one binary search, however they overlap.
+
+## Getting started
+Add the package to a Stet program with `stet add PATH/TO/THIS/FOLDER local/mapspace`. That's all that the program needs to pass `stet prove` and be released. This one builds a small machine's memory. Here and below, the comment after a line that prints shows what it prints.
 
 ```stet
 import local/mapspace { Cell, Space, Window }
@@ -9,21 +12,22 @@ import local/mapspace { Cell, Space, Window }
 fn main() {
   var space = Space<u8>.new(0x10000)
 
-  // 2 KiB of RAM that appears four times, and a window onto one bank of a ROM.
+  // The RAM's 2 KiB appear four times. After them, a window shows one of the ROM's four banks.
   ram = space.add_array(List.filled(0x800, u8(0)))
   rom = space.add_array(List.filled_by(0x10000, i => u8(i / 0x4000)))
   space.map(Window { array: ram, at: 0, size: 0x800, repeats: 4 })
   bank = space.map(Window { array: rom, at: 0x2000, size: 0x4000, is_read_only: true }).window
 
+  // A write through one mirror is visible through all the others.
   space.set(5, 42)
-  for address in space.addresses_of(Cell { array: ram, index: 5 }) {
-    value = space.get(address) else panic("it was just listed")
-    Console.print("{address} holds {value}")  // 5, 2053, 4101 and 6149 all hold 42.
-  }
+  mirrors = space.addresses_of(Cell { array: ram, index: 5 }).list()
+  Console.print("{mirrors}")  // [5, 2053, 4101, 6149]
+  Console.print("{space.read(6149, 1)[0]}")  // 42
 
   // The third value would land in the ROM, so none of them is written.
   space.write(0x1ffe, [1, 2, 3]) catch e { Console.print("{e}") }  // address 8192 is read-only
 
+  // Switching to another bank returns the addresses that it affected.
   for span in space.switch_bank(bank, rom, 0x8000) {
     Console.print("{span.start} up to {span.end} changed")  // 8192 up to 24576 changed
   }
@@ -37,8 +41,12 @@ A `Window` shows `size` cells of an `array`, from `offset` on, at the address `a
 
 A `Group` has an `at` and a `size`, and holds windows and other groups, which have to fit inside it. Their addresses count from the group's, and its `priority` is added to theirs. If it's read-only or disabled, so is all that it holds. It hides nothing where it has no window. For a bank of several windows, give each bank a group, and enable one of them at a time.
 
+A window or a group that sticks out of its array, its device, its group or the space is refused, and isn't clipped.
+
 ## Devices
-A device has registers, counted from 0, and stores nothing: a *live* access calls your code for each address that goes to one. A `Window` may name a `device` in place of an `array`, with all the same rules. Any window may also send its writes to a device, with `writes_to`. A write to its nth cell, in any repeat, then goes to that register plus n, and leaves what's shown alone.
+A *device* has registers, counted from 0, and stores nothing. A *live* access, such as `read_live`, calls your code for each address that goes to a register. A *plain* access, such as `read`, takes no code, so it's refused at such an address.
+
+A `Window` may name a `device` in place of an `array`, with all the same rules. Any window may also send its writes to a device, with `writes_to`. A write to its nth cell, in any repeat, then goes to that register plus n, and leaves what's shown alone.
 
 This cartridge switches its bank when it's written to.
 
@@ -109,6 +117,8 @@ Your code gets all of the source's reads, and then the destination's writes. Bot
 A window that names both an array and a device, or neither, is the caller's mistake. The compiler refuses it where it can tell, and otherwise it panics.
 
 ## Calls
+These calls add storage, read and write it, and look addresses up.
+
 | Reading and writing | What it does |
 |-|-|
 | `add_array(cells)`, `array(id)` | Adds a backing array, and gives direct access to its cells, as for loading a ROM. |
@@ -116,15 +126,17 @@ A window that names both an array and a device, or neither, is the caller's mist
 | `get(address)`, `set(address, value)` | Reads or writes one cell. `get` returns none for an address that's unmapped or a device's. |
 | `read(address, count)`, `read_into(address, edit buffer)` | Reads across borders, into a new list or your own buffer. |
 | `write(address, values)` | Writes across borders, either all of the values or none. |
-| `get_live`, `set_live`, `read_live`, `read_into_live`, `write_live` | The same five, with your code for the devices as a last argument. `get_live` returns none for an unmapped address. |
+| `get_live`, `set_live`, `read_live`, `read_into_live`, `write_live` | These are the same five, with your code for the devices as a last argument. `get_live` returns none for an unmapped address. |
 | `copy(source, destination, count)` | Reads `count` values and then writes them, so the ranges may overlap, even through mirrors. A cell that's twice in the destination keeps the later value. |
-| `copy_live(source, destination, count, edit devices, on_read, on_write)` | The same, with your code for the devices. It calls `on_read(edit devices, register)` and `on_write(edit devices, register, value)`. |
+| `copy_live(source, destination, count, edit devices, on_read, on_write)` | Copies in the same way, with your code for the devices. It calls `on_read(edit devices, register)` and `on_write(edit devices, register, value)`. |
 | `resolve(address)` | Returns the window, where its `reads` and its `writes` go, and whether it's read-only, or none. Each goes to a `:cell(cell)` or a `:register(register)`. |
 | `addresses_of(cell)` | Yields each address that reaches a cell, in order. Add `.list()` for a list. |
-| `addresses_of_register(register)` | The same, for each address whose reads or writes are directed to a register, read-only or not. |
-| `regions()` | Returns the flattened map. |
+| `addresses_of_register(register)` | Yields each address whose reads or writes are directed to a register, read-only or not. |
+| `regions()` | Returns the flattened map, as the runs of addresses that each window wins. |
 
 The writes and the bulk reads fail with an `AccessError` for the first address at fault. It's `:unmapped(address)`, `:read_only(address)` or, in a plain access that would reach a device, `:device(address)`. Read-only comes before device. A copy fails with its read's error, or if there's none, with its write's.
+
+A *remapping* is a call that adds, changes or removes windows or groups.
 
 | Remapping | What it does |
 |-|-|
@@ -134,7 +146,12 @@ The writes and the bulk reads fail with an `AccessError` for the first address a
 
 A remapping returns the affected `Span`s, each from `start` up to but not including `end`. They hold just the addresses for which `resolve` now gives a different answer, so they're what a cache has to forget. `map` and `map_all` return them as `changed`, beside the new ids, and `add_group` affects none. A remapping that's refused fails with a `MapError`.
 
+A negative size for `Space.new` or `add_device`, a negative count for `read`, `read_live` or a copy, and an id for `array` that the space never handed out are the caller's mistakes, and panic.
+
+## Using it in a larger program
 Use an id only with the space that it came from, or with a later copy of that space. Any other space may take it for one of its own, and use the wrong array, device, window or group with no error. So when you restore a saved copy, forget the ids that you got after saving it. A window or group id that matches none that the space handed out, as one that a test generates may, is refused as `:removed`.
+
+Your own claims can be about any of the calls, even those that your program never makes. Stet can't follow `set_live` or `write_live` inside a `spec fn`, so call those two from an ordinary function. space_terms.stet has terms that your claims can use, such as `is_mapped` and `holds`.
 
 A library built on this package can pass `AccessError`, `MapError`, `Span` and `Group` on to callers in other languages, as it would its own types. A space, an id or anything that holds one has to go in a private field of your own type.
 
@@ -152,10 +169,10 @@ A bulk access searches once, and then copies whole runs of cells. A copy searche
 
 A remapping looks through all the windows, and then flattens those that overlap the window or group that changed. For one that spans the whole space, even a group that's nearly empty, that takes about as long as `map_all` of them all. But a change to what stays disabled, such as anything inside a disabled group, does neither. It only takes a step for each group that it's nested in.
 
-So load many patches with `map_all`, in as few batches as you can. To load many groups, add them inside a disabled group, and enable that last. That takes at most about twice as long as loading them, and all that the space already holds, into an empty space. test/second_load.stet loads 2,000 groups of 100 patches in 0.4 s, into a space that has as many again.
+So load many patches with `map_all`, in as few batches as you can. To load many groups, add them inside a disabled group, and enable that last. That takes at most about twice as long as loading them, and all that the space already holds, into an empty space. Loading 2,000 groups of 100 patches took 0.4 s, in a space that had as many again.
 
 ## What's proved
-The proofs are checked for cells of Int. They cover every space that the package's calls can build.
+The proofs are checked for cells of Int, and cover every space that the package's calls can build. A program that adds the package proves again the claims that its calls rest on, for its own cells.
 
 **Addresses**
 - Each address resolves to the highest-priority enabled window that covers it, with the right cell or register for its reads and for its writes, or is unmapped if none does. That's proved from the windows and groups as you placed them, with exact sums of their addresses and priorities, and with a tie going to the later window. priority_rule.stet has the rule.
@@ -181,15 +198,14 @@ The proofs are checked for cells of Int. They cover every space that the package
 - The live accesses are proved with stand-in device code, in proved.stet, which may give any answers.
 - An id from another space isn't always refused. If it matches one of this space's, the call acts on that one.
 - It isn't proved that a remapping or a listing of addresses never panics, or that any call ends. Their rules hold whenever they return.
-- A negative size for `Space.new` or `add_device`, a negative count for `read`, `read_live` or a copy, and an unknown id for `array` are the caller's mistakes, and panic.
+- Nothing is proved about a call that makes one of the caller's mistakes above.
 
 ## What's only tested
-- That remappings return, which `MapError` a refused one gives, and `regions` and `array`. tests/model.tests compares every call with a plain model that searches every window, in spaces of up to 47 addresses and at the top of huge ones, with arrays and devices of several sizes and priorities at both ends of an i32.
-- That an access doesn't scan the map. test/one_search.py counts the work of each kind of access, which may at most double between 64 windows and 16,384. `stet test --scripts` runs it and the other scripts in test/.
-- That a refused read or copy needs no memory for its values. tests/huge.tests tries counts from 2^39 up.
-- That `map_all` and `move` don't do needless work. Among 8,192 windows, test/remap_work.py allows a batch at most three times the work of mapping its windows one at a time, or of building the space again.
-- That a change to what's disabled isn't slowed by other windows. test/hidden_work.py counts the work of each remapping among 16 windows and among 4,096, and test/second_load.stet allows a second load twice the time of one load of everything.
-- That a device's code can't fail or use the space. test/misuse.py has the compiler refuse both.
-- That a program which adds the package is proved and released. It proves again the claims that its calls rest on, for its own cells. test/release_small_programs.py releases the demo and five small programs, and test/release_program_with_every_call.py one that makes every call on bytes and on texts, with and without claims of its own. slow/release_any_program.py, which you run by hand, draws others, with twelve types of cell.
-- That your claims are proved whether or not your program makes their calls. test/release_claims_on_calls_not_made.py releases a program that makes none, and has a claim about each but `set_live` and `write_live`. Stet can't follow those two inside a `spec fn`, so call them from an ordinary function, as test/release_claims_on_calls_made.py and slow/release_all_claims.sh do.
-- That a library can pass on the errors, `Span` and `Group`. test/release_library_exporting_errors.py releases one and calls it from Python, and checks it for the seven other languages.
+- Remappings return, a refused one gives a `MapError` that fits, and `regions` and `array` give the right answers. To test that, every call is compared with a simple model that searches every window, in spaces of up to 47 addresses and at the top of huge ones, with arrays and devices of several sizes and priorities at both ends of an i32.
+- An access doesn't scan the map. Its work may at most double between 64 windows and 16,384.
+- A refused read or copy needs no memory for its values. That's tried with counts from 2^39 up.
+- `map_all` and `move` don't do needless work. Among 8,192 windows, a batch may take at most three times the work of mapping its windows one at a time, or of building the space again.
+- A change to what's disabled isn't slowed by other windows. Its work may at most double between 16 windows and 4,096, and a second load of groups may take at most twice the time of one load of everything.
+- The compiler refuses device code that fails or uses the space.
+- A program that adds the package is proved and released, and so are its claims, whether or not it makes their calls. That's tried with the examples above, with every call on bytes and on texts, and with some of the calls on twelve types of cell.
+- A library can pass on the errors, `Span` and `Group`. One is released and called from Python, and checked for seven other languages.
