@@ -73,7 +73,7 @@ ALL = [
     Access(
         "write", "%(at)s, buffer",
         example="space.write(9, [a, b]); space.array(array) == [b, a]",
-        claim_after="s.is_writable(given.at)",
+        claim_after="s.is_writable(given.at) and s.get(given.at) == given.value",
     ),
     Access(
         "copy", "%(source)s, %(at)s, %(count)s",
