@@ -35,6 +35,8 @@ fn Space.read_pieces(
       :array(array) => values.extend(@arrays[array.index][index..index + size])
       :device(device) => for n in 0..size {
         invariant values.size == before.size + n
+
+        // The outer loop's invariant holds after each register too.
         invariant @has_read(address, values)
           and every read_device(at) returned _ { at < address + values.size }
 
